@@ -1,0 +1,54 @@
+// A motif is a unit of bands, which a block repeats a whole number of times.
+import json { Json }
+import ./names { Color, Name, Note }
+import ./refusal { Refusal }
+
+pub const max_block_rows = 2_000
+
+pub type Rows = Int where 1 <= it <= max_block_rows
+
+// Each row of a band takes one pick of each role in `weft`, such as a ground and an inlaid figure.
+pub data Band { rows: Rows, weft: Weft }
+pub type Weft = List<Name> where 1 <= it.size <= 4
+pub type Bands = List<Band> where 1 <= it.size <= 64
+
+pub data Motif {
+  meaning: Note = "",
+  bands: Bands,
+  min_rows: Rows,
+  max_rows: Rows,
+  fixed_colors: Map<Name, Color> = Map(),
+}
+
+pub Motif is Json
+
+pub fn Motif.unit_rows(self) -> Int {
+  claim result >= 1
+
+  @bands.sum(band => Int(band.rows))
+}
+
+// Whether a block of this many rows is whole units, within the designer's limits.
+pub fn Motif.allows(self, rows: Int) -> Bool {
+  @min_rows <= rows <= @max_rows and rows % @unit_rows() == 0
+}
+
+// Every number of rows that a block may have, shortest first.
+pub fn Motif.lengths(self) -> List<Size> {
+  unit = @unit_rows()
+  var lengths = List<Size>()
+  for rows in Int(@min_rows).round_up(unit)..=@max_rows by unit { lengths.push(rows) }
+  lengths
+}
+
+pub fn Motif.roles(self) -> Set<Name> { Set.of(@bands.flat_map(band => copy band.weft)) }
+
+// Refuses a motif that can't be woven. It also refuses a fixed color for a role that isn't there,
+// since a misspelling would leave the real role open.
+pub fn Motif.validate(self) {
+  if @lengths().is_empty() { fail Refusal.no_whole_unit(@unit_rows()) }
+  roles = @roles()
+  for role, _ in @fixed_colors {
+    if not roles.has(role) { fail Refusal.unknown_role("fixed_colors.{role}") }
+  }
+}
