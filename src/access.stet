@@ -1,5 +1,7 @@
 // Who may do what. A handler's first parameter is one of the callers here.
+import json { Json }
 import server/http
+import server/verbs
 
 // A member's role in the library is `rank`, and a higher one includes the lower ones.
 pub table Role | rank: Int {
@@ -8,4 +10,13 @@ pub table Role | rank: Int {
   designer     | 2
 }
 
+pub Role is Json
+
+pub fn Role.of_rank(rank: Int) -> Role {
+  Role.all.first_where(role => role.rank == rank) else panic("members only get these ranks")
+}
+
 pub type Designer = http.Staff<Text>
+
+// Sales staff, or a designer.
+pub type Seller = verbs.HasRole<Text, 1>

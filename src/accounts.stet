@@ -1,21 +1,94 @@
-// Logging in and out. Nobody signs up by themselves.
+// The people of the workshop. A designer adds them, and nobody signs up by themselves.
+import error
+import json { Json }
+import server/account { Password }
 import server/http { Anyone, NoLimit, Request, Response, SignedIn }
-import server/members
+import server/members { Member, Members }
 import server/verbs { Verbs }
+import ./access { Designer, Role, Seller }
+import ./paging { Listing, Wanted }
 import ./state { database }
 
 pub fn add_routes(edit router: http.Router<Text>) {
   router.write("POST /logout", log_out)
+  router.read("GET /people", list)
+  router.write("DELETE /people/:name", remove)
 
   // These hash a password, so they get a longer time limit.
-  router.with(members.slow, group => { group.write("POST /login", log_in) })
+  router.with(members.slow, group => {
+    group.write("POST /login", log_in)
+    group.write("PUT /password", change_password)
+    group.write("POST /people", add)
+    group.write("PUT /people/:name/password", reset_password)
+  })
 }
+
+data Person is Json { name: Text, role: Role }
+
+fn person(member: Member) -> Person {
+  Person { name: member.name, role: Role.of_rank(member.role) }
+}
+
+pub fn named(people: Members, name: Str) -> Member { error.found(people.by_name(name)) }
 
 // server/members limits the guesses itself.
 fn log_in(_: Anyone<NoLimit>, request: Request) -> Response {
-  members.log_in_by_name(request, database)
+  login = members.login_in(request, "name")
+  members.log_in(request, login, database, (_, member) => http.json_of(200, person(member)))
 }
 
 fn log_out(caller: SignedIn<Text>, request: Request) -> Response {
   members.log_out(request, caller, database)
+}
+
+data PasswordChange is Json { old_password: Password, password: Password }
+
+fn change_password(caller: SignedIn<Text>, request: Request, change: PasswordChange) -> Response {
+  members.new_password(
+    request,
+    caller,
+    change.old_password,
+    change.password,
+    database,
+    (_, member) => { http.json_of(200, person(member)) },
+  )
+}
+
+// Sales staff need the names, to give strips to weavers.
+fn list(_: Seller, wanted: Wanted) -> Listing<Person> {
+  page = database.members().list(wanted.from, wanted.limit)
+  Listing { items: page.items.map(person), next: page.next }
+}
+
+data NewPerson is Json { name: Text, password: Text, role: Role }
+
+fn add(caller: Designer, request: Request, new: NewPerson) -> Response {
+  // The library would take this for an unconfirmed address, and never find the member by it.
+  error.check(not new.name.has('@'), "a name can't have an @", code: "bad_name")
+  hash = members.hash_password(new.password, database)
+  database.write(request, caller, (_, tx) => {
+    member = members.add_account(edit tx, new.name, hash, database)
+    members.set_role(edit tx, member.id, new.role.rank, members.as_staff(caller), database)
+    http.json_of(201, Person { name: member.name, role: new.role })
+  })
+}
+
+data NewPassword is Json { password: Text }
+
+// This and `remove` get 403 for a designer, so that one can't take over or lock out another.
+fn reset_password(caller: Designer, request: Request, name: Str, new: NewPassword) -> Response {
+  hash = members.hash_password(new.password, database)
+  database.write(request, caller, (_, tx) => {
+    id = named(tx.members, name).id
+    members.set_password(edit tx, id, hash, members.as_staff(caller), database)
+    http.empty(204)
+  })
+}
+
+fn remove(caller: Designer, request: Request, name: Str) -> Response {
+  database.write(request, caller, (_, tx) => {
+    id = named(tx.members, name).id
+    members.remove_account(edit tx, id, members.as_staff(caller), database)
+    http.empty(204)
+  })
 }

@@ -1,4 +1,5 @@
 // These tests run the real server on a simulated network, disk and clock.
+import json
 import server/scenarios { TestClient, anonymous, as_user, kill, start }
 import ./samples
 
@@ -32,5 +33,44 @@ test "a bad motif is refused, with the field at fault" with scenarios {
     expect too_tight.status() == 422 and too_tight.text_at("error") == "no_whole_unit"
     capital = ama.put("/motifs/babadua", samples.babadua.replace("gold", "Gold"))
     expect capital.status() == 400 and capital.text_at("field") == "fixed_colors.royal"
+  })
+}
+
+fn hire(designer: TestClient, name: Str, role: Str) -> TestClient {
+  person = json.object().put("name", name).put("password", "{name} password").put("role", role)
+  expect designer.post("/people", person.finish()).status() == 201
+  log_in(name)
+}
+
+test "only a designer adds and removes people" with scenarios {
+  with_server(() => {
+    ama = log_in("ama")
+    (esi, kofi) = (hire(ama, "esi", "sales"), hire(ama, "kofi", "weaver"))
+    expect esi.get("/people").json_at("items.2") == `{"name":"kofi","role":"weaver"}`
+    expect kofi.get("/people").status() == 403
+
+    yaw = `{"name":"yaw","password":"yaw password","role":"designer"}`
+    expect esi.post("/people", yaw).status() == 403
+    expect ama.post("/people", yaw.replace(`"yaw"`, `"Kofi"`)).status() == 409
+    expect ama.post("/people", yaw.replace(`"yaw"`, `"yaw@example.com"`)).status() == 400
+
+    expect esi.delete("/people/kofi").status() == 403
+    expect ama.delete("/people/ama").status() == 403
+    expect ama.delete("/people/esi").status() == 204
+    expect esi.get("/people").status() == 401
+  })
+}
+
+test "people change their own passwords, and a designer resets a forgotten one" with scenarios {
+  with_server(() => {
+    ama = log_in("ama")
+    esi = hire(ama, "esi", "sales")
+    change = `{"old_password":"esi password","password":"known only to her"}`
+    changed = as_user("esi").with_login(esi.put("/password", change))
+    expect esi.get("/people").status() == 401 and changed.get("/people").status() == 200
+
+    expect ama.put("/people/esi/password", `{"password":"esi password"}`).status() == 204
+    expect changed.get("/people").status() == 401
+    expect log_in("esi").get("/people").status() == 200
   })
 }
