@@ -52,3 +52,8 @@ pub fn Motif.validate(self) {
     if not roles.has(role) { fail Refusal.unknown_role("fixed_colors.{role}") }
   }
 }
+
+// A motif as a template uses it. `renamed` has the template's names for some of its roles.
+pub data Figure { name: Name, motif: Motif, renamed: Map<Name, Name> }
+
+pub fn Figure.role_for(self, own_role: Name) -> Name { @renamed.get(own_role) else own_role }

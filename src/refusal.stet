@@ -1,7 +1,17 @@
 // Why a design or an order can't be woven. A `field` is a path in the JSON that was sent.
 import error
 
-pub type Refusal = no_whole_unit(unit_rows: Int) | unknown_role(field: Text)
+pub type Refusal =
+  | no_whole_unit(unit_rows: Int)
+  | unknown_role(field: Text)
+  | unknown_motif(field: Text)
+  | unknown_sequence(field: Text)
+  | unused_sequence(field: Text)
+  | uneven_borders(field: Text)
+  | too_many_sections(field: Text, limit: Int)
+  | too_many_motifs(field: Text, limit: Int)
+  | border_cannot_line_up(section: Int)
+  | body_cannot_line_up(section: Int)
 
 pub fn Refusal.error(self) -> error.Error {
   match self {
@@ -11,6 +21,35 @@ pub fn Refusal.error(self) -> error.Error {
       "no multiple of the bands' {unit_rows} rows is between min_rows and max_rows",
     )
     :unknown_role(field) => unprocessable("unknown_role", field, "there is no such color role")
+    :unknown_motif(field) => unprocessable("unknown_motif", field, "there is no such motif")
+    :unknown_sequence(field) =>
+      unprocessable("unknown_sequence", field, "there is no such sequence")
+    :unused_sequence(field) => unprocessable("unused_sequence", field, "no strip uses it")
+    :uneven_borders(field) => unprocessable(
+      "uneven_borders",
+      field,
+      "every sequence's border needs the same number of sections",
+    )
+    :too_many_sections(field, limit) => unprocessable(
+      "too_many_sections",
+      field,
+      "a border can have {limit} sections, and the bodies have to end together within as many",
+    )
+    :too_many_motifs(field, limit) => unprocessable(
+      "too_many_motifs",
+      field,
+      "a template can use {limit} motifs, counting each way of renaming their roles",
+    )
+    :border_cannot_line_up(section) => unprocessable(
+      "cannot_line_up",
+      "strips",
+      "no allowed length suits every strip's motifs in section {section} of the border",
+    )
+    :body_cannot_line_up(section) => unprocessable(
+      "cannot_line_up",
+      "strips",
+      "no allowed length suits every strip's motifs in section {section} of the body",
+    )
   }
 }
 

@@ -1,9 +1,47 @@
 // Designs that several test files use.
 import ./motif { Band, Motif, Rows }
+import ./names { Name }
+import ./template { Loom, Placement, Section, Sequence, Strip, Stripe, Template }
 
 // A motif of one band, in the role "ground".
 pub fn plain(unit: Rows, min_rows: Rows, max_rows: Rows) -> Motif {
   Motif { bands: [Band { rows: unit, weft: ["ground"] }], min_rows, max_rows }
+}
+
+// Reads sections such as "a b, c": one of the motifs a and b, and then one of c.
+pub fn sections(text: Str) -> List<Section> {
+  if text.is_empty() { return [] }
+  text.split(',')
+    .map(part => Section { blocks: part.words().map(word => Placement { motif: word }) })
+}
+
+pub fn sequence(border: Str, body: Str) -> Sequence {
+  Sequence {
+    warp: [Stripe { role: "ground", ends: 100 }],
+    border: sections(border),
+    body: sections(body),
+  }
+}
+
+// A template with one strip for each sequence, which are named s0, s1 and so on. A row is 1 cm.
+pub fn side_by_side(sequences: [Sequence]) -> Template {
+  Template {
+    loom: Loom { strip_width_mm: 100, rows_per_cm: 1 },
+    sequences: Map.of_pairs(List.filled_by(sequences.size, i => (Name("s{i}"), sequences[i]))),
+    strips: List.filled_by(sequences.size, i => Strip { sequence: "s{i}" }),
+    default_colors: Map.of_pairs([("ground", "indigo")]),
+  }
+}
+
+pub fn find_motif(name: Str) -> Motif? {
+  match name {
+    "a" => plain(2, 4, 12)
+    "b" => plain(3, 6, 18)
+    "c" => plain(1, 1, 12)
+    "five" => plain(5, 5, 5)
+    "long" => plain(1, 1_001, 2_000)
+    else => none
+  }
 }
 
 pub const babadua = `
