@@ -12,6 +12,9 @@ pub type Refusal =
   | too_many_motifs(field: Text, limit: Int)
   | border_cannot_line_up(section: Int)
   | body_cannot_line_up(section: Int)
+  | color_conflict(field: Text)
+  | fixed_color(field: Text)
+  | missing_color(field: Text)
 
 pub fn Refusal.error(self) -> error.Error {
   match self {
@@ -50,6 +53,13 @@ pub fn Refusal.error(self) -> error.Error {
       "strips",
       "no allowed length suits every strip's motifs in section {section} of the body",
     )
+    :color_conflict(field) => unprocessable(
+      "color_conflict",
+      field,
+      "the template and its motifs fix two colors for this role, so rename it in one block",
+    )
+    :fixed_color(field) => unprocessable("fixed_color", field, "the designer has fixed this color")
+    :missing_color(field) => unprocessable("missing_color", field, "this role needs a color")
   }
 }
 

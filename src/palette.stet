@@ -1,0 +1,102 @@
+// Which color each role takes. Within a template, a role has one color wherever it appears.
+import ./design { Design }
+import ./motif { Figure }
+import ./names { Color, Name }
+import ./refusal { Refusal }
+
+pub type Colors = Map<Name, Color>
+
+pub data Palette { roles: Set<Name>, fixed: Colors, defaults: Colors }
+
+// Each role in `wanted` has that color in `colors`.
+pub spec fn keeps(colors: Colors, wanted: Colors) -> Bool {
+  every role, color in wanted { colors.get(role) == some(color) }
+}
+
+// Each role that the figure's motif fixes has that color, under whichever name the template uses.
+pub spec fn keeps_figure(colors: Colors, figure: Figure) -> Bool {
+  every role, color in figure.motif.fixed_colors {
+    colors.get(figure.role_for(role)) == some(color)
+  }
+}
+
+pub fn Palette.of(design: Design) -> Palette {
+  claim if succeeds { keeps(result.fixed, design.template.fixed_colors) }
+  claim if succeeds {
+    every figure in design.figures { keeps_figure(result.fixed, figure) }
+  }
+
+  roles = roles_in(design)
+  check_known(roles, design.template.fixed_colors, "fixed_colors")
+  check_known(roles, design.template.default_colors, "default_colors")
+
+  var fixed = design.template.fixed_colors
+  for done, figure in design.figures {
+    invariant keeps(fixed, design.template.fixed_colors)
+    invariant every i in 0..done { keeps_figure(fixed, design.figures[i]) }
+
+    add_fixed(edit fixed, figure)
+  }
+
+  Palette { roles, fixed, defaults: design.template.default_colors }
+}
+
+fn add_fixed(edit fixed: Colors, figure: Figure) {
+  claim if succeeds { keeps(fixed, old fixed) and keeps_figure(fixed, figure) }
+
+  for own_role, color in figure.motif.fixed_colors {
+    role = figure.role_for(own_role)
+    if fixed.get(role) is some(other) and other != color {
+      fail Refusal.color_conflict("fixed_colors.{role}")
+    }
+
+    fixed[role] = color
+  }
+}
+
+// The colors of an order. To ask for another color in a fixed role is refused, and not ignored,
+// so that nobody is promised a color that they won't get.
+pub fn Palette.choose(self, asked: Colors) -> Colors {
+  claim if succeeds { keeps(result, @fixed) and keeps(result, asked) }
+  claim if succeeds {
+    every role in @roles { result.has(role) }
+  }
+
+  check_known(@roles, asked, "colors")
+  var colors = @fixed
+  for role, color in asked {
+    if colors.get(role) is some(fixed) and fixed != color {
+      fail Refusal.fixed_color("colors.{role}")
+    }
+
+    colors[role] = color
+  }
+
+  for role in @roles {
+    if colors.has(role) { continue }
+    colors[role] = @defaults.get(role) else fail Refusal.missing_color("colors.{role}")
+  }
+
+  colors
+}
+
+pub fn Palette.open_roles(self) -> List<Name> { @roles.filter(role => not @fixed.has(role)).keys() }
+
+fn roles_in(design: Design) -> Set<Name> {
+  var roles = Set<Name>()
+  for strip in design.strips {
+    for stripe in strip.warp { roles.add(stripe.role) }
+  }
+
+  for figure in design.figures {
+    for role in figure.motif.roles() { roles.add(figure.role_for(role)) }
+  }
+
+  roles
+}
+
+fn check_known(roles: Set<Name>, colors: Colors, field: Str) {
+  for role, _ in colors {
+    if not roles.has(role) { fail Refusal.unknown_role("{field}.{role}") }
+  }
+}
