@@ -13,10 +13,12 @@ import ./access { Role }
 import ./accounts
 import ./motif_routes
 import ./state { database }
+import ./template_routes
 
 fn add_routes(edit router: http.Router<Text>) {
   accounts.add_routes(edit router)
   motif_routes.add_routes(edit router)
+  template_routes.add_routes(edit router)
   router.health("/healthz", () => true)
 }
 

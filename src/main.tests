@@ -74,3 +74,54 @@ test "people change their own passwords, and a designer resets a forgotten one" 
     expect log_in("esi").get("/people").status() == 200
   })
 }
+
+// Saves the template "chequer" and its motifs, and returns the designer.
+fn designer_with_chequer() -> TestClient {
+  ama = log_in("ama")
+  expect ama.put("/motifs/babadua", samples.babadua).status() < 300
+  expect ama.put("/motifs/ground", samples.ground).status() < 300
+  expect ama.put("/templates/chequer", samples.chequer).status() < 300
+  ama
+}
+
+test "sales staff can read designs, and only a designer can change them" with scenarios {
+  with_server(() => {
+    ama = designer_with_chequer()
+    (esi, kofi) = (hire(ama, "esi", "sales"), hire(ama, "kofi", "weaver"))
+    expect esi.get("/templates").text_at("items.0.name") == "chequer"
+    expect esi.get("/templates/chequer").json_at("colors")
+      == `{"open":["ground","stripe"],"fixed":{"royal":"gold"}}`
+    expect esi.get("/motifs/babadua").text_at("motif.meaning").contains("strength")
+    next = esi.get("/motifs?limit=1").text_at("next")
+    expect esi.get("/motifs?from={next}").text_at("items.0.name") == "ground"
+
+    expect esi.put("/motifs/ground", samples.ground).status() == 403
+    expect esi.put("/templates/chequer", samples.chequer).status() == 403
+    expect esi.delete("/templates/chequer").status() == 403
+    expect kofi.get("/templates/chequer").status() == 403
+  })
+}
+
+test "a template's motifs have to exist for as long as it does" with scenarios {
+  with_server(() => {
+    early = log_in("ama").put("/templates/chequer", samples.chequer)
+    expect early.status() == 422
+    expect early.text_at("field") == "sequences.main.border[0].blocks[0].motif"
+
+    ama = designer_with_chequer()
+    expect ama.delete("/motifs/ground").text_at("error") == "in_use"
+    expect ama.delete("/templates/chequer").status() == 204
+    expect ama.delete("/motifs/ground").status() == 204
+    expect ama.get("/motifs/ground").status() == 404
+  })
+}
+
+test "the designer is told when an edit of a motif breaks a template" with scenarios {
+  with_server(() => {
+    ama = designer_with_chequer()
+    edited = ama.put("/motifs/ground", samples.ground.replace("200", "79"))
+    expect edited.text_at("broken_templates.0.name") == "chequer"
+    expect ama.get("/templates/chequer").text_at("problem").contains("section 1 of the body")
+    expect ama.put("/motifs/ground", samples.ground).int_at("broken_templates.size") == 0
+  })
+}

@@ -1,28 +1,83 @@
 // The routes for motifs.
+import error
 import json { Json }
 import server/http { Request, Response }
 import server/verbs { Verbs }
-import ./access { Designer }
+import ./access { Designer, Seller }
+import ./design
 import ./motif { Motif }
 import ./names { Name }
-import ./state { database }
+import ./paging { Listing, Wanted }
+import ./palette { Palette }
+import ./state { database, State }
 
 pub fn add_routes(edit router: http.Router<Text>) {
+  router.read("GET /motifs", list)
+  router.read("GET /motifs/:name", show)
+
   // allow(mass-assignment): every field of a motif is the designer's to set
   router.write("PUT /motifs/:name", save)
+  router.write("DELETE /motifs/:name", delete)
 }
 
-data MotifView is Json { name: Text, unit_rows: Int, roles: List<Name>, motif: Motif }
+// Only the reply to a save has `broken_templates`.
+data MotifView is Json {
+  name: Text,
+  unit_rows: Int,
+  roles: List<Name>,
+  motif: Motif,
+  broken_templates: List<BrokenTemplate>? = none,
+}
+
+data BrokenTemplate { name: Text, problem: Text }
 
 fn view(name: Str, motif: Motif) -> MotifView {
   MotifView { name, unit_rows: motif.unit_rows(), roles: motif.roles().keys(), motif }
 }
 
+fn list(_: Seller, request: Request, wanted: Wanted) -> Listing<MotifView> {
+  database.read(request, state => {
+    page = state.motifs.all().page(wanted.from, wanted.limit, (name, motif) => view(name, motif))
+    Listing { items: page.items, next: page.next }
+  })
+}
+
+fn show(_: Seller, request: Request, name: Name) -> MotifView {
+  database.read(request, state => view(name, error.found(state.motifs.get(name))))
+}
+
+// An edit is saved even if it breaks a template, since two motifs that line up may both have to
+// change. The list of those templates is only a warning, as each order checks its own again.
 fn save(caller: Designer, request: Request, name: Name, motif: Motif) -> Response {
   motif.validate() catch e { fail e.error() }
+  broken_templates = database.read(request, state => templates_broken_by(state, name, motif))
   database.write(request, caller, (state, _) => {
-    is_new = not state.motifs.has(name)
+    status: u16 = if state.motifs.has(name) { 200 } else { 201 }
     state.motifs.put(name, motif)
-    http.json_of(if is_new { 201 } else { 200 }, view(name, motif))
+    http.json_of(status, MotifView { ..view(name, motif), broken_templates })
+  })
+}
+
+fn templates_broken_by(state: State, edited: Str, motif: Motif) -> List<BrokenTemplate> {
+  var broken = List<BrokenTemplate>()
+  for row in state.templates.all_with_key(it => it.motif, edited) {
+    _ = Palette.of(design.resolve(row.value(), name => if name == edited {
+      motif
+    } else {
+      state.motifs.get(name)
+    })) catch e {
+      broken.push(BrokenTemplate { name: row.key(), problem: e.error().public_message() })
+    }
+  }
+
+  broken
+}
+
+fn delete(caller: Designer, request: Request, name: Name) -> Response {
+  database.write(request, caller, (state, _) => {
+    if not state.motifs.has(name) { fail error.not_found() }
+    if state.is_motif_used(name) { fail error.conflict("a template uses it", code: "in_use") }
+    state.motifs.remove(name)
+    http.empty(204)
   })
 }

@@ -52,3 +52,19 @@ pub const babadua = `
     "fixed_colors": {"royal": "gold"}
   }
   `
+
+pub const ground = `{"bands": [{"rows": 1, "weft": ["ground"]}], "min_rows": 40, "max_rows": 200}`
+
+// A checkerboard of babadua and plain ground.
+pub const chequer = `
+  {
+    "loom": {"strip_width_mm": 100, "rows_per_cm": 10},
+    "sequences": {"main": {
+      "warp": [{"role": "ground", "ends": 180}, {"role": "stripe", "ends": 20}],
+      "border": [{"blocks": [{"motif": "babadua"}]}],
+      "body": [{"blocks": [{"motif": "ground"}]}, {"blocks": [{"motif": "babadua"}]}]
+    }},
+    "strips": [{"sequence": "main"}, {"sequence": "main", "offset": 1}],
+    "default_colors": {"stripe": "white"}
+  }
+  `

@@ -2,22 +2,57 @@
 import server/saved_state { Tx }
 import server/store
 import ./access { Role }
+import ./design { Design }
 import ./motif { Motif }
+import ./template { Template }
 
-pub type State { pub motifs: store.Table<Text, Motif> = store.Table() }
+pub type State {
+  pub motifs: store.Table<Text, Motif> = store.Table(),
+  pub templates: store.Table<Text, Template, store.InMemory, TemplateIndexes> = store.Table(),
+}
+
 pub State is store.Tables
 
+pub data TemplateIndexes { motif: store.Index<Text> }
+
+pub TemplateIndexes is store.Indexes<Text, Template> {
+  fn add_keys(edit self, _name: Text, template: Template) {
+    for name in template.motif_names() { @motif.add(name) }
+  }
+}
+
 pub const database = saved_state.Database<State>.new()
+
+// A template always uses its motifs as they are now.
+pub fn State.design_of(self, template: Template) -> Design {
+  design.resolve(template, name => @motifs.get(name))
+}
+
+pub fn State.is_motif_used(self, name: Str) -> Bool {
+  @templates.count_by(it => it.motif, name) > 0
+}
 
 pub State is saved_state.Stored {
   keeps_members = true
 
   fn rules(before: State, after: State, edit tx: Tx) {
     // A new table won't compile until it's listed here.
-    State { motifs } = after
+    State { motifs, templates } = after
 
     is_designer = tx.role >= Role.designer.rank
     by_designer = motifs.all_changes(before.motifs, (_, _, _) => is_designer)
+      and templates.all_changes(before.templates, (_, _, _) => is_designer)
     tx.guard_rule("only a designer changes a design", by_designer)
+
+    motifs_exist = templates.all_new_values(
+      before.templates,
+      row => row.motif_names(),
+      names => names.all(name => motifs.has(name)),
+    )
+      and motifs.all_changes(
+        before.motifs,
+        (name, _, row) => row is not none or not after.is_motif_used(name),
+      )
+    tx.guard_rule("a template's motifs exist", motifs_exist)
   }
 }

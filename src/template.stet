@@ -15,6 +15,17 @@ pub data Template {
 
 pub Template is Json
 
+pub fn Template.motif_names(self) -> Set<Name> {
+  var names = Set<Name>()
+  for _, sequence in @sequences {
+    for section in sequence.border + sequence.body {
+      for block in section.blocks { names.add(block.motif) }
+    }
+  }
+
+  names
+}
+
 pub data Loom {
   strip_width_mm: StripWidthMm,
   rows_per_cm: RowsPerCm,

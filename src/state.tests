@@ -1,0 +1,33 @@
+// These tests break each rule in `State.rules` on purpose. The routes never do, so nothing else
+// would notice if a rule were weakened or removed.
+import ./samples { plain, sequence, side_by_side }
+
+fn starting_state() -> State {
+  var state = State {}
+  for name in ["used", "spare"] { state.motifs.put(name, plain(1, 1, 9)) }
+  state.templates.put("first", template_of("used"))
+  state
+}
+
+fn template_of(body: Str) -> Template { side_by_side([sequence("", body)]) }
+
+fn is_allowed(role: Role, make_edit: fn(edit State)) -> Bool {
+  before = starting_state()
+  var after = copy before, tx = saved_state.fake_tx("someone", Moment.epoch(), role.rank)
+  make_edit(edit after)
+  saved_state.run_rules(before, after, edit tx)
+  tx.broken_rule is none
+}
+
+test "only a designer changes a design" {
+  role = each(Role.all)
+  may = role is :designer
+  expect is_allowed(role, state => state.motifs.put("used", plain(2, 2, 8))) == may
+  expect is_allowed(role, state => state.motifs.remove("spare")) == may
+  expect is_allowed(role, state => state.templates.put("second", template_of("spare"))) == may
+}
+
+test "a template's motifs exist" {
+  expect not is_allowed(:designer, state => state.motifs.remove("used"))
+  expect not is_allowed(:designer, state => state.templates.put("first", template_of("missing")))
+}

@@ -1,0 +1,69 @@
+// The routes for templates.
+import error
+import json { Json }
+import server/http { Request, Response }
+import server/verbs { Verbs }
+import ./access { Designer, Seller }
+import ./names { Name }
+import ./paging { Listing, Wanted }
+import ./palette { Colors, Palette }
+import ./state { database, State }
+import ./template { Template }
+
+pub fn add_routes(edit router: http.Router<Text>) {
+  router.read("GET /templates", list)
+  router.read("GET /templates/:name", show)
+
+  // allow(mass-assignment): every field of a template is the designer's to set
+  router.write("PUT /templates/:name", save)
+  router.write("DELETE /templates/:name", delete)
+}
+
+// It has either `colors`, or the `problem` that an edit of one of its motifs has caused.
+data TemplateView is Json { name: Text, colors: ColorsView?, problem: Text?, template: Template }
+data ColorsView { open: List<Name>, fixed: Colors }
+
+fn colors_of(state: State, template: Template) -> ColorsView {
+  palette = Palette.of(state.design_of(template))
+  ColorsView { open: palette.open_roles(), fixed: palette.fixed }
+}
+
+data TemplateSummary is Json { name: Text, notes: Text }
+
+fn list(_: Seller, request: Request, wanted: Wanted) -> Listing<TemplateSummary> {
+  database.read(request, state => {
+    page = state.templates.all().page(wanted.from, wanted.limit, (name, template) => {
+      TemplateSummary { name, notes: template.notes }
+    })
+
+    Listing { items: page.items, next: page.next }
+  })
+}
+
+fn show(_: Seller, request: Request, name: Name) -> TemplateView {
+  database.read(request, state => {
+    template = error.found(state.templates.get(name))
+    colors = colors_of(state, template) catch e {
+      return TemplateView { name, colors: none, problem: e.error().public_message(), template }
+    }
+
+    TemplateView { name, colors, problem: none, template }
+  })
+}
+
+fn save(caller: Designer, request: Request, name: Name, template: Template) -> Response {
+  database.write(request, caller, (state, _) => {
+    colors = colors_of(state, template) catch e { fail e.error() }
+    status: u16 = if state.templates.has(name) { 200 } else { 201 }
+    state.templates.put(name, template)
+    http.json_of(status, TemplateView { name, colors, problem: none, template })
+  })
+}
+
+fn delete(caller: Designer, request: Request, name: Name) -> Response {
+  database.write(request, caller, (state, _) => {
+    if not state.templates.has(name) { fail error.not_found() }
+    state.templates.remove(name)
+    http.empty(204)
+  })
+}
