@@ -46,7 +46,7 @@ pub fn shortest(lengths: BitSet) -> Size { lengths.first_from(0) else panic("the
 
 pub fn longest(lengths: BitSet) -> Size { lengths.last() else panic("there's a length") }
 
-pub fn spread(lengths: BitSet) -> Int { longest(lengths) - shortest(lengths) }
+fn spread(lengths: BitSet) -> Int { longest(lengths) - shortest(lengths) }
 
 // Every sum of a length from each set. Most sets are a few evenly spaced runs, so this adds a whole
 // run at a time.
