@@ -1,0 +1,174 @@
+// How many rows each block of a cloth has, and where it starts. The search in fit.stet proposes a
+// plan, and Plan's `where` decides whether it's sound. The claims here follow from that alone.
+import ./design { Design, Slot }
+import ./fit
+import ./lengths
+import ./motif { Figure, Rows }
+import ./template { Warp }
+
+// One block, wherever it falls. `figure` is an index into the plan's figures.
+pub data Piece { figure: Size, mirrored: Bool, rows: Rows }
+
+// One of the template's strips. Its sections are the border's, and then one repeat of the body's.
+pub data Pattern { warp: Warp, sections: List<List<Piece>> }
+
+pub data Plan {
+  figures: List<Figure>,
+  patterns: List<Pattern>,
+  section_rows: List<Rows>,
+  border_size: Size,
+  repeats: Size,
+}
+  where repeats >= 1 and border_size < section_rows.size and not patterns.is_empty(),
+    patterns.all(pattern => fills(pattern, section_rows) and is_whole(pattern, figures))
+
+fn fills(pattern: Pattern, section_rows: [Rows]) -> Bool {
+  pattern.sections.size == section_rows.size and every i in 0..section_rows.size {
+    pattern.sections[i].sum(piece => Int(piece.rows)) == section_rows[i]
+  }
+}
+
+fn is_whole(pattern: Pattern, figures: [Figure]) -> Bool {
+  pattern.sections.all(pieces => {
+    pieces.all(
+      piece => piece.figure < figures.size and figures[piece.figure].motif.allows(piece.rows)
+    )
+  })
+}
+
+pub fn Plan.nearest(design: Design, wanted_rows: Size) -> Plan {
+  claim identical(result.figures, design.figures)
+
+  Design { figures, border_size, section_lengths, .. } = design
+  found = fit.nearest(section_lengths[..border_size], section_lengths[border_size..], wanted_rows)
+  section_rows = found.section_rows.map(rows => Rows(rows))
+  patterns = design.strips.map(strip => Pattern {
+    warp: strip.warp,
+    sections: List.filled_by(
+      section_rows.size,
+      i => fill(design, strip.sections[i], section_rows[i]),
+    ),
+  })
+
+  Plan { figures, patterns, section_rows, border_size, repeats: found.repeats }
+}
+
+fn fill(design: Design, slots: [Slot], rows: Rows) -> List<Piece> {
+  shares = lengths.share(slots.map(slot => design.figure_lengths[slot.figure]), rows)
+  List.filled_by(slots.size, i => Piece {
+    figure: slots[i].figure,
+    mirrored: slots[i].mirrored,
+    rows: shares[i],
+  })
+}
+
+// One weaving of a section, across the whole cloth.
+data Course { section: Size, is_foot: Bool }
+
+// The head's border, each repeat of the body, and then the border in reverse.
+fn Plan.courses(self) -> List<Course> {
+  claim every course in result { course.section < @section_rows.size }
+
+  var courses = List<Course>()
+  for section in 0..@border_size { courses.push(Course { section, is_foot: false }) }
+  for _ in 0..@repeats {
+    for section in @border_size..@section_rows.size {
+      courses.push(Course { section, is_foot: false })
+    }
+  }
+
+  for section in reverse 0..@border_size { courses.push(Course { section, is_foot: true }) }
+  courses
+}
+
+// The rows of each section of the cloth, from head to foot.
+fn Plan.heights(self) -> List<Int> { @courses().map(course => Int(@section_rows[course.section])) }
+
+pub fn Plan.rows(self) -> Int { @heights().sum() }
+
+// Rows are numbered from 1.
+pub data Block { piece: Piece, first_row: Int }
+
+spec fn rows_in(blocks: [Block]) -> Int { blocks.sum(block => Int(block.piece.rows)) }
+
+// Each block starts on the row after the one before it ends.
+spec fn run_from(blocks: [Block], first_row: Int) -> Bool {
+  every i in 0..blocks.size { blocks[i].first_row == first_row + rows_in(blocks[..i]) }
+}
+
+// Each block is a whole number of its motif's units, within the designer's limits.
+spec fn are_whole(blocks: [Block], figures: [Figure]) -> Bool {
+  every block in blocks {
+    figures.get(block.piece.figure) is some(figure)
+      and figure.motif.min_rows <= block.piece.rows <= figure.motif.max_rows
+      and block.piece.rows % figure.motif.bands.sum(band => Int(band.rows)) == 0
+  }
+}
+
+// The blocks of each section of a strip, in the order that they're woven.
+pub fn Plan.weave(self, pattern: Size) -> List<List<Block>> {
+  require pattern < @patterns.size
+  claim result.size == @heights().size
+  claim every k in 0..result.size { result[k].size > 0 and rows_in(result[k]) == @heights()[k] }
+  claim every k in 0..result.size { run_from(result[k], 1 + @heights()[..k].sum()) }
+  claim every blocks in result { are_whole(blocks, @figures) }
+
+  var sections = List<List<Block>>(), next_row = 1
+  for k, course in @courses() {
+    invariant sections.size == k and next_row == 1 + @heights()[..k].sum()
+    invariant every j in 0..k {
+      sections[j].size > 0 and rows_in(sections[j]) == @heights()[j]
+    }
+
+    invariant every j in 0..k { run_from(sections[j], 1 + @heights()[..j].sum()) }
+    invariant every blocks in sections { are_whole(blocks, @figures) }
+
+    sections.push(@lay_out(pattern, course, next_row))
+    next_row += @section_rows[course.section]
+  }
+
+  sections
+}
+
+fn Plan.lay_out(self, pattern: Size, course: Course, first_row: Int) -> List<Block> {
+  require pattern < @patterns.size and course.section < @section_rows.size
+  claim result.size > 0 and rows_in(result) == @section_rows[course.section]
+  claim run_from(result, first_row) and are_whole(result, @figures)
+
+  forward = @patterns[pattern].sections[course.section]
+  pieces = if course.is_foot { mirror(forward) } else { forward }
+  var blocks = List<Block>(), next_row = first_row
+  for i, piece in pieces {
+    invariant blocks.map(block => block.piece) == pieces[..i]
+    invariant next_row == first_row + rows_in(blocks) and run_from(blocks, first_row)
+
+    blocks.push(Block { piece, first_row: next_row })
+    next_row += piece.rows
+  }
+
+  blocks
+}
+
+fn mirror(pieces: [Piece]) -> List<Piece> {
+  claim result.sum(piece => Int(piece.rows)) == pieces.sum(piece => Int(piece.rows))
+  claim every piece in result { pieces.has(Piece { ..piece, mirrored: not piece.mirrored }) }
+
+  pieces.reversed().map(piece => Piece { ..piece, mirrored: not piece.mirrored })
+}
+
+pub proof fn strips_have_the_same_rows(plan: Plan, pattern: Size) {
+  require pattern < plan.patterns.size
+  claim plan.weave(pattern).sum(blocks => rows_in(blocks)) == plan.rows()
+}
+
+pub proof fn sections_line_up(plan: Plan, left: Size, right: Size) {
+  require left < plan.patterns.size and right < plan.patterns.size
+  claim plan.weave(left).size == plan.heights().size
+    and start_together(plan.weave(left), plan.weave(right))
+}
+
+spec fn start_together(left: [List<Block>], right: [List<Block>]) -> Bool {
+  left.size == right.size and every k in 0..left.size {
+    left[k].size > 0 and right[k].size > 0 and left[k][0].first_row == right[k][0].first_row
+  }
+}
