@@ -1,5 +1,6 @@
 // Why a design or an order can't be woven. A `field` is a path in the JSON that was sent.
 import error
+import ./cloth { Cm }
 
 pub type Refusal =
   | no_whole_unit(unit_rows: Int)
@@ -15,6 +16,7 @@ pub type Refusal =
   | color_conflict(field: Text)
   | fixed_color(field: Text)
   | missing_color(field: Text)
+  | no_fit(nearest_cm: Cm)
 
 pub fn Refusal.error(self) -> error.Error {
   match self {
@@ -60,6 +62,11 @@ pub fn Refusal.error(self) -> error.Error {
     )
     :fixed_color(field) => unprocessable("fixed_color", field, "the designer has fixed this color")
     :missing_color(field) => unprocessable("missing_color", field, "this role needs a color")
+    :no_fit(nearest_cm) => unprocessable(
+      "no_fit",
+      "length_cm",
+      "the nearest length that whole motifs fill is {nearest_cm} cm",
+    )
   }
 }
 

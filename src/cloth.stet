@@ -1,0 +1,114 @@
+// A template in one size and set of colors. It holds its own copy of all that weaving it takes.
+import server/store
+import ./design { Design }
+import ./motif { Motif }
+import ./names { Color, Name }
+import ./palette { Colors, Palette, keeps, keeps_figure }
+import ./plan { Plan }
+import ./refusal { Refusal }
+import ./template { Loom }
+
+pub type SizeCm = Int where 1 <= it <= 1_000
+pub type Cm = Decimal(1)
+
+pub type Cloth {
+  pub readonly plan: Plan,
+  pub readonly colors: Colors,
+  pub readonly loom: Loom,
+  pub readonly strip_count: Size,
+  symmetric: Bool,
+}
+  claim every figure in @plan.figures { keeps_figure(@colors, figure) }
+
+pub Cloth is store.Row
+
+pub fn Cloth.new(design: Design, length_cm: SizeCm, width_cm: SizeCm, asked: Colors) -> Cloth {
+  claim if succeeds { identical(result.plan.figures, design.figures) }
+  claim if succeeds {
+    keeps(result.colors, design.template.fixed_colors) and keeps(result.colors, asked)
+  }
+
+  template = design.template
+  loom = template.loom
+  colors = Palette.of(design).choose(asked)
+  wanted_rows = length_cm * loom.rows_per_cm
+  plan = Plan.nearest(design, wanted_rows)
+  if (plan.rows() - wanted_rows).abs() > template.tolerance_cm * loom.rows_per_cm {
+    fail Refusal.no_fit(cm(plan.rows(), loom.rows_per_cm))
+  }
+
+  Cloth {
+    plan,
+    colors,
+    loom,
+    strip_count: strips_for(width_cm, loom),
+    symmetric: template.symmetric,
+  }
+}
+
+// The nearest whole number of strips, or the larger on a tie.
+fn strips_for(width_cm: SizeCm, loom: Loom) -> Size {
+  max((20 * width_cm + loom.strip_width_mm) / (2 * loom.strip_width_mm), 1)
+}
+
+fn cm(amount: Int, per_cm: Int) -> Cm {
+  Cm.from_ratio(amount, per_cm, :half_up) else panic("a cloth's size fits")
+}
+
+pub fn Cloth.length_cm(self) -> Cm { cm(@plan.rows(), @loom.rows_per_cm) }
+
+pub fn Cloth.width_cm(self) -> Cm { cm(@strip_count * @loom.strip_width_mm, 10) }
+
+pub fn Cloth.has_strip(self, number: Int) -> Bool { 1 <= number <= @strip_count }
+
+// Strips are numbered from 1, at the left. This is the strip that this one mirrors, or else itself.
+fn Cloth.original(self, number: Int) -> Int {
+  if @symmetric { min(number, @strip_count + 1 - number) } else { number }
+}
+
+pub fn Cloth.pattern_of(self, number: Int) -> Size {
+  require @has_strip(number)
+
+  (@original(number) - 1) % @plan.patterns.size
+}
+
+pub fn Cloth.color_of(self, role: Name) -> Color {
+  claim @colors.get(role) == some(result)
+
+  @colors.get(role) else panic("every role has a color")
+}
+
+pub data WarpStripe { color: Color, ends: Int }
+
+// From left to right.
+pub fn Cloth.warp_of(self, number: Int) -> List<WarpStripe> {
+  stripes = @plan.patterns[@pattern_of(number)].warp.map(stripe => {
+    WarpStripe { color: @color_of(stripe.role), ends: stripe.ends }
+  })
+
+  if @original(number) == number { stripes } else { stripes.reversed() }
+}
+
+pub data WeftBand { rows: Int, colors: List<Color> }
+
+// One unit of a figure, from its first row to its last.
+pub fn Cloth.bands_of(self, figure: Size) -> List<WeftBand> {
+  require figure < @plan.figures.size
+  claim shows_fixed_colors(result, @plan.figures[figure].motif)
+
+  used = @plan.figures[figure]
+  used.motif.bands.map(band => {
+    WeftBand { rows: band.rows, colors: band.weft.map(role => @color_of(used.role_for(role))) }
+  })
+}
+
+// Every pick whose color the motif fixes is woven in that color.
+spec fn shows_fixed_colors(woven: [WeftBand], motif: Motif) -> Bool {
+  woven.size == motif.bands.size and every i in 0..woven.size {
+    woven[i].colors.size == motif.bands[i].weft.size and every j in 0..woven[i].colors.size {
+      if motif.fixed_colors.get(motif.bands[i].weft[j]) is some(fixed) {
+        woven[i].colors[j] == fixed
+      }
+    }
+  }
+}
