@@ -86,6 +86,17 @@ fn Plan.heights(self) -> List<Int> { @courses().map(course => Int(@section_rows[
 
 pub fn Plan.rows(self) -> Int { @heights().sum() }
 
+// The rows that a strip has of each figure that it uses.
+pub fn Plan.rows_by_figure(self, pattern: Size) -> Map<Size, Int> {
+  var rows = Map<Size, Int>()
+  for section, pieces in @patterns[pattern].sections {
+    times = if section < @border_size { 2 } else { @repeats }
+    for piece in pieces { rows.get_or_insert(piece.figure, 0) += times * piece.rows }
+  }
+
+  rows
+}
+
 // Rows are numbered from 1.
 pub data Block { piece: Piece, first_row: Int }
 
