@@ -12,6 +12,7 @@ import server/saved_state
 import ./access { Role }
 import ./accounts
 import ./motif_routes
+import ./order_routes
 import ./state { database }
 import ./template_routes
 
@@ -19,6 +20,7 @@ fn add_routes(edit router: http.Router<Text>) {
   accounts.add_routes(edit router)
   motif_routes.add_routes(edit router)
   template_routes.add_routes(edit router)
+  order_routes.add_routes(edit router)
   router.health("/healthz", () => true)
 }
 

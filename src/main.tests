@@ -1,6 +1,7 @@
 // These tests run the real server on a simulated network, disk and clock.
 import json
-import server/scenarios { TestClient, anonymous, as_user, kill, start }
+import tasks
+import server/scenarios { Reply, TestClient, anonymous, as_user, kill, start }
 import ./samples
 
 fn with_server(scenario: fn()) {
@@ -123,5 +124,78 @@ test "the designer is told when an edit of a motif breaks a template" with scena
     expect edited.text_at("broken_templates.0.name") == "chequer"
     expect ama.get("/templates/chequer").text_at("problem").contains("section 1 of the body")
     expect ama.put("/motifs/ground", samples.ground).int_at("broken_templates.size") == 0
+  })
+}
+
+test "an order gets the cloth that was quoted, and can be canceled" with scenarios {
+  with_server(() => {
+    esi = hire(designer_with_chequer(), "esi", "sales")
+    quoted = esi.post("/quotes", samples.stole)
+    expect quoted.int_at("rows") == 1_800 and quoted.int_at("strips") == 4
+    expect quoted.json_at("colors") == `{"royal":"gold","ground":"indigo","stripe":"white"}`
+    expect quoted.json_at("yarn.1")
+      == `{"color":"indigo","warp_m":1824,"weft_m":792,"total_m":2616}`
+    expect esi.get("/orders").int_at("items.size") == 0
+
+    placed = esi.post("/orders", samples.stole)
+    expect placed.status() == 201 and placed.json_at("cloth") == quoted.body
+    id = placed.text_at("id")
+    newer = esi.post("/orders", samples.stole).text_at("id")
+    expect esi.post("/orders/{id}/cancel", "").status() == 204
+    listed = esi.get("/orders")
+    expect listed.text_at("items.0.id") == newer and listed.text_at("items.0.status") == "open"
+    expect listed.text_at("items.1.status") == "canceled"
+  })
+}
+
+test "an order that can't be woven is refused, and nothing is saved" with scenarios {
+  with_server(() => {
+    ama = designer_with_chequer()
+    for (sent, instead, code) in [
+      (`"indigo"`, `"indigo","royal":"yellow"`, "fixed_color"),
+      (`"ground"`, `"stripe"`, "missing_color"),
+      (`"ground"`, `"fringe"`, "unknown_role"),
+      ("chequer", "checker", "unknown_template"),
+      ("180", "20", "no_fit"),
+    ] {
+      refused = ama.post("/orders", samples.stole.replace(sent, instead))
+      expect refused.status() == 422 and refused.text_at("error") == code
+    }
+
+    expect ama.post("/quotes", samples.stole.replace("180", "20")).contains("is 32.0 cm")
+    expect ama.post("/orders", samples.stole.replace("180", "0")).status() == 400
+    _ = ama.put("/motifs/ground", samples.ground.replace("200", "79"))
+    expect ama.post("/orders", samples.stole).text_at("error") == "broken_template"
+    expect ama.get("/orders").int_at("items.size") == 0
+  })
+}
+
+test "a color that a motif comes to fix is fixed for the next order" with scenarios {
+  with_server(() => {
+    ama = designer_with_chequer()
+    fixing = samples.babadua.replace(`"royal": "gold"`, `"royal": "gold", "ground": "black"`)
+    expect ama.put("/motifs/babadua", fixing).status() == 200
+    expect ama.post("/orders", samples.stole).text_at("error") == "fixed_color"
+  })
+}
+
+fn order_once(client: TestClient, key: Int) -> Reply {
+  client.with_header("idempotency-key", "key-{key}").post("/orders", samples.stole)
+}
+
+// Each run has a different fault: a crash, a power loss, a full disk or a failed sync.
+test "whatever fails, an acknowledged order is kept and a retry doesn't place it twice"
+    with scenarios {
+  with_server(() => {
+    ama = designer_with_chequer()
+    replies = simulate(() => tasks.map_index(2, i => order_once(ama, i)))
+    for reply in replies {
+      if reply.end is :status(201) {
+        expect ama.get("/orders/{reply.text_at("id")}").json_at("cloth") == reply.json_at("cloth")
+      }
+    }
+
+    expect tasks.map_index(2, i => order_once(ama, i)).all(reply => reply.status() == 201)
+    expect ama.get("/orders").int_at("items.size") == 2
   })
 }

@@ -17,6 +17,7 @@ pub type Refusal =
   | fixed_color(field: Text)
   | missing_color(field: Text)
   | no_fit(nearest_cm: Cm)
+  | unknown_template
 
 pub fn Refusal.error(self) -> error.Error {
   match self {
@@ -67,6 +68,7 @@ pub fn Refusal.error(self) -> error.Error {
       "length_cm",
       "the nearest length that whole motifs fill is {nearest_cm} cm",
     )
+    :unknown_template => unprocessable("unknown_template", "template", "there is no such template")
   }
 }
 

@@ -68,3 +68,7 @@ pub const chequer = `
     "default_colors": {"stripe": "white"}
   }
   `
+
+// An order for four strips of the chequer.
+pub const stole =
+  `{"template":"chequer","length_cm":180,"width_cm":40,"colors":{"ground":"indigo"}}`

@@ -4,11 +4,13 @@ import server/store
 import ./access { Role }
 import ./design { Design }
 import ./motif { Motif }
+import ./order { Order }
 import ./template { Template }
 
 pub type State {
   pub motifs: store.Table<Text, Motif> = store.Table(),
   pub templates: store.Table<Text, Template, store.InMemory, TemplateIndexes> = store.Table(),
+  pub orders: store.Table<Text, Order> = store.Table(),
 }
 
 pub State is store.Tables
@@ -37,7 +39,7 @@ pub State is saved_state.Stored {
 
   fn rules(before: State, after: State, edit tx: Tx) {
     // A new table won't compile until it's listed here.
-    State { motifs, templates } = after
+    State { motifs, templates, orders } = after
 
     is_designer = tx.role >= Role.designer.rank
     by_designer = motifs.all_changes(before.motifs, (_, _, _) => is_designer)
@@ -54,5 +56,21 @@ pub State is saved_state.Stored {
         (name, _, row) => row is not none or not after.is_motif_used(name),
       )
     tx.guard_rule("a template's motifs exist", motifs_exist)
+
+    is_seller = tx.role >= Role.sales.rank
+    by_seller = orders.all_changes(before.orders, (_, _, _) => is_seller)
+    tx.guard_rule("a weaver can't change an order", by_seller)
+
+    is_unchanged = orders.all_changes(
+      before.orders,
+      (_, old_row, new_row) => match (old_row, new_row) {
+        (some(placed), some(now)) => now == placed or now == Order { ..placed, status: :canceled }
+        (some(_), none) => false
+        (none, _) => true
+      },
+    )
+
+    kept_order = tx.keeps_rule("an order can be canceled, but not changed or removed", is_unchanged)
+    proved require kept_order
   }
 }

@@ -1,12 +1,19 @@
 // These tests break each rule in `State.rules` on purpose. The routes never do, so nothing else
 // would notice if a rule were weakened or removed.
+import ./cloth { Cloth, SizeCm }
 import ./samples { plain, sequence, side_by_side }
 
 fn starting_state() -> State {
   var state = State {}
   for name in ["used", "spare"] { state.motifs.put(name, plain(1, 1, 9)) }
   state.templates.put("first", template_of("used"))
+  state.orders.put("placed", order_of(20))
   state
+}
+
+fn order_of(length_cm: SizeCm) -> Order {
+  cloth = Cloth(design.resolve(template_of("used"), _ => plain(1, 1, 9)), length_cm, 30, Map())
+  Order { template: "first", notes: "", length_cm, width_cm: 30, placed_at: Moment.epoch(), cloth }
 }
 
 fn template_of(body: Str) -> Template { side_by_side([sequence("", body)]) }
@@ -30,4 +37,24 @@ test "only a designer changes a design" {
 test "a template's motifs exist" {
   expect not is_allowed(:designer, state => state.motifs.remove("used"))
   expect not is_allowed(:designer, state => state.templates.put("first", template_of("missing")))
+}
+
+test "a weaver can't change an order" {
+  (role, order) = (each(Role.all), order_of(20))
+  expect is_allowed(role, state => state.orders.put("new", order)) == (role is not :weaver)
+}
+
+test "an order can be canceled, but not changed or removed" {
+  (placed, longer) = (order_of(20), order_of(21).cloth)
+  expect is_allowed(:sales, state => state.orders.put("placed", Order {
+    ..placed,
+    status: :canceled,
+  }))
+
+  expect not is_allowed(:designer, state => state.orders.put("placed", Order {
+    ..placed,
+    cloth: longer,
+  }))
+
+  expect not is_allowed(:designer, state => state.orders.remove("placed"))
 }

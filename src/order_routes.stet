@@ -1,0 +1,98 @@
+// The routes by which sales staff order cloths.
+import error
+import json { Json }
+import server/http { Request, Response }
+import server/verbs { Verbs }
+import ./access { Seller }
+import ./cloth { Cloth, SizeCm }
+import ./names { Name, Note }
+import ./order { ClothView, Order, Status }
+import ./paging { Listing, Wanted }
+import ./palette { Colors, Palette }
+import ./refusal { Refusal }
+import ./state { database, State }
+
+pub fn add_routes(edit router: http.Router<Text>) {
+  router.read("POST /quotes", quote)
+  router.write("POST /orders", place)
+  router.read("GET /orders", list)
+  router.read("GET /orders/:id", show)
+  router.write("POST /orders/:id/cancel", cancel)
+}
+
+data NewOrder is Json {
+  template: Name,
+  length_cm: SizeCm,
+  width_cm: SizeCm,
+  colors: Colors = Map(),
+  notes: Note = "",
+}
+
+data OrderView is Json {
+  id: Text,
+  template: Text,
+  status: Status,
+  placed_at: Moment,
+  notes: Text,
+  ordered: OrderedSize,
+  cloth: ClothView? = none,  // A list leaves this out.
+}
+
+data OrderedSize { length_cm: Int, width_cm: Int }
+
+fn summary(id: Str, order: Order) -> OrderView {
+  Order { template, status, placed_at, notes, length_cm, width_cm, .. } = order
+  OrderView { id, template, status, placed_at, notes, ordered: OrderedSize { length_cm, width_cm } }
+}
+
+fn view(id: Str, order: Order) -> OrderView {
+  OrderView { ..summary(id, order), cloth: ClothView.of(order.cloth) }
+}
+
+fn cloth_for(state: State, new: NewOrder) -> Cloth {
+  template = state.templates.get(new.template) else fail Refusal.unknown_template.error()
+  design = state.design_of(template) catch _ { fail broken_template() }
+  _ = Palette.of(design) catch _ { fail broken_template() }
+  Cloth(design, new.length_cm, new.width_cm, new.colors) catch e { fail e.error() }
+}
+
+// The template was sound when it was saved, and nothing in the order is at fault.
+fn broken_template() -> error.Error {
+  error.conflict("an edit of a motif has broken the template", code: "broken_template")
+}
+
+fn quote(_: Seller, request: Request, new: NewOrder) -> ClothView {
+  database.read(request, state => ClothView.of(cloth_for(state, new)))
+}
+
+// The cloth is fitted inside the change, so that no edit of the design can come in between.
+fn place(seller: Seller, request: Request, new: NewOrder) -> Response {
+  database.write(request, seller.caller, (state, tx) => {
+    NewOrder { template, notes, length_cm, width_cm, .. } = new
+    cloth = cloth_for(state, new)
+    order = Order { template, notes, length_cm, width_cm, placed_at: tx.now, cloth }
+    id = tx.new_id()
+    state.orders.insert(id, order)
+    http.json_of(201, view(id, order))
+  })
+}
+
+fn list(_: Seller, request: Request, wanted: Wanted) -> Listing<OrderView> {
+  database.read(request, state => {
+    newest_first = state.orders.all().reversed()
+    page = newest_first.page(wanted.from, wanted.limit, (id, order) => summary(id, order))
+    Listing { items: page.items, next: page.next }
+  })
+}
+
+fn show(_: Seller, request: Request, id: Str) -> OrderView {
+  database.read(request, state => view(id, error.found(state.orders.get(id))))
+}
+
+fn cancel(seller: Seller, request: Request, id: Str) -> Response {
+  database.write(request, seller.caller, (state, _) => {
+    is_found = state.orders.update(id, order => { order.status = :canceled })
+    if not is_found { fail error.not_found() }
+    http.empty(204)
+  })
+}
