@@ -15,12 +15,14 @@ import ./motif_routes
 import ./order_routes
 import ./state { database }
 import ./template_routes
+import ./weaving_routes
 
 fn add_routes(edit router: http.Router<Text>) {
   accounts.add_routes(edit router)
   motif_routes.add_routes(edit router)
   template_routes.add_routes(edit router)
   order_routes.add_routes(edit router)
+  weaving_routes.add_routes(edit router)
   router.health("/healthz", () => true)
 }
 

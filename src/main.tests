@@ -199,3 +199,26 @@ test "whatever fails, an acknowledged order is kept and a retry doesn't place it
     expect ama.get("/orders").int_at("items.size") == 2
   })
 }
+
+test "a strip's instructions outlast its design, and a crash" with scenarios {
+  with_server(() => {
+    ama = designer_with_chequer()
+    id = ama.post("/orders", samples.stole).text_at("id")
+    second = ama.get("/orders/{id}/strips/2")
+    expect second.text_at("blocks.1.motif") == "babadua"
+    expect second.json_at("blocks.1.bands")
+      == `[{"rows":6,"colors":["indigo"]},{"rows":2,"colors":["indigo","gold"]}]`
+    expect second.text_at("meanings.babadua").contains("strength")
+    expect ama.get("/orders/{id}/strips/1").text_at("blocks.1.motif") == "ground"
+    for number in [0, 5] {
+      expect ama.get("/orders/{id}/strips/{number}").status() == 404
+    }
+
+    expect ama.put("/motifs/babadua", samples.babadua.replace("gold", "green")).status() == 200
+    expect ama.delete("/templates/chequer").status() == 204
+    expect ama.delete("/motifs/ground").status() == 204
+    kill()
+    start([])
+    expect ama.get("/orders/{id}/strips/2").body == second.body
+  })
+}
