@@ -20,3 +20,8 @@ pub type Designer = http.Staff<Text>
 
 // Sales staff, or a designer.
 pub type Seller = verbs.HasRole<Text, 1>
+
+// `weaver` is whoever has the strips, if anyone does.
+pub fn may_see_work_of(rank: Int, caller_id: Str, weaver: Str?) -> Bool {
+  rank >= Role.sales.rank or weaver == some(caller_id)
+}

@@ -85,10 +85,12 @@ fn reset_password(caller: Designer, request: Request, name: Str, new: NewPasswor
   })
 }
 
+// Their strips are left with no weaver.
 fn remove(caller: Designer, request: Request, name: Str) -> Response {
-  database.write(request, caller, (_, tx) => {
+  database.write(request, caller, (state, tx) => {
     id = named(tx.members, name).id
     members.remove_account(edit tx, id, members.as_staff(caller), database)
+    _ = state.assignments.remove_range(:under(id))
     http.empty(204)
   })
 }

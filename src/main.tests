@@ -222,3 +222,72 @@ test "a strip's instructions outlast its design, and a crash" with scenarios {
     expect ama.get("/orders/{id}/strips/2").body == second.body
   })
 }
+
+fn give(seller: TestClient, id: Str, name: Str, strips: List<Int>) -> Reply {
+  seller.put("/orders/{id}/weavers/{name}", json.object().put("strips", strips).finish())
+}
+
+test "each weaver gets their own strips and yarn, and nobody else's" with scenarios {
+  with_server(() => {
+    ama = designer_with_chequer()
+    (esi, kofi, yaw) =
+      (hire(ama, "esi", "sales"), hire(ama, "kofi", "weaver"), hire(ama, "yaw", "weaver"))
+    placed = esi.post("/orders", samples.stole)
+    id = placed.text_at("id")
+    expect give(kofi, id, "kofi", [1]).status() == 403
+    expect give(esi, id, "kofi", [4, 1, 3, 1]).json_at("strips") == "[1,3,4]"
+    expect esi.get("/orders/{id}/weavers").body
+      == `{"weavers":[{"name":"kofi","strips":[1,3,4]}],"unassigned":[2]}`
+    expect yaw.get("/orders/{id}/strips/2").status() == 404
+    expect give(esi, id, "yaw", [2]).status() == 200
+
+    (kofis, yaws) = (kofi.get("/orders/{id}/weavers/kofi"), yaw.get("/work"))
+    for color in 0..3 {
+      expect kofis.int_at("yarn.{color}.total_m") + yaws.int_at("items.0.yarn.{color}.total_m")
+        == placed.int_at("cloth.yarn.{color}.total_m")
+    }
+
+    expect yaws.int_at("items.size") == 1
+    expect yaw.get("/orders/{id}/strips/2").json_at("yarn") == yaws.json_at("items.0.yarn")
+    expect esi.get("/orders/{id}/weavers/kofi").body == kofis.body
+    expect yaw.get("/orders/{id}/strips/1").status() == 404
+    expect yaw.get("/orders/{id}/weavers/kofi").status() == 404
+    expect yaw.get("/orders/{id}").status() == 403
+  })
+}
+
+test "a strip is free again once it's taken back, or its weaver leaves" with scenarios {
+  with_server(() => {
+    ama = designer_with_chequer()
+    (kofi, yaw) = (hire(ama, "kofi", "weaver"), hire(ama, "yaw", "weaver"))
+    id = ama.post("/orders", samples.stole).text_at("id")
+    expect give(ama, id, "kofi", [5]).text_at("error") == "unknown_strip"
+    expect give(ama, id, "nobody", [1]).status() == 404
+    expect give(ama, id, "kofi", [1, 2]).status() == 200
+    expect give(ama, id, "yaw", [2]).text_at("error") == "strip_taken"
+    expect give(ama, id, "kofi", [1]).status() == 200 and give(ama, id, "yaw", [2]).status() == 200
+    expect kofi.get("/orders/{id}/strips/2").status() == 404
+
+    expect ama.delete("/people/kofi").status() == 204
+    expect give(ama, id, "yaw", [1, 2]).status() == 200
+
+    expect ama.post("/orders/{id}/cancel", "").status() == 204
+    expect yaw.get("/work").text_at("items.0.status") == "canceled"
+    expect yaw.get("/orders/{id}/strips/1").text_at("status") == "canceled"
+    expect give(ama, id, "yaw", [3]).text_at("error") == "canceled"
+    expect give(ama, id, "yaw", []).status() == 200 and yaw.get("/work").int_at("items.size") == 0
+  })
+}
+
+test "when one strip is given to two weavers at once, only one gets it" with scenarios {
+  with_server(() => {
+    ama = designer_with_chequer()
+    names = ["kofi", "yaw"]
+    for name in names { _ = hire(ama, name, "weaver") }
+    id = ama.post("/orders", samples.stole).text_at("id")
+    statuses =
+      simulate(only: [], () => tasks.map_index(2, i => give(ama, id, names[i], [1]).status()))
+    expect statuses.sorted() == [200, 409]
+    expect ama.get("/orders/{id}/weavers").int_at("weavers.size") == 1
+  })
+}

@@ -18,6 +18,7 @@ pub type Refusal =
   | missing_color(field: Text)
   | no_fit(nearest_cm: Cm)
   | unknown_template
+  | unknown_strip(count: Int)
 
 pub fn Refusal.error(self) -> error.Error {
   match self {
@@ -69,6 +70,8 @@ pub fn Refusal.error(self) -> error.Error {
       "the nearest length that whole motifs fill is {nearest_cm} cm",
     )
     :unknown_template => unprocessable("unknown_template", "template", "there is no such template")
+    :unknown_strip(count) =>
+      unprocessable("unknown_strip", "strips", "the strips are numbered from 1 to {count}")
   }
 }
 

@@ -11,6 +11,10 @@ pub type State {
   pub motifs: store.Table<Text, Motif> = store.Table(),
   pub templates: store.Table<Text, Template, store.InMemory, TemplateIndexes> = store.Table(),
   pub orders: store.Table<Text, Order> = store.Table(),
+
+  // The numbers of the strips that a weaver has, by the weaver's id and the order's.
+  pub assignments: store.Table<(Text, Text), List<Int>, store.InMemory, AssignmentIndexes> =
+    store.Table(),
 }
 
 pub State is store.Tables
@@ -20,6 +24,16 @@ pub data TemplateIndexes { motif: store.Index<Text> }
 pub TemplateIndexes is store.Indexes<Text, Template> {
   fn add_keys(edit self, _name: Text, template: Template) {
     for name in template.motif_names() { @motif.add(name) }
+  }
+}
+
+pub data AssignmentIndexes { order: store.Index<Text>, strip: store.Index<(Text, Int)> }
+
+pub AssignmentIndexes is store.Indexes<(Text, Text), List<Int>> {
+  fn add_keys(edit self, key: (Text, Text), strips: List<Int>) {
+    (_, order_id) = key
+    @order.add(order_id)
+    for number in strips { @strip.add_unique((order_id, number)) }  // No strip has two weavers.
   }
 }
 
@@ -34,12 +48,22 @@ pub fn State.is_motif_used(self, name: Str) -> Bool {
   @templates.count_by(it => it.motif, name) > 0
 }
 
+pub fn State.assigned_order(self, id: Str) -> Order {
+  @orders.get(id) else panic("an order that has weavers exists")
+}
+
+// The id of the member who has this strip.
+pub fn State.weaver_of(self, order_id: Str, number: Int) -> Text? {
+  ((weaver, _), _) = try @assignments.find(it => it.strip, (order_id, number))
+  weaver
+}
+
 pub State is saved_state.Stored {
   keeps_members = true
 
   fn rules(before: State, after: State, edit tx: Tx) {
     // A new table won't compile until it's listed here.
-    State { motifs, templates, orders } = after
+    State { motifs, templates, orders, assignments } = after
 
     is_designer = tx.role >= Role.designer.rank
     by_designer = motifs.all_changes(before.motifs, (_, _, _) => is_designer)
@@ -59,7 +83,8 @@ pub State is saved_state.Stored {
 
     is_seller = tx.role >= Role.sales.rank
     by_seller = orders.all_changes(before.orders, (_, _, _) => is_seller)
-    tx.guard_rule("a weaver can't change an order", by_seller)
+      and assignments.all_changes(before.assignments, (_, _, _) => is_seller)
+    tx.guard_rule("a weaver can't change an order, or who weaves it", by_seller)
 
     is_unchanged = orders.all_changes(
       before.orders,
@@ -72,5 +97,12 @@ pub State is saved_state.Stored {
 
     kept_order = tx.keeps_rule("an order can be canceled, but not changed or removed", is_unchanged)
     proved require kept_order
+
+    strips_exist = assignments.all_changes(before.assignments, ((_, id), _, strips) => {
+      numbers = strips else return true
+      orders.get(id) is some(placed) and numbers.all(number => placed.cloth.has_strip(number))
+    })
+
+    tx.guard_rule("a weaver's strips are in their order", strips_exist)
   }
 }

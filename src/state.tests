@@ -39,9 +39,11 @@ test "a template's motifs exist" {
   expect not is_allowed(:designer, state => state.templates.put("first", template_of("missing")))
 }
 
-test "a weaver can't change an order" {
+test "a weaver can't change an order, or who weaves it" {
   (role, order) = (each(Role.all), order_of(20))
   expect is_allowed(role, state => state.orders.put("new", order)) == (role is not :weaver)
+  expect is_allowed(role, state => state.assignments.put(("someone", "placed"), [1]))
+    == (role is not :weaver)
 }
 
 test "an order can be canceled, but not changed or removed" {
@@ -57,4 +59,10 @@ test "an order can be canceled, but not changed or removed" {
   }))
 
   expect not is_allowed(:designer, state => state.orders.remove("placed"))
+}
+
+test "a weaver's strips are in their order" {
+  expect is_allowed(:sales, state => state.assignments.put(("kofi", "placed"), [1, 3]))
+  expect not is_allowed(:sales, state => state.assignments.put(("kofi", "placed"), [1, 4]))
+  expect not is_allowed(:sales, state => state.assignments.put(("kofi", "missing"), [1]))
 }
