@@ -1,6 +1,8 @@
 // These tests run the real server on a simulated network, disk and clock.
 import json
 import tasks
+import server/access_test { Customer }
+import server/request_search
 import server/scenarios { Reply, TestClient, anonymous, as_user, kill, start }
 import ./samples
 
@@ -290,4 +292,70 @@ test "when one strip is given to two weavers at once, only one gets it" with sce
     expect statuses.sorted() == [200, 409]
     expect ama.get("/orders/{id}/weavers").int_at("weavers.size") == 1
   })
+}
+
+test "an order that races an edit gets all of the old motif, or all of the new" with scenarios {
+  with_server(() => {
+    ama = designer_with_chequer()
+    before = ama.post("/quotes", samples.stole).body
+    edited = samples.babadua.replace("gold", "green").replace("160", "96")
+    replies = simulate(only: [], () => tasks.map_index(2, i => {
+      if i == 0 { ama.post("/orders", samples.stole) } else { ama.put("/motifs/babadua", edited) }
+    }))
+
+    after = ama.post("/quotes", samples.stole).body
+    expect after != before and [before, after].has(replies[0].json_at("cloth"))
+  })
+}
+
+// To the next two tests, a customer is a weaver with an order of their own.
+fn set_up_weaver(name: Str) -> Customer {
+  ama = designer_with_chequer()
+  (weaver, sales) = (hire(ama, name, "weaver"), hire(ama, "sales-{name}", "sales"))
+  two_fixed = samples.babadua.replace(`"gold"`, `"gold", "ground": "black"`)
+  expect ama.put("/motifs/black-babadua", two_fixed).status() < 300
+  expect ama.put("/templates/festival", samples.festival).status() < 300
+
+  // A color has the weaver's name in it, so that a leak of their instructions is recognized.
+  order = samples.stole
+    .replace("chequer", "festival")
+    .replace(`"indigo"`, `"NAME blue","accent":"red"`)
+    .replace("NAME", name)
+  expect sales.post("/quotes", order).status() == 200
+  id = sales.post("/orders", order).text_at("id")
+  expect give(sales, id, name, [1, 2]).status() == 200
+  expect weaver.get("/orders/{id}/strips/1").status() == 200
+  expect weaver.get("/orders/{id}/weavers/{name}").status() == 200
+  spare = log_in(name)
+  Customer {
+    people: [weaver],
+    staff: [ama, sales],
+    staff_only: [
+      "/people/*",
+      "/motifs/*",
+      "/templates/*",
+      "/quotes",
+      "/orders",
+      "/orders/:id",
+      "/orders/:id/cancel",
+      "/orders/:id/weavers",
+      "PUT /orders/:id/weavers/:name",
+    ],
+    refused: [
+      (sales, "POST PUT DELETE /people/*"),
+      (sales, "PUT DELETE /motifs/*"),
+      (sales, "PUT DELETE /templates/*"),
+    ],
+    leavers: [(spare, spare.new_request("POST", "/logout", ""))],
+  }
+}
+
+test "each route keeps weavers apart, and refuses the wrong roles" with scenarios {
+  set_time_limit(5m)
+  access_test.run(with_server, set_up_weaver)
+}
+
+// This fails if a request breaks a rule in state.stet, causes a panic or gets a 500.
+test "no sequence of requests breaks a rule" (seed: request_search.Seed) with scenarios {
+  request_search.run(with_server, seed, set_up_weaver)
 }

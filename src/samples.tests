@@ -72,3 +72,29 @@ pub const chequer = `
 // An order for four strips of the chequer.
 pub const stole =
   `{"template":"chequer","length_cm":180,"width_cm":40,"colors":{"ground":"indigo"}}`
+
+// This has every field that a template can.
+pub const festival = `
+  {
+    "notes": "For festivals.",
+    "loom": {"strip_width_mm": 90, "rows_per_cm": 8, "warp_waste_cm": 40, "allowance_percent": 12},
+    "tolerance_cm": 3,
+    "sequences": {
+      "edge": {
+        "warp": [{"role": "stripe", "ends": 20}, {"role": "ground", "ends": 160}],
+        "body": [{"blocks": [{"motif": "ground"}]}]
+      },
+      "main": {
+        "warp": [{"role": "ground", "ends": 180}],
+        "body": [
+          {"blocks": [{"motif": "babadua", "mirrored": true}, {"motif": "ground"}], "repeat": 2},
+          {"blocks": [{"motif": "babadua", "roles": {"ground": "accent", "royal": "crown"}}]}
+        ]
+      }
+    },
+    "strips": [{"sequence": "edge"}, {"sequence": "main", "offset": 1, "mirrored": true}],
+    "symmetric": true,
+    "fixed_colors": {"stripe": "black", "royal": "gold"},
+    "default_colors": {"ground": "blue", "accent": "red"}
+  }
+  `
