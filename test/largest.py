@@ -1,0 +1,134 @@
+#!/usr/bin/env python3
+"""Sends the built server the hardest designs and the largest cloths that its limits allow, checks
+what weavers are told, and kills it to see that an order is really on the disk."""
+import json
+import os
+import subprocess
+import time
+import urllib.error
+import urllib.parse
+import urllib.request
+
+LOGIN = {"name": "ama", "password": "a long password"}
+token = None
+
+
+def start():
+    env = dict(os.environ, DESIGNER_NAME=LOGIN["name"], DESIGNER_PASSWORD=LOGIN["password"])
+    log = open("server.log", "a")
+    server = subprocess.Popen([os.environ["PROGRAM"]], env=env, stdout=subprocess.PIPE, stderr=log)
+    assert server.stdout.readline(), "the server didn't start"
+    return server
+
+
+def call(method, path, body=None):
+    data = None if body is None else json.dumps(body, separators=(",", ":")).encode()
+    request = urllib.request.Request(os.environ["URL"] + path, data, method=method)
+    request.add_header("content-type", "application/json")
+    if token:
+        request.add_header("authorization", "Bearer " + token)
+    began = time.monotonic()
+    try:
+        reply = urllib.request.urlopen(request, timeout=60).read()
+    except urllib.error.HTTPError as error:
+        raise SystemExit(f"{method} {path}: {error.code} {error.read()}")
+    if (took := time.monotonic() - began) > 0.05:
+        print(f"{method} {path}: {took:.2f} s, {len(reply):,} bytes")
+    return json.loads(reply)
+
+
+def motif(name, unit, least, most, weft=("ground",)):
+    body = {"bands": [{"rows": unit, "weft": weft}], "min_rows": least, "max_rows": most}
+    call("PUT", "/motifs/" + name, body)
+
+
+def section(*motifs, repeat=1):
+    return {"blocks": [{"motif": name} for name in motifs], "repeat": repeat}
+
+
+def order_largest(name, border, body, colors):
+    """Orders 500 strips of about 60,000 rows, and returns the path of one's instructions."""
+    print(name)
+    warp = [{"role": next(iter(colors)), "ends": 10_000}] * 200
+    call("PUT", "/templates/" + name, {
+        "loom": {"strip_width_mm": 20, "rows_per_cm": 60, "allowance_percent": 100},
+        "tolerance_cm": 100,
+        "sequences": {"main": {"warp": warp, "border": border, "body": body}},
+        "strips": [{"sequence": "main", "offset": i, "mirrored": i % 2 == 1} for i in range(32)],
+    })
+    wanted = {"template": name, "length_cm": 1000, "width_cm": 1000, "colors": colors}
+    order = call("POST", "/orders", wanted)
+    cloth, path = order["cloth"], "/orders/" + order["id"]
+    assert cloth == call("POST", "/quotes", wanted) == call("GET", path)["cloth"]
+    assert cloth["strips"] == 500 and abs(cloth["rows"] - 60_000) <= 6_000
+    worksheet = call("PUT", path + "/weavers/ama", {"strips": list(range(1, 501))})
+    assert worksheet["yarn"] == cloth["yarn"]
+
+    seams = []
+    for number in [1, 500]:
+        blocks, rows = call("GET", f"{path}/strips/{number}")["blocks"], 0
+        for block in blocks:
+            assert block["first_row"] == rows + 1
+            rows += block["times"] * sum(band["rows"] for band in block["bands"])
+        assert rows == cloth["rows"]
+        seams.append([block["first_row"] for block in blocks if block["lines_up"]])
+    assert seams[0] == seams[1]
+    return path + "/strips/2"
+
+
+def longest_name(letter):
+    return letter + "\U0001f9f5" * 59
+
+
+def order_the_hardest():
+    ground = {"ground": "indigo"}
+
+    # The most blocks, each with the most lengths to choose from.
+    motif("free", 1, 1, 2000)
+    free = [section(*["free"] * 8, repeat=64)]
+    order_largest("most-choice", free, free, ground)
+
+    # An edit of a motif checks every template that uses it.
+    hard = call("GET", "/templates/most-choice")["template"]
+    for i in range(8):
+        call("PUT", f"/templates/copy-{i}", hard)
+    motif("free", 1, 2, 2000)
+
+    # Lengths with no even spacing, which are the slowest to add up.
+    motif("thirds", 3, 3, 2000)
+    motif("short", 1, 1, 2)
+    motif("one", 1, 1, 1)
+    uneven = [section("thirds", "short", *["one"] * 6, repeat=64)]
+    order_largest("uneven", uneven, uneven, ground)
+
+    # The most motifs, each with the most bands and roles.
+    roles = [f"role {i}" for i in range(256)]
+    for i in range(200):
+        bands = [{"rows": 1, "weft": roles[j:j + 4]} for j in range(0, 256, 4)]
+        call("PUT", f"/motifs/m{i}",
+             {"meaning": "x" * 4000, "bands": bands, "min_rows": 64, "max_rows": 2000})
+    many = [section(*[f"m{(8 * i + j) % 200}" for j in range(8)]) for i in range(64)]
+    order_largest("most-motifs", [], many, {role: "color of " + role for role in roles})
+
+    # The longest instructions: a block for each row, with the longest names.
+    weft, name = list("abcd"), longest_name("m")
+    motif(urllib.parse.quote(name), 1, 1, 1, weft)
+    return order_largest("most-blocks", [], [section(name)], {r: longest_name(r) for r in weft})
+
+
+server = start()
+try:
+    token = call("POST", "/login", LOGIN)["token"]
+    strip = order_the_hardest()
+    for listing in ["/motifs", "/templates", "/orders", "/work"]:
+        call("GET", listing + "?limit=200")
+
+    told = call("GET", strip)
+    server.kill()
+    server.wait()
+    server = start()
+    assert call("GET", strip) == told
+    server.terminate()
+    assert server.wait(20) == 0
+finally:
+    server.kill()
