@@ -24,3 +24,27 @@ SPEC.md is a short brief. These are the guesses that matter most, for the owner 
 6. A weaver is never told to fetch less yarn than the strips take.
 7. Only a designer changes a design. A weaver sees only their own strips, and no strip has two
    weavers.
+
+## Other rules
+- Of two lengths that are as near to the order, the cloth gets the longer, and likewise the wider.
+  Of the ways to fill that length, it gets the one whose border and body are nearest the middle of
+  their limits. The body is woven at least once.
+- A refusal for `no_fit` says the nearest length that does fit.
+- All of a template's borders need the same number of sections. Its bodies may differ, and a repeat
+  lasts until they all end together. An offset wraps around, and doesn't move the border.
+- A cloth is fitted for all of its template's strips, even if it's too narrow to use them all.
+- A role has one color throughout a template, so a motif that fixes it fixes it for the other
+  motifs and the warp too. A fixed color overrides a default, and two fixed colors for one role are
+  refused. So is an order that asks for another color there, and a color for an unknown role.
+- A template is refused if no strip uses one of its sequences.
+- A template uses its motifs as they are now. An edit of a motif is saved even if it breaks
+  templates. Its reply lists those, each shows its `problem`, and orders for it get 409 until it's
+  mended. A motif that a template uses can't be deleted.
+- Yarn is rounded up to whole meters for each strip, color and direction, and totals add those up.
+- A canceled order stays readable and says that it's canceled, but its strips can't be given out.
+- Any member can be given strips. Removing someone frees theirs. Weavers don't see an order's notes.
+- A designer can't remove a designer, or reset their password. A member's name can't have an @.
+- Other names have 1 to 60 characters and no slash, and case matters. Colors are in lower case.
+- A cloth can be ordered up to 1,000 cm each way. A block or a section has up to 2,000 rows, a
+  section 8 blocks, and a border or a repeat 64 sections. A template has up to 32 strips and 200
+  motifs, a motif 64 bands, and a band 4 roles. A request has up to 64 KiB.
