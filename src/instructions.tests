@@ -1,6 +1,6 @@
-// These tests weave the instructions row by row, as a weaver would, and look at the cloth that
-// comes out. They know nothing of how it was planned.
-import ./cloth { Cloth, SizeCm }
+// These tests weave the instructions row by row, as a weaver would, and compare the cloth that
+// comes out with a plain reading of its template. They know nothing of how it was planned.
+import ./cloth { Cloth, Cm, SizeCm }
 import ./design
 import ./motif { Band, Motif }
 import ./names { Color, Name }
@@ -25,26 +25,73 @@ fn motif_named(name: Str) -> Motif {
   }
 }
 
-type Blocks = List<(MotifName, Bool)> where 1 <= it.size <= 3
-type Body = List<Blocks> where 1 <= it.size <= 3
-data Sketch { border: Blocks, body: Body, offset: u8, mirrored: Bool }
-type Sketches = List<Sketch> where 1 <= it.size <= 3
-
-fn section(blocks: Blocks) -> Section {
-  Section { blocks: blocks.map(((name, mirrored)) => Placement { motif: name.name, mirrored }) }
+// The order chooses the ground and the figure. The template fixes the edge, and has a default for
+// the accent. The royal motif fixes the crown, which is also called "halo" where it's renamed.
+table Role | color: Str {
+  ground   | "blue"
+  figure   | "red"
+  edge     | "black"
+  accent   | "white"
 }
 
-fn template_from(sketches: Sketches, symmetric: Bool) -> Template {
-  warp = [Stripe { role: "ground", ends: 90 }, Stripe { role: "figure", ends: 10 }]
+fn dyed(role: Str) -> Text { Role.from_name(role)?.color else "gold" }
+
+data BlockSketch { motif: MotifName, mirrored: Bool, ground: Role, renames_others: Bool }
+data SectionSketch { blocks: UpToThree<BlockSketch>, is_doubled: Bool }
+
+data SequenceSketch {
+  warp: UpToThree<(Role, u8)>,
+  border: [SectionSketch; 2],
+  body: UpToThree<SectionSketch>,
+  strips: UpToThree<(u8, Bool)>,  // each one's offset, and whether it's mirrored
+}
+
+type UpToThree<T> = List<T> where 1 <= it.size <= 3
+type BorderSize = Int where 0 <= it <= 3
+type StripCount = Int where 1 <= it <= 10
+data Sketch { sequences: UpToThree<SequenceSketch>, border_size: BorderSize, symmetric: Bool }
+
+fn BlockSketch.placement(self) -> Placement {
+  var roles = Map<Name, Name>()
+  if @ground is not :ground { roles["ground"] = @ground.name }
+  if @renames_others {
+    match @motif {
+      :filler => {}
+      :pair | :triple => roles["figure"] = "ground"
+      :royal => roles["crown"] = "halo"
+    }
+  }
+
+  Placement { motif: @motif.name, mirrored: @mirrored, roles }
+}
+
+fn SectionSketch.section(self, repeat: Int) -> Section {
+  Section { blocks: @blocks.map(block => block.placement()), repeat }
+}
+
+// Every border has `size` sections, once its repeats are written out.
+fn SequenceSketch.border_of(self, size: BorderSize) -> List<Section> {
+  if size == 0 { return [] }
+  [outer, inner] = @border
+  if size == 1 or outer.is_doubled { return [outer.section(size)] }
+  [outer.section(1), inner.section(size - 1)]
+}
+
+fn Sketch.template(self) -> Template {
   var sequences = Map<Name, Sequence>(), strips = List<Strip>()
-  for i, sketch in sketches {
+  for i, sketch in @sequences {
+    // A template can only give a color to a role that it uses.
+    every_role = Role.all.map(role => Stripe { role: role.name, ends: 10 })
     sequences["s{i}"] = Sequence {
-      warp,
-      border: [section(sketch.border)],
-      body: sketch.body.map(section),
+      warp: sketch.warp.map(((role, ends)) => Stripe { role: role.name, ends: Int(ends) + 1 })
+        + if i == 0 { every_role } else { [] },
+      border: sketch.border_of(@border_size),
+      body: sketch.body.map(part => part.section(if part.is_doubled { 2 } else { 1 })),
     }
 
-    strips.push(Strip { sequence: "s{i}", offset: sketch.offset, mirrored: sketch.mirrored })
+    for (offset, mirrored) in sketch.strips {
+      strips.push(Strip { sequence: "s{i}", offset, mirrored })
+    }
   }
 
   Template {
@@ -52,77 +99,175 @@ fn template_from(sketches: Sketches, symmetric: Bool) -> Template {
     tolerance_cm: 100,
     sequences,
     strips,
-    symmetric,
+    symmetric: @symmetric,
+    fixed_colors: Map.of_pairs([("edge", "black")]),
+    default_colors: Map.of_pairs([("accent", "white"), ("edge", "gray"), ("ground", "gray")]),
   }
 }
 
-// The colors of each row of a strip. It also checks each block against its motif.
-fn woven(told: Instructions) -> List<Text> {
-  var rows = List<Text>()
-  for block in told.blocks {
+fn written_out(sections: [Section]) -> List<List<Placement>> {
+  sections.flat_map(section => List.filled(section.repeat, section.blocks.map(block => copy block)))
+}
+
+fn backward(sections: [List<Placement>]) -> List<List<Placement>> {
+  sections.reversed().map(blocks => {
+    blocks.reversed().map(block => Placement { ..block, mirrored: not block.mirrored })
+  })
+}
+
+// The sections of one of the template's strips, if `count` of them lie between its borders.
+fn sections_of(template: Template, strip: Strip, count: Int) -> List<List<Placement>> {
+  sequence = template.sequences[strip.sequence]
+  border = written_out(sequence.border)
+  body = if strip.mirrored {
+    backward(written_out(sequence.body))
+  } else {
+    written_out(sequence.body)
+  }
+
+  expect count > 0 and count % body.size == 0
+  border + List.filled_by(count, i => body[(strip.offset + i) % body.size]) + backward(border)
+}
+
+// The fewest sections in which all the bodies end together.
+fn repeat_size(template: Template) -> Int {
+  sizes = template.sequences.values().map(sequence => written_out(sequence.body).size)
+  var count = 1
+  while sizes.any(size => count % size != 0) { count += 1 }
+  count
+}
+
+fn lengths_of(blocks: [Placement]) -> Set<Int> {
+  var totals = Set<Int>.of([0])
+  for block in blocks {
     motif = motif_named(block.motif)
-    unit = motif.bands.flat_map(band => List.filled(band.rows, dyed(band.weft)))
-    expect block.first_row == rows.size + 1
-    for _ in 0..block.times {
-      unit_woven = block.bands.flat_map(band => List.filled(band.rows, band.colors.join("+")))
-      expect unit_woven == if block.mirrored { unit.reversed() } else { unit }
-      rows += unit_woven
+    var longer = Set<Int>()
+    for rows in motif.min_rows..=motif.max_rows {
+      if rows % motif.bands.sum(band => Int(band.rows)) != 0 { continue }
+      for total in totals { longer.add(total + rows) }
     }
 
-    expect block.last_row == rows.size
-    expect motif.min_rows <= block.times * unit.size <= motif.max_rows
+    totals = longer
+  }
+
+  totals
+}
+
+fn can_line_up(template: Template) -> Bool {
+  count = repeat_size(template)
+  strips = template.strips.map(strip => sections_of(template, strip, count))
+  var known = Map<List<Name>, Set<Int>>()
+  for k in 0..strips[0].size {
+    lengths = strips.map(sections => {
+      copy known.get_or_insert_by(
+        sections[k].map(block => block.motif),
+        () => lengths_of(sections[k]),
+      )
+    })
+
+    if not lengths[0].any(rows => lengths.all(others => others.has(rows))) { return false }
+  }
+
+  true
+}
+
+// Weaves a strip, and checks each block against its place in the template. Returns the colors of
+// each row's picks.
+fn woven(told: Instructions, sections: [List<Placement>]) -> List<List<Text>> {
+  placements = sections.flat_map(blocks => copy blocks)
+  expect told.blocks.map(step => (step.motif, step.mirrored))
+    == placements.map(block => (Text(block.motif), block.mirrored))
+  expect told.blocks.map(step => step.lines_up)
+    == sections.flat_map(blocks => List.filled_by(blocks.size, i => i == 0))
+
+  var rows = List<List<Text>>()
+  for i, step in told.blocks {
+    motif = motif_named(step.motif)
+    unit = motif.bands.flat_map(band => {
+      List.filled(band.rows, band.weft.map(role => dyed(placements[i].roles.get(role) else role)))
+    })
+
+    unit_woven =
+      step.bands.flat_map(band => List.filled(band.rows, band.colors.map(color => Text(color))))
+    expect unit_woven == if step.mirrored { unit.reversed() } else { unit }
+    expect step.first_row == rows.size + 1
+    for _ in 0..step.times { rows += unit_woven }
+    expect step.last_row == rows.size
+    expect motif.min_rows <= step.times * unit.size <= motif.max_rows
   }
 
   rows
-}
-
-fn dyed(roles: [Name]) -> Text {
-  roles.join("+").replace("ground", "blue").replace("figure", "red").replace("crown", "gold")
 }
 
 fn seam_rows(told: Instructions) -> List<Int> {
   told.blocks.filter(block => block.lines_up).map(block => block.first_row)
 }
 
-test "any cloth that's accepted can be woven and sewn together" (
-  sketches: Sketches,
-  symmetric: Bool,
+// A pick takes 100 mm, and an end the strip's length and 50 cm. Both get 10% more.
+fn yarn_for(rows: [List<Text>], warp: [WarpStripe]) -> List<Yarn> {
+  estimates = ["black", "blue", "gold", "red", "white"].map(color => {
+    picks = rows.sum(row => row.count(pick => pick == color))
+    ends = warp.filter(stripe => stripe.color == color).sum(stripe => stripe.ends)
+    (warp_m, weft_m) = ((ends * (rows.size + 50) * 11).ceil_div(1_000), (picks * 11).ceil_div(100))
+    Yarn { color, warp_m, weft_m, total_m: warp_m + weft_m }
+  })
+
+  estimates.filter(yarn => yarn.total_m > 0)
+}
+
+test "a cloth is its template, and can be woven and sewn together" (
+  sketch: Sketch,
   length_cm: SizeCm,
+  count: StripCount,
 ) {
   colors: Map<Name, Color> = Map.of_pairs([("ground", "blue"), ("figure", "red")])
-  template = template_from(sketches, symmetric)
-  cloth = Cloth(design.resolve(template, motif_named), length_cm, 50, colors) catch e {
-    expect e is :no_fit(_) | :border_cannot_line_up(_) | :body_cannot_line_up(_)
+  (template, width_cm) = (sketch.template(), SizeCm(10 * count))
+  cloth = Cloth(design.resolve(template, motif_named), length_cm, width_cm, colors) catch e {
+    expect match e {
+      :no_fit(nearest) => nearest > Cm(length_cm + 100) or nearest < Cm(length_cm - 100)
+      :border_cannot_line_up(_) | :body_cannot_line_up(_) => not can_line_up(template)
+      else => false
+    }
+
     return
   }
 
-  order = Order {
-    template: "t",
-    notes: "",
-    length_cm,
-    width_cm: 50,
-    placed_at: Moment.epoch(),
-    cloth,
-  }
-
+  order = Order { template: "t", notes: "", length_cm, width_cm, placed_at: Moment.epoch(), cloth }
   first = for_strip(order, 1)
-  expect (first.rows - length_cm).abs() <= 100
-  for number in 1..=5 {
+  seams = seam_rows(first)
+  expect cloth.strip_count == count and (first.rows - length_cm).abs() <= 100
+  var fetched = List<Yarn>()
+  for number in 1..=count {
+    is_reflected = template.symmetric and 2 * number > count + 1
+    strip = template.strips[
+      (if is_reflected { count - number } else { number - 1 }) % template.strips.size
+    ]
     told = for_strip(order, number)
-    rows = woven(told)
-    expect rows.size == first.rows
-    expect seam_rows(told) == seam_rows(first)
+    rows = woven(told, sections_of(template, strip, seams.size - 2 * sketch.border_size))
+    expect rows.size == first.rows and told.rows == first.rows
+    expect seam_rows(told) == seams
 
     // The foot mirrors the head.
-    border_rows = seam_rows(told)[1] - 1
+    border_rows = seams[sketch.border_size] - 1
     expect rows.first_items(border_rows) == rows.last_items(border_rows).reversed()
 
-    // A pick takes at least 100 mm, and an end at least the strip's length.
-    for color in ["blue", "red", "gold"] {
-      estimate = told.yarn.first_where(yarn => yarn.color == color) else Yarn { color }
-      expect estimate.weft_m * 1_000 >= 100 * rows.count(row => row.contains(color))
-      expect estimate.warp_m * 100
-        >= rows.size * told.warp.filter(stripe => stripe.color == color).sum(stripe => stripe.ends)
-    }
+    warp = template.sequences[strip.sequence].warp.map(stripe => WarpStripe {
+      color: dyed(stripe.role),
+      ends: stripe.ends,
+    })
+
+    expect told.warp == if is_reflected { warp.reversed() } else { warp }
+    expect told.yarn == yarn_for(rows, warp)
+    fetched += told.yarn
   }
+
+  // The order's totals are what its weavers fetch.
+  totals = fetched.group_by(part => part.color).map((color, parts) => Yarn {
+    color,
+    warp_m: parts.sum(part => part.warp_m),
+    weft_m: parts.sum(part => part.weft_m),
+    total_m: parts.sum(part => part.total_m),
+  })
+
+  expect yarn.for_cloth(cloth) == totals.sorted_by(total => total.color)
 }
