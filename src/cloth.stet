@@ -6,7 +6,7 @@ import ./names { Color, Name }
 import ./palette { Colors, Palette, keeps, keeps_figure }
 import ./plan { Plan }
 import ./refusal { Refusal }
-import ./template { Loom }
+import ./template { Loom, Template }
 
 pub type SizeCm = Int where 1 <= it <= 1_000
 pub type Cm = Decimal(1)
@@ -28,6 +28,27 @@ pub fn Cloth.new(design: Design, length_cm: SizeCm, width_cm: SizeCm, asked: Col
     keeps(result.colors, design.template.fixed_colors) and keeps(result.colors, asked)
   }
 
+  // A cloth is within the tolerance, and a length is only refused if the plan that was found isn't.
+  claim if succeeds {
+    result.loom == design.template.loom and is_near(result.plan.rows(), length_cm, design.template)
+  }
+
+  claim if fails :no_fit(_) {
+    not is_near(
+      Plan.nearest(design, length_cm * design.template.loom.rows_per_cm).rows(),
+      length_cm,
+      design.template,
+    )
+  }
+
+  // Its width is within half a strip of the order's, unless that's less than one strip.
+  claim if succeeds {
+    spec excess_mm = result.strip_count * result.loom.strip_width_mm - 10 * width_cm
+    result.strip_count >= 1
+      and -result.loom.strip_width_mm < 2 * excess_mm
+      and (2 * excess_mm <= result.loom.strip_width_mm or result.strip_count == 1)
+  }
+
   template = design.template
   loom = template.loom
   colors = Palette.of(design).choose(asked)
@@ -44,6 +65,12 @@ pub fn Cloth.new(design: Design, length_cm: SizeCm, width_cm: SizeCm, asked: Col
     strip_count: strips_for(width_cm, loom),
     symmetric: template.symmetric,
   }
+}
+
+spec fn is_near(rows: Int, length_cm: Int, template: Template) -> Bool {
+  (length_cm - template.tolerance_cm) * template.loom.rows_per_cm
+    <= rows
+    <= (length_cm + template.tolerance_cm) * template.loom.rows_per_cm
 }
 
 // The nearest whole number of strips, or the larger on a tie.
