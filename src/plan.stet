@@ -38,6 +38,7 @@ fn is_whole(pattern: Pattern, figures: [Figure]) -> Bool {
 
 pub fn Plan.nearest(design: Design, wanted_rows: Size) -> Plan {
   claim identical(result.figures, design.figures)
+  claim result.follows(design)
 
   Design { figures, border_size, section_lengths, .. } = design
   found = fit.nearest(section_lengths[..border_size], section_lengths[border_size..], wanted_rows)
@@ -45,7 +46,7 @@ pub fn Plan.nearest(design: Design, wanted_rows: Size) -> Plan {
   patterns = design.strips.map(strip => Pattern {
     warp: strip.warp,
     sections: List.filled_by(
-      section_rows.size,
+      strip.sections.size,
       i => fill(design, strip.sections[i], section_rows[i]),
     ),
   })
@@ -53,7 +54,23 @@ pub fn Plan.nearest(design: Design, wanted_rows: Size) -> Plan {
   Plan { figures, patterns, section_rows, border_size, repeats: found.repeats }
 }
 
+// Each strip has the design's warp, and its motifs in its order. A plan only adds their lengths.
+pub spec fn Plan.follows(self, design: Design) -> Bool {
+  @border_size == design.border_size
+    and @patterns.size == design.strips.size
+    and every i, strip in design.strips {
+      @patterns[i].warp == strip.warp
+        and @patterns[i].sections.map(pieces => slots_of(pieces)) == strip.sections
+    }
+}
+
+spec fn slots_of(pieces: [Piece]) -> [Slot] {
+  pieces.map(piece => Slot { figure: piece.figure, mirrored: piece.mirrored })
+}
+
 fn fill(design: Design, slots: [Slot], rows: Rows) -> List<Piece> {
+  claim slots_of(result) == slots
+
   shares = lengths.share(slots.map(slot => design.figure_lengths[slot.figure]), rows)
   List.filled_by(slots.size, i => Piece {
     figure: slots[i].figure,
@@ -65,21 +82,72 @@ fn fill(design: Design, slots: [Slot], rows: Rows) -> List<Piece> {
 // One weaving of a section, across the whole cloth.
 data Course { section: Size, is_foot: Bool }
 
+spec fn forward(from: Size, to: Size) -> [Course] {
+  range_list(from, to).map(section => Course { section, is_foot: false })
+}
+
+spec fn backward(from: Size, to: Size) -> [Course] {
+  range_list(from, to).reversed().map(section => Course { section, is_foot: true })
+}
+
+spec fn repeated(courses: [Course], times: Int) -> [Course] {
+  if times <= 0 { [] } else { repeated(courses, times - 1) + courses }
+}
+
 // The head's border, each repeat of the body, and then the border in reverse.
+spec fn Plan.head_to_foot(self) -> [Course] {
+  forward(0, @border_size)
+    + repeated(forward(@border_size, @section_rows.size), @repeats)
+    + backward(0, @border_size)
+}
+
 fn Plan.courses(self) -> List<Course> {
   claim every course in result { course.section < @section_rows.size }
+  claim result == @head_to_foot()
 
+  spec head = forward(0, @border_size)
+  spec body = forward(@border_size, @section_rows.size)
   var courses = List<Course>()
-  for section in 0..@border_size { courses.push(Course { section, is_foot: false }) }
-  for _ in 0..@repeats {
+  for section in 0..@border_size {
+    invariant courses == forward(0, section)
+
+    courses.push(Course { section, is_foot: false })
+  }
+
+  for done in 0..@repeats {
+    invariant courses == head + repeated(body, done)
+
     for section in @border_size..@section_rows.size {
+      invariant courses == head + repeated(body, done) + forward(@border_size, section)
+
       courses.push(Course { section, is_foot: false })
     }
   }
 
-  for section in reverse 0..@border_size { courses.push(Course { section, is_foot: true }) }
+  for section in reverse 0..@border_size {
+    invariant courses == head + repeated(body, @repeats) + backward(section, @border_size)
+
+    courses.push(Course { section, is_foot: true })
+  }
+
   courses
 }
+
+spec fn mirrored(pieces: [Piece]) -> [Piece] {
+  pieces.reversed().map(piece => Piece { ..piece, mirrored: not piece.mirrored })
+}
+
+spec fn Pattern.pieces_in(self, course: Course) -> [Piece] {
+  pieces = @sections.get(course.section) else return []
+  if course.is_foot { mirrored(pieces) } else { pieces }
+}
+
+// The pieces of each section of a strip, from head to foot.
+pub spec fn Plan.sections_of(self, pattern: Pattern) -> [[Piece]] {
+  @head_to_foot().map(course => pattern.pieces_in(course))
+}
+
+pub spec fn pieces_of(blocks: [Block]) -> [Piece] { blocks.map(block => block.piece) }
 
 // The rows of each section of the cloth, from head to foot.
 fn Plan.heights(self) -> List<Int> { @courses().map(course => Int(@section_rows[course.section])) }
@@ -123,6 +191,7 @@ pub fn Plan.weave(self, pattern: Size) -> List<List<Block>> {
   claim every k in 0..result.size { result[k].size > 0 and rows_in(result[k]) == @heights()[k] }
   claim every k in 0..result.size { run_from(result[k], 1 + @heights()[..k].sum()) }
   claim every blocks in result { are_whole(blocks, @figures) }
+  claim result.map(blocks => pieces_of(blocks)) == @sections_of(@patterns[pattern])
 
   var sections = List<List<Block>>(), next_row = 1
   for k, course in @courses() {
@@ -133,6 +202,9 @@ pub fn Plan.weave(self, pattern: Size) -> List<List<Block>> {
 
     invariant every j in 0..k { run_from(sections[j], 1 + @heights()[..j].sum()) }
     invariant every blocks in sections { are_whole(blocks, @figures) }
+    invariant every j in 0..k {
+      pieces_of(sections[j]) == @patterns[pattern].pieces_in(@head_to_foot()[j])
+    }
 
     sections.push(@lay_out(pattern, course, next_row))
     next_row += @section_rows[course.section]
@@ -145,9 +217,10 @@ fn Plan.lay_out(self, pattern: Size, course: Course, first_row: Int) -> List<Blo
   require pattern < @patterns.size and course.section < @section_rows.size
   claim result.size > 0 and rows_in(result) == @section_rows[course.section]
   claim run_from(result, first_row) and are_whole(result, @figures)
+  claim pieces_of(result) == @patterns[pattern].pieces_in(course)
 
-  forward = @patterns[pattern].sections[course.section]
-  pieces = if course.is_foot { mirror(forward) } else { forward }
+  section = @patterns[pattern].sections[course.section]
+  pieces = if course.is_foot { mirror(section) } else { section }
   var blocks = List<Block>(), next_row = first_row
   for i, piece in pieces {
     invariant blocks.map(block => block.piece) == pieces[..i]
@@ -161,6 +234,7 @@ fn Plan.lay_out(self, pattern: Size, course: Course, first_row: Int) -> List<Blo
 }
 
 fn mirror(pieces: [Piece]) -> List<Piece> {
+  claim result == mirrored(pieces)
   claim result.sum(piece => Int(piece.rows)) == pieces.sum(piece => Int(piece.rows))
   claim every piece in result { pieces.has(Piece { ..piece, mirrored: not piece.mirrored }) }
 
