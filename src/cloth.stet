@@ -23,7 +23,10 @@ pub type Cloth {
 pub Cloth is store.Row
 
 pub fn Cloth.new(design: Design, length_cm: SizeCm, width_cm: SizeCm, asked: Colors) -> Cloth {
-  claim if succeeds { identical(result.plan.figures, design.figures) }
+  claim if succeeds {
+    identical(result.plan.figures, design.figures) and result.plan.follows(design)
+  }
+
   claim if succeeds {
     keeps(result.colors, design.template.fixed_colors) and keeps(result.colors, asked)
   }

@@ -5,7 +5,7 @@ import ./lengths
 import ./motif { Figure, Motif }
 import ./names { Name }
 import ./refusal { Refusal }
-import ./template { Placement, Section, Template, Warp }
+import ./template { Placement, Section, Sequence, Strip, Template, Warp }
 
 pub const max_section_rows = 2_000
 const max_sections = 64  // in a border, and in one repeat of the body
@@ -29,8 +29,21 @@ pub data Slot { figure: Size, mirrored: Bool }
 data SequenceDesign { warp: Warp, border: List<List<Slot>>, body: List<List<Slot>> }
 
 pub fn resolve(template: Template, find_motif: fn(Name) -> Motif?) -> Design {
+  claim if succeeds {
+    identical(result.template, template) and result.follows(template)
+  }
+
+  claim if succeeds {
+    every figure in result.figures { identical(find_motif(figure.name), some(figure.motif)) }
+  }
+
   var figures = List<Figure>(), sequences = Map<Name, SequenceDesign>()
   for i, strip in template.strips {
+    invariant every figure in figures { identical(find_motif(figure.name), some(figure.motif)) }
+    invariant every name, found in sequences {
+      template.sequences.get(name) is some(written) and found.follows(written, figures)
+    }
+
     if sequences.has(strip.sequence) { continue }
     sequence = template.sequences.get(strip.sequence)
       else fail Refusal.unknown_sequence("strips[{i}].sequence")
@@ -47,14 +60,7 @@ pub fn resolve(template: Template, find_motif: fn(Name) -> Motif?) -> Design {
   }
 
   (border_size, body_size) = common_sizes(sequences)
-  strips = template.strips.map(strip => {
-    sequence = sequences[strip.sequence]
-    body = if strip.mirrored { mirror(sequence.body) } else { sequence.body }
-    start = strip.offset % body.size
-    repeat = List.filled_by(body_size, i => body[(start + i) % body.size])
-    StripDesign { warp: sequence.warp, sections: sequence.border + repeat }
-  })
-
+  strips = template.strips.map(strip => sequences[strip.sequence].for_strip(strip, body_size))
   figure_lengths = figures.map(figure => BitSet.of(figure.motif.lengths()))
   section_lengths =
     List.filled_by(border_size + body_size, i => common_lengths(strips, i, figure_lengths))
@@ -66,6 +72,20 @@ pub fn resolve(template: Template, find_motif: fn(Name) -> Motif?) -> Design {
   Design { template, figures, figure_lengths, strips, border_size, section_lengths }
 }
 
+fn SequenceDesign.for_strip(self, strip: Strip, body_size: Size) -> StripDesign {
+  require body_size > 0 and @body.size > 0 and body_size % @body.size == 0
+  claim every sequence: Sequence {
+    every figures: List<Figure> {
+      if @follows(sequence, figures) { result.follows(strip, sequence, @border.size, figures) }
+    }
+  }
+
+  body = if strip.mirrored { mirror(@body) } else { @body }
+  start = strip.offset % body.size
+  repeat = List.filled_by(body_size, i => body[(start + i) % body.size])
+  StripDesign { warp: @warp, sections: @border + repeat }
+}
+
 // Writes out each repeated section, and adds the figures that haven't been seen yet.
 fn expand(
   sections: [Section],
@@ -73,14 +93,28 @@ fn expand(
   edit figures: List<Figure>,
   find_motif: fn(Name) -> Motif?,
 ) -> List<List<Slot>> {
+  claim extends(figures, old figures)
+  claim every i in old figures.size..figures.size {
+    identical(find_motif(figures[i].name), some(figures[i].motif))
+  }
+
+  claim if succeeds { all_stand_for(result, written_out(sections), figures) }
+
   if sections.sum(section => Int(section.repeat)) > max_sections {
     fail Refusal.too_many_sections(field, max_sections)
   }
 
   var expanded = List<List<Slot>>()
   for i, section in sections {
+    invariant extends(figures, old figures)
+    invariant all_stand_for(expanded, written_out(sections[..i]), figures)
+
     var slots = List<Slot>()
     for j, block in section.blocks {
+      invariant extends(figures, old figures)
+      invariant all_stand_for(expanded, written_out(sections[..i]), figures)
+      invariant stand_for(slots, section.blocks[..j], figures)
+
       figure = add_figure(edit figures, block, "{field}[{i}].blocks[{j}]", find_motif)
       slots.push(Slot { figure, mirrored: block.mirrored })
     }
@@ -97,6 +131,17 @@ fn add_figure(
   field: Str,
   find_motif: fn(Name) -> Motif?,
 ) -> Size {
+  claim extends(figures, old figures)
+  claim every i in old figures.size..figures.size {
+    identical(find_motif(figures[i].name), some(figures[i].motif))
+  }
+
+  claim if succeeds {
+    figures.get(result) is some(figure)
+      and figure.name == block.motif
+      and figure.renamed == block.roles
+  }
+
   known = figures.find_where(figure => figure.name == block.motif and figure.renamed == block.roles)
   if known is some(index) { return index }
   if figures.size == max_figures { fail Refusal.too_many_motifs(field, max_figures) }
@@ -113,6 +158,13 @@ fn add_figure(
 
 // The number of sections in the border, and the fewest in which every body ends together.
 fn common_sizes(sequences: Map<Name, SequenceDesign>) -> (Size, Size) {
+  require every _, sequence in sequences { sequence.body.size > 0 }
+  claim if succeeds {
+    result.1 > 0 and every _, sequence in sequences {
+      sequence.border.size == result.0 and result.1 % sequence.body.size == 0
+    }
+  }
+
   border_size = sequences.values()[0].border.size
   var body_size: Size = 1
   for name, sequence in sequences {
@@ -145,4 +197,73 @@ fn common_lengths(strips: [StripDesign], section: Size, figure_lengths: [BitSet]
   }
 
   common
+}
+
+// The rest says what a template means, for the claims above. It shares no code with `resolve`.
+pub spec fn Design.follows(self, template: Template) -> Bool {
+  @strips.size == template.strips.size and every i, strip in template.strips {
+    template.sequences.get(strip.sequence) is some(sequence)
+      and @strips[i].follows(strip, sequence, @border_size, @figures)
+  }
+}
+
+// The blocks of each section, with a repeated one there as many times as it says.
+spec fn written_out(sections: [Section]) -> [[Placement]] {
+  sections.flat_map(section => range_list(0, section.repeat).map(_ => section.blocks[..]))
+}
+
+// The slots have these blocks' motifs, renamed roles and directions, in the same order.
+spec fn stand_for(slots: [Slot], blocks: [Placement], figures: [Figure]) -> Bool {
+  slots.size == blocks.size and every i in 0..slots.size {
+    figures.get(slots[i].figure) is some(figure)
+      and figure.name == blocks[i].motif
+      and figure.renamed == blocks[i].roles
+      and slots[i].mirrored == blocks[i].mirrored
+  }
+}
+
+spec fn all_stand_for(expanded: [List<Slot>], sections: [[Placement]], figures: [Figure]) -> Bool {
+  expanded.size == sections.size
+    and every k in 0..expanded.size { stand_for(expanded[k], sections[k], figures) }
+}
+
+spec fn mirrored(blocks: [Placement]) -> [Placement] {
+  blocks.reversed().map(block => Placement { ..block, mirrored: not block.mirrored })
+}
+
+// The body is read from the strip's offset, and backward if the strip is mirrored.
+spec fn body_section(body: [[Placement]], strip: Strip, k: Int) -> [Placement] {
+  require k >= 0 and body.size > 0
+
+  at = (strip.offset + k) % body.size
+  if strip.mirrored { mirrored(body[body.size - 1 - at]) } else { body[at] }
+}
+
+// A strip has its sequence's warp and border, and then its body a whole number of times.
+spec fn StripDesign.follows(
+  self,
+  strip: Strip,
+  sequence: Sequence,
+  border_size: Int,
+  figures: [Figure],
+) -> Bool {
+  body = written_out(sequence.body)
+  @warp == sequence.warp
+    and 0 <= border_size < @sections.size
+    and all_stand_for(@sections[..border_size], written_out(sequence.border), figures)
+    and body.size > 0
+    and (@sections.size - border_size) % body.size == 0
+    and every k in 0..@sections.size - border_size {
+      stand_for(@sections[border_size + k], body_section(body, strip, k), figures)
+    }
+}
+
+spec fn SequenceDesign.follows(self, sequence: Sequence, figures: [Figure]) -> Bool {
+  @warp == sequence.warp
+    and all_stand_for(@border, written_out(sequence.border), figures)
+    and all_stand_for(@body, written_out(sequence.body), figures)
+}
+
+spec fn extends(figures: [Figure], earlier: [Figure]) -> Bool {
+  earlier.size <= figures.size and every i in 0..earlier.size { identical(figures[i], earlier[i]) }
 }

@@ -41,6 +41,14 @@ pub const database = saved_state.Database<State>.new()
 
 // A template always uses its motifs as they are now.
 pub fn State.design_of(self, template: Template) -> Design {
+  claim if succeeds {
+    identical(result.template, template) and result.follows(template)
+  }
+
+  claim if succeeds {
+    every figure in result.figures { identical(@motifs.row(figure.name), some(figure.motif)) }
+  }
+
   design.resolve(template, name => @motifs.get(name))
 }
 
