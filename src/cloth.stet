@@ -1,12 +1,12 @@
 // A template in one size and set of colors. It holds its own copy of all that weaving it takes.
 import server/store
 import ./design { Design }
-import ./motif { Motif }
+import ./motif { Figure, Motif }
 import ./names { Color, Name }
 import ./palette { Colors, Palette, keeps, keeps_figure }
 import ./plan { Plan }
 import ./refusal { Refusal }
-import ./template { Loom, Template }
+import ./template { Loom, Stripe, Template }
 
 pub type SizeCm = Int where 1 <= it <= 1_000
 pub type Cm = Decimal(1)
@@ -30,6 +30,8 @@ pub fn Cloth.new(design: Design, length_cm: SizeCm, width_cm: SizeCm, asked: Col
   claim if succeeds {
     keeps(result.colors, design.template.fixed_colors) and keeps(result.colors, asked)
   }
+
+  claim if succeeds { result.symmetric == design.template.symmetric }
 
   // A cloth is within the tolerance, and a length is only refused if the plan that was found isn't.
   claim if succeeds {
@@ -98,8 +100,28 @@ fn Cloth.original(self, number: Int) -> Int {
 
 pub fn Cloth.pattern_of(self, number: Int) -> Size {
   require @has_strip(number)
+  claim result == @pattern_at(number) and result < @plan.patterns.size
 
   (@original(number) - 1) % @plan.patterns.size
+}
+
+// Whether a strip is in the right half of a symmetric cloth.
+spec fn Cloth.is_reflected(self, number: Int) -> Bool {
+  @symmetric and 2 * number > @strip_count + 1
+}
+
+// The template's strips repeat from the left edge, and from the right edge too if it's symmetric.
+pub spec fn Cloth.pattern_at(self, number: Int) -> Int {
+  claim 0 <= result < @plan.patterns.size
+
+  from_edge = if @is_reflected(number) { @strip_count - number } else { number - 1 }
+  from_edge.floor_mod(@plan.patterns.size)
+}
+
+// A strip's warp as the designer wrote it, from left to right.
+pub spec fn Cloth.stripes_at(self, number: Int) -> [Stripe] {
+  warp = @plan.patterns[@pattern_at(number)].warp
+  if @is_reflected(number) { warp.reversed() } else { warp }
 }
 
 pub fn Cloth.color_of(self, role: Name) -> Color {
@@ -112,6 +134,8 @@ pub data WarpStripe { color: Color, ends: Int }
 
 // From left to right.
 pub fn Cloth.warp_of(self, number: Int) -> List<WarpStripe> {
+  claim is_dyed_warp(result, @stripes_at(number), @colors)
+
   stripes = @plan.patterns[@pattern_of(number)].warp.map(stripe => {
     WarpStripe { color: @color_of(stripe.role), ends: stripe.ends }
   })
@@ -119,17 +143,37 @@ pub fn Cloth.warp_of(self, number: Int) -> List<WarpStripe> {
   if @original(number) == number { stripes } else { stripes.reversed() }
 }
 
+// Each stripe has its ends, in its role's color.
+pub spec fn is_dyed_warp(shown: [WarpStripe], stripes: [Stripe], colors: Colors) -> Bool {
+  shown.size == stripes.size and every i in 0..shown.size {
+    shown[i].ends == stripes[i].ends and colors.get(stripes[i].role) == some(shown[i].color)
+  }
+}
+
 pub data WeftBand { rows: Int, colors: List<Color> }
 
 // One unit of a figure, from its first row to its last.
 pub fn Cloth.bands_of(self, figure: Size) -> List<WeftBand> {
   require figure < @plan.figures.size
+  claim is_dyed_weft(result, @plan.figures[figure], @colors)
   claim shows_fixed_colors(result, @plan.figures[figure].motif)
 
   used = @plan.figures[figure]
   used.motif.bands.map(band => {
     WeftBand { rows: band.rows, colors: band.weft.map(role => @color_of(used.role_for(role))) }
   })
+}
+
+// Each band has its rows, and each pick its role's color.
+pub spec fn is_dyed_weft(woven: [WeftBand], figure: Figure, colors: Colors) -> Bool {
+  bands = figure.motif.bands
+  woven.size == bands.size and every i in 0..woven.size {
+    woven[i].rows == bands[i].rows
+      and woven[i].colors.size == bands[i].weft.size
+      and every j in 0..woven[i].colors.size {
+        colors.get(figure.role_for(bands[i].weft[j])) == some(woven[i].colors[j])
+      }
+  }
 }
 
 // Every pick whose color the motif fixes is woven in that color.

@@ -56,4 +56,8 @@ pub fn Motif.validate(self) {
 // A motif as a template uses it. `renamed` has the template's names for some of its roles.
 pub data Figure { name: Name, motif: Motif, renamed: Map<Name, Name> }
 
-pub fn Figure.role_for(self, own_role: Name) -> Name { @renamed.get(own_role) else own_role }
+pub fn Figure.role_for(self, own_role: Name) -> Name {
+  claim if @renamed.has(own_role) { result == @renamed[own_role] } else { result == own_role }
+
+  @renamed.get(own_role) else own_role
+}
