@@ -23,7 +23,7 @@ pub data Motif {
 pub Motif is Json
 
 pub fn Motif.unit_rows(self) -> Int {
-  claim result >= 1
+  claim result >= 1 and result == @bands.sum(band => Int(band.rows))
 
   @bands.sum(band => Int(band.rows))
 }

@@ -147,12 +147,31 @@ pub spec fn Plan.sections_of(self, pattern: Pattern) -> [[Piece]] {
   @head_to_foot().map(course => pattern.pieces_in(course))
 }
 
+pub spec fn Plan.pieces_in(self, pattern: Pattern) -> [Piece] {
+  @sections_of(pattern).flat_map(pieces => pieces)
+}
+
 pub spec fn pieces_of(blocks: [Block]) -> [Piece] { blocks.map(block => block.piece) }
 
 // The rows of each section of the cloth, from head to foot.
-fn Plan.heights(self) -> List<Int> { @courses().map(course => Int(@section_rows[course.section])) }
+pub spec fn Plan.heights(self) -> [Int] {
+  @head_to_foot().map(course => if course.section < @section_rows.size {
+    Int(@section_rows[course.section])
+  } else {
+    0
+  })
+}
 
-pub fn Plan.rows(self) -> Int { @heights().sum() }
+// The row that each of those starts on.
+pub spec fn Plan.section_starts(self) -> [Int] {
+  range_list(0, @heights().size).map(k => 1 + @heights()[..k].sum())
+}
+
+pub fn Plan.rows(self) -> Int {
+  claim result == @heights().sum()
+
+  @courses().map(course => Int(@section_rows[course.section])).sum()
+}
 
 // The rows that a strip has of each figure that it uses.
 pub fn Plan.rows_by_figure(self, pattern: Size) -> Map<Size, Int> {
@@ -168,15 +187,15 @@ pub fn Plan.rows_by_figure(self, pattern: Size) -> Map<Size, Int> {
 // Rows are numbered from 1.
 pub data Block { piece: Piece, first_row: Int }
 
-spec fn rows_in(blocks: [Block]) -> Int { blocks.sum(block => Int(block.piece.rows)) }
+pub spec fn rows_in(blocks: [Block]) -> Int { blocks.sum(block => Int(block.piece.rows)) }
 
 // Each block starts on the row after the one before it ends.
-spec fn run_from(blocks: [Block], first_row: Int) -> Bool {
+pub spec fn run_from(blocks: [Block], first_row: Int) -> Bool {
   every i in 0..blocks.size { blocks[i].first_row == first_row + rows_in(blocks[..i]) }
 }
 
 // Each block is a whole number of its motif's units, within the designer's limits.
-spec fn are_whole(blocks: [Block], figures: [Figure]) -> Bool {
+pub spec fn are_whole(blocks: [Block], figures: [Figure]) -> Bool {
   every block in blocks {
     figures.get(block.piece.figure) is some(figure)
       and figure.motif.min_rows <= block.piece.rows <= figure.motif.max_rows
