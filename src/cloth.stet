@@ -3,8 +3,8 @@ import server/store
 import ./design { Design }
 import ./motif { Figure, Motif }
 import ./names { Color, Name }
-import ./palette { Colors, Palette, keeps, keeps_figure }
-import ./plan { Plan }
+import ./palette { Colors, Palette, keeps, keeps_figure, all_roles }
+import ./plan { Piece, Plan }
 import ./refusal { Refusal }
 import ./template { Loom, Stripe, Template }
 
@@ -31,6 +31,7 @@ pub fn Cloth.new(design: Design, length_cm: SizeCm, width_cm: SizeCm, asked: Col
     keeps(result.colors, design.template.fixed_colors) and keeps(result.colors, asked)
   }
 
+  claim if succeeds { all_roles(design, role => result.colors.has(role)) }
   claim if succeeds { result.symmetric == design.template.symmetric }
 
   // A cloth is within the tolerance, and a length is only refused if the plan that was found isn't.
@@ -116,6 +117,11 @@ pub spec fn Cloth.pattern_at(self, number: Int) -> Int {
 
   from_edge = if @is_reflected(number) { @strip_count - number } else { number - 1 }
   from_edge.floor_mod(@plan.patterns.size)
+}
+
+// A strip's blocks, from head to foot.
+pub spec fn Cloth.pieces_at(self, number: Int) -> [Piece] {
+  @plan.pieces_in(@plan.patterns[@pattern_at(number)])
 }
 
 // A strip's warp as the designer wrote it, from left to right.

@@ -2,6 +2,11 @@
 import json { Json }
 import ./cloth { Cloth, WarpStripe, WeftBand, is_dyed_warp, is_dyed_weft }
 import ./plan { Block, Piece, pieces_of, rows_in, run_from, are_whole }
+import ./design { Design }
+import ./motif { Figure }
+import ./names { Color, Name }
+import ./palette { Colors }
+import ./template { Stripe }
 import ./order { Order, Status }
 import ./yarn { Yarn }
 
@@ -40,11 +45,7 @@ pub fn for_strip(order: Order, number: Int) -> Instructions {
   claim seam_rows(result.blocks) == plan.section_starts()
 
   // They're the plan's blocks in order, and they and the warp are in the cloth's colors.
-  claim tell(
-    result.blocks,
-    plan.pieces_in(plan.patterns[order.cloth.pattern_at(number)]),
-    order.cloth,
-  )
+  claim tell(result.blocks, order.cloth.pieces_at(number), order.cloth)
   claim is_dyed_warp(result.warp, order.cloth.stripes_at(number), order.cloth.colors)
 
   cloth = order.cloth
@@ -124,6 +125,58 @@ pub proof fn strips_can_be_sewn_together(order: Order, left: Int, right: Int) {
   require order.cloth.has_strip(left) and order.cloth.has_strip(right)
   claim if for_strip(order, left) returns one and for_strip(order, right) returns other {
     one.rows_woven() == other.rows_woven() and seam_rows(one.blocks) == seam_rows(other.blocks)
+  }
+}
+
+// From a design to what a weaver is told, a color that was fixed or ordered is never substituted.
+pub proof fn colors_are_never_substituted(
+  design: Design,
+  asked: Colors,
+  order: Order,
+  number: Int,
+  role: Name,
+  color: Color,
+) {
+  require order.cloth.has_strip(number)
+  require is_fixed(design, role, color) or asked.get(role) == some(color)
+  claim if Cloth(design, order.length_cm, order.width_cm, asked) returns cloth
+      and identical(cloth, order.cloth)
+      and for_strip(order, number) returns told {
+    warp_shows(told.warp, cloth.stripes_at(number), role, color)
+      and weft_shows(told.blocks, cloth.pieces_at(number), design.figures, role, color)
+  }
+}
+
+// The template fixes this color for the role, or any of its motifs does.
+spec fn is_fixed(design: Design, role: Name, color: Color) -> Bool {
+  design.template.fixed_colors.get(role) == some(color) or any figure in design.figures {
+    any own_role, fixed in figure.motif.fixed_colors {
+      figure.role_for(own_role) == role and fixed == color
+    }
+  }
+}
+
+spec fn warp_shows(shown: [WarpStripe], stripes: [Stripe], role: Name, color: Color) -> Bool {
+  shown.size == stripes.size and every i in 0..shown.size {
+    if stripes[i].role == role { shown[i].color == color }
+  }
+}
+
+spec fn weft_shows(
+  steps: [Step],
+  pieces: [Piece],
+  figures: [Figure],
+  role: Name,
+  color: Color,
+) -> Bool {
+  steps.size == pieces.size and every k in 0..steps.size {
+    figures.get(pieces[k].figure) is some(figure) and every i, band in figure.motif.bands {
+      every j, own_role in band.weft {
+        if figure.role_for(own_role) == role {
+          steps[k].unit().get(i) is some(woven) and woven.colors.get(j) == some(color)
+        }
+      }
+    }
   }
 }
 

@@ -41,7 +41,13 @@ pub fn Motif.lengths(self) -> List<Size> {
   lengths
 }
 
-pub fn Motif.roles(self) -> Set<Name> { Set.of(@bands.flat_map(band => copy band.weft)) }
+pub fn Motif.roles(self) -> Set<Name> {
+  claim every band in @bands {
+    every role in band.weft { result.has(role) }
+  }
+
+  Set.of(@bands.flat_map(band => copy band.weft))
+}
 
 // Refuses a motif that can't be woven. It also refuses a fixed color for a role that isn't there,
 // since a misspelling would leave the real role open.

@@ -20,11 +20,25 @@ pub spec fn keeps_figure(colors: Colors, figure: Figure) -> Bool {
   }
 }
 
+// Whether `is_there` holds of the role of each stripe and each pick.
+pub spec fn all_roles(design: Design, is_there: fn(Name) -> Bool) -> Bool {
+  design.strips.all(strip => strip.warp.all(stripe => is_there(stripe.role)))
+    and design.figures.all(figure => all_picks(figure, is_there))
+}
+
+spec fn all_picks(figure: Figure, is_there: fn(Name) -> Bool) -> Bool {
+  every band in figure.motif.bands {
+    every role in band.weft { is_there(figure.role_for(role)) }
+  }
+}
+
 pub fn Palette.of(design: Design) -> Palette {
   claim if succeeds { keeps(result.fixed, design.template.fixed_colors) }
   claim if succeeds {
     every figure in design.figures { keeps_figure(result.fixed, figure) }
   }
+
+  claim if succeeds { all_roles(design, role => result.roles.has(role)) }
 
   roles = roles_in(design)
   check_known(roles, design.template.fixed_colors, "fixed_colors")
@@ -83,13 +97,30 @@ pub fn Palette.choose(self, asked: Colors) -> Colors {
 pub fn Palette.open_roles(self) -> List<Name> { @roles.filter(role => not @fixed.has(role)).keys() }
 
 fn roles_in(design: Design) -> Set<Name> {
+  claim all_roles(design, role => result.has(role))
+
   var roles = Set<Name>()
   for strip in design.strips {
     for stripe in strip.warp { roles.add(stripe.role) }
   }
 
-  for figure in design.figures {
-    for role in figure.motif.roles() { roles.add(figure.role_for(role)) }
+  for done, figure in design.figures {
+    invariant design.strips.all(strip => strip.warp.all(stripe => roles.has(stripe.role)))
+    invariant every i in 0..done { all_picks(design.figures[i], role => roles.has(role)) }
+
+    spec before = roles
+    own_roles = figure.motif.roles()
+    for role in own_roles {
+      invariant every other: Name {
+        if before.has(other) { roles.has(other) }
+      }
+
+      invariant every own: Name {
+        if own_roles.has(own) and not _rest.has(own) { roles.has(figure.role_for(own)) }
+      }
+
+      roles.add(figure.role_for(role))
+    }
   }
 
   roles
