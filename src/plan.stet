@@ -1,5 +1,7 @@
 // How many rows each block of a cloth has, and where it starts. The search in fit.stet proposes a
 // plan, and Plan's `where` decides whether it's sound. The claims here follow from that alone.
+part proofs/plan
+
 import ./design { Design, Slot }
 import ./fit
 import ./lengths
@@ -173,15 +175,52 @@ pub fn Plan.rows(self) -> Int {
   @courses().map(course => Int(@section_rows[course.section])).sum()
 }
 
-// The rows that a strip has of each figure that it uses.
-pub fn Plan.rows_by_figure(self, pattern: Size) -> Map<Size, Int> {
-  var rows = Map<Size, Int>()
-  for section, pieces in @patterns[pattern].sections {
-    times = if section < @border_size { 2 } else { @repeats }
-    for piece in pieces { rows.get_or_insert(piece.figure, 0) += times * piece.rows }
+// How many units of each figure a strip has.
+pub fn Plan.units_by_figure(self, pattern: Size) -> List<Size> {
+  require pattern < @patterns.size
+  claim result.size == @figures.size
+  claim every figure in 0..result.size {
+    result[figure] == @units_in(@pieces_in(@patterns[pattern]), figure)
   }
 
-  rows
+  spec sections = @patterns[pattern].sections
+  var units = List.filled(@figures.size, Size(0))
+  for section, pieces in @patterns[pattern].sections {
+    invariant units.size == @figures.size
+    invariant every figure in 0..units.size {
+      units[figure] == @units_before(sections, section, figure)
+    }
+
+    times = if section < @border_size { 2 } else { @repeats }
+    for done, piece in pieces {
+      invariant units.size == @figures.size
+      invariant every figure in 0..units.size {
+        units[figure]
+          == @units_before(sections, section, figure) + times * @units_in(pieces[..done], figure)
+      }
+
+      units[piece.figure] += times * (piece.rows / @figures[piece.figure].motif.unit_rows())
+    }
+  }
+
+  prove every figure in 0..units.size {
+    units[figure] == @units_in(@pieces_in(@patterns[pattern]), figure)
+  } by {
+    units_add_up(self, @patterns[pattern], figure)
+  }
+
+  units
+}
+
+pub spec fn Plan.units_of(self, piece: Piece) -> Int {
+  claim result >= 0
+
+  figure = @figures.get(piece.figure) else return 0
+  piece.rows / figure.motif.bands.sum(band => Int(band.rows))
+}
+
+pub spec fn Plan.units_in(self, pieces: [Piece], figure: Int) -> Int {
+  pieces.sum(piece => if piece.figure == figure { @units_of(piece) } else { 0 })
 }
 
 // Rows are numbered from 1.

@@ -44,8 +44,8 @@ fn ends_by_color(cloth: Cloth, pattern: Size) -> Map<Color, Size> {
 
 fn picks_by_color(cloth: Cloth, pattern: Size) -> Map<Color, Size> {
   var picks = Map<Color, Size>()
-  for figure, rows in cloth.plan.rows_by_figure(pattern) {
-    units = rows / cloth.plan.figures[figure].motif.unit_rows()
+  for figure, units in cloth.plan.units_by_figure(pattern) {
+    if units == 0 { continue }
     for band in cloth.bands_of(figure) {
       for color in band.colors { picks.get_or_insert(color, 0) += units * band.rows }
     }
