@@ -112,8 +112,8 @@ spec fn Cloth.is_reflected(self, number: Int) -> Bool {
 }
 
 // The template's strips repeat from the left edge, and from the right edge too if it's symmetric.
-pub spec fn Cloth.pattern_at(self, number: Int) -> Int {
-  claim 0 <= result < @plan.patterns.size
+pub spec fn Cloth.pattern_at(self, number: Int) -> Size {
+  claim result < @plan.patterns.size
 
   from_edge = if @is_reflected(number) { @strip_count - number } else { number - 1 }
   from_edge.floor_mod(@plan.patterns.size)
