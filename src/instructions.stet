@@ -1,14 +1,16 @@
 // What a weaver is told about one strip.
+part promises, proofs/instructions
+
 import json { Json }
 import ./cloth { Cloth, WarpStripe, WeftBand, is_dyed_warp, is_dyed_weft }
-import ./plan { Block, Piece, pieces_of, rows_in, run_from, are_whole }
 import ./design { Design }
 import ./motif { Figure }
 import ./names { Color, Name }
-import ./palette { Colors }
-import ./template { Stripe }
 import ./order { Order, Status }
-import ./yarn { Yarn }
+import ./palette { Colors }
+import ./plan { Block, Piece, are_whole, pieces_of, rows_in, run_from }
+import ./template { Loom, Stripe }
+import ./yarn { Yarn, is_yarn_for, picks_shown, warp_listed, weft_listed }
 
 pub data Instructions {
   status: Status,
@@ -47,6 +49,7 @@ pub fn for_strip(order: Order, number: Int) -> Instructions {
   // They're the plan's blocks in order, and they and the warp are in the cloth's colors.
   claim tell(result.blocks, order.cloth.pieces_at(number), order.cloth)
   claim is_dyed_warp(result.warp, order.cloth.stripes_at(number), order.cloth.colors)
+  claim is_yarn_for(result.yarn, order.cloth, [number])
 
   cloth = order.cloth
   sections = cloth.plan.weave(cloth.pattern_of(number))
@@ -118,102 +121,4 @@ fn step_for(cloth: Cloth, block: Block, lines_up: Bool) -> Step {
     times: piece.rows / figure.motif.unit_rows(),
     bands: if piece.mirrored { bands.reversed() } else { bands },
   }
-}
-
-// Any two strips come out equally long, and their marked blocks start on the same rows.
-pub proof fn strips_can_be_sewn_together(order: Order, left: Int, right: Int) {
-  require order.cloth.has_strip(left) and order.cloth.has_strip(right)
-  claim if for_strip(order, left) returns one and for_strip(order, right) returns other {
-    one.rows_woven() == other.rows_woven() and seam_rows(one.blocks) == seam_rows(other.blocks)
-  }
-}
-
-// From a design to what a weaver is told, a color that was fixed or ordered is never substituted.
-pub proof fn colors_are_never_substituted(
-  design: Design,
-  asked: Colors,
-  order: Order,
-  number: Int,
-  role: Name,
-  color: Color,
-) {
-  require order.cloth.has_strip(number)
-  require is_fixed(design, role, color) or asked.get(role) == some(color)
-  claim if Cloth(design, order.length_cm, order.width_cm, asked) returns cloth
-      and identical(cloth, order.cloth)
-      and for_strip(order, number) returns told {
-    warp_shows(told.warp, cloth.stripes_at(number), role, color)
-      and weft_shows(told.blocks, cloth.pieces_at(number), design.figures, role, color)
-  }
-}
-
-// The template fixes this color for the role, or any of its motifs does.
-spec fn is_fixed(design: Design, role: Name, color: Color) -> Bool {
-  design.template.fixed_colors.get(role) == some(color) or any figure in design.figures {
-    any own_role, fixed in figure.motif.fixed_colors {
-      figure.role_for(own_role) == role and fixed == color
-    }
-  }
-}
-
-spec fn warp_shows(shown: [WarpStripe], stripes: [Stripe], role: Name, color: Color) -> Bool {
-  shown.size == stripes.size and every i in 0..shown.size {
-    if stripes[i].role == role { shown[i].color == color }
-  }
-}
-
-spec fn weft_shows(
-  steps: [Step],
-  pieces: [Piece],
-  figures: [Figure],
-  role: Name,
-  color: Color,
-) -> Bool {
-  steps.size == pieces.size and every k in 0..steps.size {
-    figures.get(pieces[k].figure) is some(figure) and every i, band in figure.motif.bands {
-      every j, own_role in band.weft {
-        if figure.role_for(own_role) == role {
-          steps[k].unit().get(i) is some(woven) and woven.colors.get(j) == some(color)
-        }
-      }
-    }
-  }
-}
-
-spec fn Instructions.rows_woven(self) -> Int { @blocks.sum(step => step.rows_woven()) }
-
-// The rows that come out if a weaver does as the step says.
-spec fn Step.rows_woven(self) -> Int { @times * @bands.sum(band => band.rows) }
-
-// Its bands in the motif's own direction.
-spec fn Step.unit(self) -> [WeftBand] {
-  if @mirrored { @bands.reversed() } else { @bands }
-}
-
-// The steps go from the first row to the last, with no gap or overlap.
-spec fn cover(steps: [Step], first_row: Int, last_row: Int) -> Bool {
-  if steps.size == 0 { return last_row == first_row - 1 }
-  steps[0].first_row == first_row
-    and steps[steps.size - 1].last_row == last_row
-    and every i in 1..steps.size { steps[i].first_row == steps[i - 1].last_row + 1 }
-}
-
-spec fn seam_rows(steps: [Step]) -> [Int] {
-  steps.filter(step => step.lines_up).map(step => step.first_row)
-}
-
-// The step is this piece's motif, in the cloth's colors. Its whole units fill its rows exactly, and
-// are within the designer's limits.
-spec fn tells(step: Step, piece: Piece, cloth: Cloth) -> Bool {
-  cloth.plan.figures.get(piece.figure) is some(figure)
-    and step.motif == figure.name
-    and step.mirrored == piece.mirrored
-    and is_dyed_weft(step.unit(), figure, cloth.colors)
-    and step.rows_woven() == piece.rows
-    and step.rows_woven() == step.last_row - step.first_row + 1
-    and figure.motif.min_rows <= step.rows_woven() <= figure.motif.max_rows
-}
-
-spec fn tell(steps: [Step], pieces: [Piece], cloth: Cloth) -> Bool {
-  steps.size == pieces.size and every i in 0..steps.size { tells(steps[i], pieces[i], cloth) }
 }
