@@ -21,7 +21,15 @@ pub type Designer = http.Staff<Text>
 // Sales staff, or a designer.
 pub type Seller = verbs.HasRole<Text, 1>
 
-// `weaver` is whoever has the strips, if anyone does.
-pub fn may_see_work_of(rank: Int, caller_id: Str, weaver: Str?) -> Bool {
-  rank >= Role.sales.rank or weaver == some(caller_id)
+// Whoever is asking about some work.
+pub data Viewer { id: Text, rank: Int }
+
+pub fn Viewer.of(caller: http.SignedIn<Text>) -> Viewer {
+  claim result.id == caller.id and result.rank == caller.role
+
+  Viewer { id: caller.id, rank: caller.role }
 }
+
+pub fn Viewer.sees_all_work(self) -> Bool { @rank >= Role.sales.rank }
+
+pub fn Viewer.may_see_work_of(self, weaver: Str) -> Bool { @sees_all_work() or @id == weaver }

@@ -13,6 +13,7 @@ import ./access { Role }
 import ./accounts
 import ./motif_routes
 import ./order_routes
+import ./privacy
 import ./state { database }
 import ./template_routes
 import ./weaving_routes

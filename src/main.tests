@@ -4,6 +4,7 @@ import tasks
 import server/access_test { Customer }
 import server/request_search
 import server/scenarios { Reply, TestClient, anonymous, as_user, kill, start }
+import server/two_worlds
 import ./samples
 
 fn with_server(scenario: fn()) {
@@ -255,6 +256,63 @@ test "each weaver gets their own strips and yarn, and nobody else's" with scenar
     expect yaw.get("/orders/{id}/strips/1").status() == 404
     expect yaw.get("/orders/{id}/weavers/kofi").status() == 404
     expect yaw.get("/orders/{id}").status() == 403
+  })
+}
+
+test "a weaver can't tell what an order's notes say" with scenarios {
+  set_time_limit(3m)
+  two_worlds.run(with_server, worlds => {
+    ama = designer_with_chequer()
+    kofi = hire(ama, "kofi", "weaver")
+    placed = worlds.secretly_either(
+      owner: ama,
+      outsiders: [kofi, anonymous()],
+      () => ama.post("/orders", samples.stole),
+      () => ama.post("/orders", samples.stole.replace("180", `180,"notes":"for the chief"`)),
+    )
+
+    id = placed.text_at("id")
+    expect give(ama, id, "kofi", [1]).status() == 200
+    expect kofi.get("/orders/{id}/strips/1").status() == 200
+    worlds.also_get(["/orders/{id}/weavers/kofi", "/work?limit=1"])
+  })
+}
+
+test "a weaver can't tell who has the other strips" with scenarios {
+  set_time_limit(3m)
+  two_worlds.run(with_server, worlds => {
+    ama = designer_with_chequer()
+    kofi = hire(ama, "kofi", "weaver")
+    _ = hire(ama, "yaw", "weaver")
+    ids = List.filled_by(2, _ => ama.post("/orders", samples.stole).text_at("id"))
+    for id in ids { expect give(ama, id, "kofi", [1]).status() == 200 }
+    expect give(ama, ids[1], "yaw", [2]).status() == 200
+    _ = worlds.secretly(owner: ama, outsiders: [kofi, anonymous()], () => give(ama, ids[0], "yaw", [
+      2,
+    ]))
+
+    worlds.also_get(["/orders/{ids[0]}/strips/2", "/orders/{ids[0]}/weavers/yaw", "/work?limit=1"])
+  })
+}
+
+test "a weaver's list has all of their work, and another's cursor shows them no more"
+    with scenarios {
+  with_server(() => {
+    ama = designer_with_chequer()
+    weavers = [hire(ama, "kofi", "weaver"), hire(ama, "yaw", "weaver")]
+    ids = List.filled_by(2, _ => ama.post("/orders", samples.stole).text_at("id"))
+    for id in ids {
+      expect give(ama, id, "kofi", [1]).status() == 200
+        and give(ama, id, "yaw", [2]).status() == 200
+    }
+
+    for i, weaver in weavers {
+      first = weaver.get("/work?limit=1")
+      rest = "/work?from={first.text_at("next")}"
+      expect first.text_at("items.0.order") == ids[1]
+      expect weaver.get(rest).text_at("items.0.order") == ids[0]
+      expect weavers[1 - i].get(rest).body == weavers[1 - i].get("/work").body
+    }
   })
 }
 

@@ -60,10 +60,8 @@ pub fn State.assigned_order(self, id: Str) -> Order {
   @orders.get(id) else panic("an order that has weavers exists")
 }
 
-// The id of the member who has this strip.
-pub fn State.weaver_of(self, order_id: Str, number: Int) -> Text? {
-  ((weaver, _), _) = try @assignments.find(it => it.strip, (order_id, number))
-  weaver
+pub fn State.is_given(self, weaver: Str, order_id: Str, number: Int) -> Bool {
+  @assignments.get((weaver, order_id)) is some(strips) and strips.has(number)
 }
 
 pub State is saved_state.Stored {

@@ -3,14 +3,13 @@ import error
 import json { Json }
 import server/http { Request, Response, SignedIn }
 import server/verbs { Verbs }
-import ./access { Seller }
+import ./access { Seller, Viewer }
 import ./accounts
 import ./instructions { Instructions }
-import ./order { Order, Status }
 import ./paging { Listing, Wanted }
 import ./refusal { Refusal }
 import ./state { database }
-import ./yarn { Yarn }
+import ./work { Worksheet }
 
 pub fn add_routes(edit router: http.Router<Text>) {
   router.read("GET /orders/:id/weavers", list_weavers)
@@ -18,25 +17,6 @@ pub fn add_routes(edit router: http.Router<Text>) {
   router.read("GET /orders/:id/weavers/:name", show_worksheet)
   router.read("GET /work", list_own_work)
   router.read("GET /orders/:id/strips/:number", show_strip)
-}
-
-// One weaver's part of an order.
-data Worksheet is Json {
-  order: Text,
-  template: Text,
-  status: Status,
-  strips: List<Int>,
-  yarn: List<Yarn>,
-}
-
-fn worksheet(id: Str, order: Order, strips: [Int]) -> Worksheet {
-  Worksheet {
-    order: id,
-    template: order.template,
-    status: order.status,
-    strips,
-    yarn: yarn.for_strips(order.cloth, strips),
-  }
 }
 
 data Weavers is Json { weavers: List<WeaverStrips>, unassigned: List<Int> }
@@ -83,39 +63,19 @@ fn assign(seller: Seller, request: Request, id: Str, name: Str, new: NewStrips) 
       state.assignments.put(key, strips)
     }
 
-    http.json_of(200, worksheet(id, order, strips))
+    http.json_of(200, Worksheet.of(id, order, strips))
   })
 }
 
 fn show_worksheet(caller: SignedIn<Text>, request: Request, id: Str, name: Str) -> Worksheet {
   weaver = accounts.named(database.members(), name).id
-  if not access.may_see_work_of(caller.role, caller.id, weaver) { fail error.not_found() }
-  database.read(request, state => {
-    strips = error.found(state.assignments.get((weaver, id)))
-    worksheet(id, state.assigned_order(id), strips)
-  })
+  database.read(request, state => work.worksheet(state, Viewer.of(caller), id, weaver))
 }
 
-// Newest order first.
 fn list_own_work(caller: SignedIn<Text>, request: Request, wanted: Wanted) -> Listing<Worksheet> {
-  database.read(request, state => {
-    own = state.assignments.all().under(caller.id).reversed()
-    page = own.page(wanted.from, wanted.limit, ((_, id), strips) => {
-      worksheet(id, state.assigned_order(id), strips)
-    })
-
-    Listing { items: page.items, next: page.next }
-  })
+  database.read(request, state => work.own_worksheets(state, Viewer.of(caller), wanted))
 }
 
 fn show_strip(caller: SignedIn<Text>, request: Request, id: Str, number: Int) -> Instructions {
-  database.read(request, state => {
-    if not access.may_see_work_of(caller.role, caller.id, state.weaver_of(id, number)) {
-      fail error.not_found()
-    }
-
-    order = error.found(state.orders.get(id))
-    if not order.cloth.has_strip(number) { fail error.not_found() }
-    instructions.for_strip(order, number)
-  })
+  database.read(request, state => work.strip(state, Viewer.of(caller), id, number))
 }

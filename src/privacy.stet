@@ -1,0 +1,87 @@
+// Proves that what a weaver is sent doesn't depend on what's hidden from them. Nothing calls this.
+import error
+import ./access { Role, Viewer }
+import ./instructions { Instructions }
+import ./names { Note }
+import ./order { Order }
+import ./state { State }
+import ./work { Worksheet }
+
+// What a weaver can ask for. Add a case for each new route.
+pub type Get =
+  | strip(id: Text, number: Int)
+  | worksheet(id: Text, weaver: Text)
+  | listed(id: Text)  // one item of GET /work. A proof can't tell where a page ends.
+
+type Outcome = strip(Instructions) | worksheet(Worksheet?) | refused(error.Error)
+
+fn reply_to(state: State, viewer: Viewer, get: Get) -> Outcome {
+  match get {
+    :strip(id, number) => :strip(work.strip(state, viewer, id, number))
+    :worksheet(id, weaver) => :worksheet(work.worksheet(state, viewer, id, weaver))
+    :listed(id) => {
+      strips = state.assignments.get((viewer.id, id)) else return :worksheet(none)
+      :worksheet(work.listed(state, id, strips))
+    }
+  }
+}
+
+fn outcome_of(state: State, viewer: Viewer, get: Get) -> Outcome {
+  reply_to(state, viewer, get) catch refusal { :refused(refusal) }
+}
+
+// An order's notes make no difference, even to someone who weaves it.
+pub fn notes_change_no_reply(
+  edit state: State,
+  viewer: Viewer,
+  get: Get,
+  id: Str,
+  notes: Note,
+) -> ProofOnly<Bool> fails nothing {
+  claim result
+
+  order = state.orders.get(id) else return proof_only(true)
+  before = outcome_of(state, viewer, get)
+  state.orders.put(id, Order { ..order, notes })
+  proof_only(identical(before, outcome_of(state, viewer, get)))
+}
+
+// A weaver learns nothing of an order that they have no strips in, not even that it exists.
+pub fn other_orders_change_no_reply(
+  edit state: State,
+  weaver: Str,
+  get: Get,
+  id: Str,
+  other: Order?,
+) -> ProofOnly<Bool> fails nothing {
+  claim result
+
+  if state.assignments.has((weaver, id)) { return proof_only(true) }
+  viewer = Viewer { id: weaver, rank: Role.weaver.rank }
+  before = outcome_of(state, viewer, get)
+  if other is some(order) { state.orders.put(id, order) } else { state.orders.remove(id) }
+  proof_only(identical(before, outcome_of(state, viewer, get)))
+}
+
+// Nor do they learn which strips anyone else has.
+pub fn other_weavers_change_no_reply(
+  edit state: State,
+  weaver: Str,
+  get: Get,
+  other: Str,
+  id: Str,
+  given: List<Int>?,
+) -> ProofOnly<Bool> fails nothing {
+  claim result
+
+  if other == weaver { return proof_only(true) }
+  viewer = Viewer { id: weaver, rank: Role.weaver.rank }
+  before = outcome_of(state, viewer, get)
+  if given is some(strips) {
+    state.assignments.put((other, id), strips)
+  } else {
+    state.assignments.remove((other, id))
+  }
+
+  proof_only(identical(before, outcome_of(state, viewer, get)))
+}

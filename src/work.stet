@@ -1,0 +1,113 @@
+// All that a weaver can read of the stored data. privacy.stet proves what these replies leave out,
+// so put any new logic here and not in a handler.
+import error
+import json { Json }
+import ./access { Viewer }
+import ./instructions { Instructions }
+import ./order { Order, Status }
+import ./paging { Listing, Wanted }
+import ./state { State }
+import ./yarn { Yarn, is_yarn_for }
+
+// One weaver's part of an order.
+pub data Worksheet {
+  order: Text,
+  template: Text,
+  status: Status,
+  strips: List<Int>,
+  yarn: List<Yarn>,
+}
+
+pub Worksheet is Json
+
+pub fn Worksheet.of(id: Str, order: Order, strips: [Int]) -> Worksheet {
+  claim result.order == id and result.strips == strips
+  claim is_yarn_for(result.yarn, order.cloth, strips)
+
+  Worksheet {
+    order: id,
+    template: order.template,
+    status: order.status,
+    strips,
+    yarn: yarn.for_strips(order.cloth, strips),
+  }
+}
+
+pub fn worksheet(state: State, viewer: Viewer, id: Str, weaver: Str) -> Worksheet {
+  // A weaver gets their own worksheet, and nobody else's.
+  claim succeeds
+    == (state.assignments.row((weaver, id)) is not none
+      and (viewer.rank > 0 or viewer.id == weaver))
+  claim if succeeds {
+    is_worksheet_of(result, state, weaver) and result.order == id
+  }
+
+  if not viewer.may_see_work_of(weaver) { fail error.not_found() }
+  strips = error.found(state.assignments.get((weaver, id)))
+  Worksheet.of(id, state.assigned_order(id), strips)
+}
+
+// Newest order first.
+pub fn own_worksheets(state: State, viewer: Viewer, wanted: Wanted) -> Listing<Worksheet> {
+  claim every sheet in result.items { is_worksheet_of(sheet, state, viewer.id) }
+
+  own = state.assignments.all().under(viewer.id).reversed()
+  page = own.page(wanted.from, wanted.limit, ((_, id), strips) => listed(state, id, strips))
+
+  prove every sheet in page.items {
+    any key: (Text, Text) {
+      key.0 == viewer.id
+        and state.assignments.row(key) is some(strips)
+        and identical(listed(state, key.1, strips), some(sheet))
+    }
+  }
+
+  prove every sheet in page.items {
+    state.assignments.row((viewer.id, sheet.order)) == some(sheet.strips)
+  }
+
+  prove every sheet in page.items {
+    state.orders.row(sheet.order) is some(order)
+      and is_yarn_for(sheet.yarn, order.cloth, sheet.strips)
+  }
+
+  Listing { items: page.items, next: page.next }
+}
+
+// It's never none, but a proof can only follow `page` into a function whose result is optional.
+pub fn listed(state: State, id: Str, strips: [Int]) -> Worksheet? {
+  claim result is some(sheet)
+    and sheet.order == id
+    and sheet.strips == strips
+    and state.orders.row(id) is some(order)
+    and is_yarn_for(sheet.yarn, order.cloth, strips)
+
+  Worksheet.of(id, state.assigned_order(id), strips)
+}
+
+spec fn is_worksheet_of(sheet: Worksheet, state: State, weaver: Str) -> Bool {
+  state.assignments.row((weaver, sheet.order)) == some(sheet.strips)
+    and state.orders.row(sheet.order) is some(order)
+    and is_yarn_for(sheet.yarn, order.cloth, sheet.strips)
+}
+
+pub fn strip(state: State, viewer: Viewer, id: Str, number: Int) -> Instructions {
+  // A weaver gets each strip that they've been given, and no other.
+  claim succeeds
+    == (state.orders.row(id) is some(order)
+      and 1 <= number <= order.cloth.strip_count
+      and (viewer.rank > 0
+        or (state.assignments.row((viewer.id, id)) is some(own) and own.has(number))))
+
+  claim if succeeds {
+    state.orders.row(id) is some(order) and identical(result, instructions.for_strip(order, number))
+  }
+
+  if not viewer.sees_all_work() and not state.is_given(viewer.id, id, number) {
+    fail error.not_found()
+  }
+
+  order = error.found(state.orders.get(id))
+  if not order.cloth.has_strip(number) { fail error.not_found() }
+  instructions.for_strip(order, number)
+}
