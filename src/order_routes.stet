@@ -50,6 +50,15 @@ fn view(id: Str, order: Order) -> OrderView {
 }
 
 fn cloth_for(state: State, new: NewOrder) -> Cloth {
+  // The cloth is the one that the saved template and motifs give, in the order's size and colors.
+  claim if succeeds {
+    state.templates.row(new.template) is some(template)
+      and identical(
+        result,
+        Cloth(state.design_of(template), new.length_cm, new.width_cm, new.colors),
+      )
+  }
+
   template = state.templates.get(new.template) else fail Refusal.unknown_template.error()
   design = state.design_of(template) catch _ { fail broken_template() }
   _ = Palette.of(design) catch _ { fail broken_template() }

@@ -109,6 +109,7 @@ pub State is saved_state.Stored {
       orders.get(id) is some(placed) and numbers.all(number => placed.cloth.has_strip(number))
     })
 
-    tx.guard_rule("a weaver's strips are in their order", strips_exist)
+    kept_strips = tx.keeps_rule("a weaver's strips are in their order", strips_exist)
+    proved require kept_strips
   }
 }

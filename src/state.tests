@@ -8,6 +8,7 @@ fn starting_state() -> State {
   for name in ["used", "spare"] { state.motifs.put(name, plain(1, 1, 9)) }
   state.templates.put("first", template_of("used"))
   state.orders.put("placed", order_of(20))
+  state.orders.put("canceled", Order { ..order_of(20), status: :canceled })
   state
 }
 
@@ -32,6 +33,7 @@ test "only a designer changes a design" {
   expect is_allowed(role, state => state.motifs.put("used", plain(2, 2, 8))) == may
   expect is_allowed(role, state => state.motifs.remove("spare")) == may
   expect is_allowed(role, state => state.templates.put("second", template_of("spare"))) == may
+  expect is_allowed(role, state => state.templates.remove("first")) == may
 }
 
 test "a template's motifs exist" {
@@ -59,6 +61,7 @@ test "an order can be canceled, but not changed or removed" {
   }))
 
   expect not is_allowed(:designer, state => state.orders.remove("placed"))
+  expect not is_allowed(:designer, state => state.orders.put("canceled", placed))
 }
 
 test "a weaver's strips are in their order" {
