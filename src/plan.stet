@@ -279,6 +279,7 @@ fn Plan.lay_out(self, pattern: Size, course: Course, first_row: Int) -> List<Blo
 
   section = @patterns[pattern].sections[course.section]
   pieces = if course.is_foot { mirror(section) } else { section }
+  prove pieces.sum(piece => Int(piece.rows)) == @section_rows[course.section]
   var blocks = List<Block>(), next_row = first_row
   for i, piece in pieces {
     invariant blocks.map(block => block.piece) == pieces[..i]
@@ -288,6 +289,7 @@ fn Plan.lay_out(self, pattern: Size, course: Course, first_row: Int) -> List<Blo
     next_row += piece.rows
   }
 
+  prove rows_in(blocks) == pieces.sum(piece => Int(piece.rows))
   blocks
 }
 
