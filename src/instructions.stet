@@ -57,7 +57,11 @@ pub fn for_strip(order: Order, number: Int) -> Instructions {
   for k, section in sections {
     invariant cover(blocks, 1, plan.heights()[..k].sum())
     invariant blocks.sum(step => step.rows_woven()) == plan.heights()[..k].sum()
+
+    // Each section so far has added one seam,
     invariant seam_rows(blocks) == plan.section_starts()[..k]
+
+    // and a step for each of its blocks.
     invariant tell(blocks, sections[..k].flat_map(done => pieces_of(done)), cloth)
 
     for block in section {
@@ -68,7 +72,6 @@ pub fn for_strip(order: Order, number: Int) -> Instructions {
     steps = steps_for(cloth, section)
     prove section[0].first_row == plan.heights()[..k].sum() + 1
     prove plan.heights()[..k + 1].sum() == plan.heights()[..k].sum() + rows_in(section)
-    prove cover(blocks + steps, 1, plan.heights()[..k + 1].sum())
     prove plan.section_starts()[..k + 1] == plan.section_starts()[..k] + [section[0].first_row]
     prove seam_rows(blocks + steps) == seam_rows(blocks) + seam_rows(steps)
     blocks.append(steps)

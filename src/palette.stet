@@ -46,7 +46,6 @@ pub fn Palette.of(design: Design) -> Palette {
 
   var fixed = design.template.fixed_colors
   for done, figure in design.figures {
-    invariant keeps(fixed, design.template.fixed_colors)
     invariant every i in 0..done { keeps_figure(fixed, design.figures[i]) }
 
     add_fixed(edit fixed, figure)

@@ -253,6 +253,7 @@ pub fn Plan.weave(self, pattern: Size) -> List<List<Block>> {
 
   var sections = List<List<Block>>(), next_row = 1
   for k, course in @courses() {
+    // Each claim above holds of the sections so far.
     invariant sections.size == k and next_row == 1 + @heights()[..k].sum()
     invariant every j in 0..k {
       sections[j].size > 0 and rows_in(sections[j]) == @heights()[j]

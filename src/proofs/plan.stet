@@ -64,9 +64,5 @@ proof fn units_of_body(plan: Plan, pattern: Pattern, end: Size, figure: Int) {
       + plan.repeats * plan.units_over(pattern, forward(plan.border_size, end), figure)
     == plan.units_before(pattern.sections, end, figure)
 
-  if end > plan.border_size {
-    units_of_body(plan, pattern, end - 1, figure)
-    prove forward(plan.border_size, end)
-      == forward(plan.border_size, end - 1) + [Course { section: end - 1, is_foot: false }]
-  }
+  if end > plan.border_size { units_of_body(plan, pattern, end - 1, figure) }
 }
