@@ -3,7 +3,7 @@ import server/store
 import ./design { Design }
 import ./motif { Figure, Motif }
 import ./names { Color, Name }
-import ./palette { Colors, Palette, keeps, keeps_figure, all_roles }
+import ./palette { Colors, Palette, all_roles, keeps, keeps_figure }
 import ./plan { Piece, Plan }
 import ./refusal { Refusal }
 import ./template { Loom, Stripe, Template }
@@ -92,7 +92,11 @@ pub fn Cloth.length_cm(self) -> Cm { cm(@plan.rows(), @loom.rows_per_cm) }
 
 pub fn Cloth.width_cm(self) -> Cm { cm(@strip_count * @loom.strip_width_mm, 10) }
 
-pub fn Cloth.has_strip(self, number: Int) -> Bool { 1 <= number <= @strip_count }
+pub fn Cloth.has_strip(self, number: Int) -> Bool {
+  claim result == (number > 0 and number <= @strip_count)
+
+  1 <= number <= @strip_count
+}
 
 // Strips are numbered from 1, at the left. This is the strip that this one mirrors, or else itself.
 fn Cloth.original(self, number: Int) -> Int {

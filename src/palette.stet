@@ -75,9 +75,23 @@ pub fn Palette.choose(self, asked: Colors) -> Colors {
     every role in @roles { result.has(role) }
   }
 
+  // Colors are only refused for an unknown role, for replacing a fixed color, or if one is missing.
+  claim if fails {
+    (any role, color in asked {
+      not @roles.has(role) or (@fixed.get(role) else color) != color
+    })
+      or any role in @roles {
+        not (@fixed.has(role) or asked.has(role) or @defaults.has(role))
+      }
+  }
+
   check_known(@roles, asked, "colors")
   var colors = @fixed
   for role, color in asked {
+    invariant every other: Name {
+      if _rest.has(other) { colors.get(other) == @fixed.get(other) }
+    }
+
     if colors.get(role) is some(fixed) and fixed != color {
       fail Refusal.fixed_color("colors.{role}")
     }

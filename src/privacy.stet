@@ -46,7 +46,7 @@ pub fn notes_change_no_reply(
   proof_only(identical(before, outcome_of(state, viewer, get)))
 }
 
-// A weaver learns nothing of an order that they have no strips in, not even that it exists.
+// Nor does an order that the weaver has no strips in, or whether there is one with that id.
 pub fn other_orders_change_no_reply(
   edit state: State,
   weaver: Str,
@@ -63,7 +63,7 @@ pub fn other_orders_change_no_reply(
   proof_only(identical(before, outcome_of(state, viewer, get)))
 }
 
-// Nor do they learn which strips anyone else has.
+// Nor does it matter which strips anyone else has.
 pub fn other_weavers_change_no_reply(
   edit state: State,
   weaver: Str,
