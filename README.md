@@ -98,25 +98,55 @@ can't be woven, such as `cannot_line_up`, `no_fit` or `fixed_color`.
 ## How we know that it's right
 
 **Checked for every cloth,** before it's quoted or saved: in each strip, each section's blocks add
-up to that section's rows, and each block is whole units within its motif's limits.
+up to that section's rows, and each block is whole units within its motif's limits. The search for
+those lengths isn't proved, so a cloth that failed this check would be an error, and not saved.
 
-**Proved,** of the blocks that are laid out from any plan that passes that check:
-- All the strips have the same number of rows, with no gap or overlap between blocks.
+**Proved of a strip's instructions,** for any cloth that passes that check (src/promises.stet and
+`for_strip` in src/instructions.stet):
+- All of an order's strips come to the same number of rows. Each block's `times` and `bands` fill
+  its `first_row` to `last_row` exactly, with no gap or overlap between blocks.
 - No motif is cut short, or is outside its limits.
-- Each section starts on the same row in every strip.
+- The blocks marked `lines_up` are the first of each section, and start on the same rows in every
+  strip.
+- Every pick and warp stripe has its role's color. That's the one that the template or any of its
+  motifs fixes, or that was ordered.
+- In each color, the yarn is enough for the blocks and the warp that are shown, with the waste and
+  the allowance, and is rounded up by less than a meter each way. The totals of a worksheet, a quote
+  and an order are the sums of their strips'.
 
-**Also proved:**
-- A cloth gives each role the color that its template or motifs fix, and the color that was ordered.
-  Each pick whose color a motif fixes is shown in that color.
-- No route changes or removes an order, except to cancel it. An order holds its own copy of its
-  design.
-- For a given count of picks or ends, the meters of yarn are never too few.
+**Proved of a cloth that's quoted or ordered:**
+- It's made from the saved template and motifs. Each strip has its sequence's warp, and its motifs
+  in order, with their repeats, mirrors, offsets and renamed roles.
+- Its length is within the template's tolerance, and `no_fit` is only given if the fit that was
+  found isn't. Its width is the nearest whole number of strips, and at least one.
+- An order's colors are only refused for an unknown role, a fixed color or a missing one.
+
+**Proved of what a weaver reads** (src/work.stet and src/privacy.stet):
+- They get the strips and worksheets that they've been given, and no others. `GET /work` lists none
+  but their own.
+- No strip, worksheet, item of that list or refusal depends on an order's notes, on an order that
+  they have no strips in, or on who has the other strips.
+
+Those proofs leave out signing in, finding a member by name, the handlers that pass the caller on,
+where a page of `GET /work` ends, and timing. They take ids as given, and an order's id begins with
+a counter. The compiler checks that only src/weaving_routes.stet and src/accounts.stet have routes
+that a weaver may call.
+
+**Proved of every route:** none changes or removes an order, except to cancel it, or gives out a
+strip that the order doesn't have. An order holds its own copy of its design.
 
 **Checked on every change:** only a designer changes a design, a weaver can't change an order or who
 weaves it, a template's motifs exist, and no strip has two weavers.
 
-**Only tested:** finding the motifs of each section, by its names, repeats, mirrors and offsets;
-that the fit is the nearest there is, against trying every one; copying blocks and colors into the
-reply, by weaving generated cloths row by row; counting picks and ends; who may read what; and
-crashes, disk faults and races. test/largest.py runs the largest designs and cloths through the
-built server.
+The proofs are about calls that finish without a panic. They stop at the values that are written as
+JSON, and rely on Stet's libraries and store.
+
+**Only tested:**
+- That the fit is the nearest there is, against trying every one.
+- That a sound template is accepted, and that a role with no other color takes its default.
+  Generated cloths are woven row by row, and compared with a plain reading of their templates.
+- That `POST /orders` saves the cloth that was made, and the sizes in centimeters that are shown.
+- Which roles may call each route, and that `GET /work` leaves nothing out. Two tests run the whole
+  server twice, and compare all that a weaver can see when the notes or another's strips differ.
+- Crashes, disk faults and races. test/largest.py runs the largest designs and cloths through the
+  built server.
