@@ -108,8 +108,8 @@ those lengths isn't proved, so a cloth that failed this check would be an error,
 - No motif is cut short, or is outside its limits.
 - The blocks marked `lines_up` are the first of each section, and start on the same rows in every
   strip.
-- Every pick and warp stripe has its role's color. That's the one that the template or any of its
-  motifs fixes, or that was ordered.
+- Every pick and warp stripe has its role's color. If the template or any of its motifs fixes that
+  color, or the order chose it, it's never substituted.
 - In each color, the yarn is enough for the blocks and the warp that are shown, with the waste and
   the allowance, and is rounded up by less than a meter each way. The totals of a worksheet, a quote
   and an order are the sums of their strips'.
@@ -129,8 +129,8 @@ those lengths isn't proved, so a cloth that failed this check would be an error,
 
 Those proofs leave out signing in, finding a member by name, the handlers that pass the caller on,
 where a page of `GET /work` ends, and timing. They take ids as given, and an order's id begins with
-a counter. The compiler checks that only src/weaving_routes.stet and src/accounts.stet have routes
-that a weaver may call.
+a counter. The compiler checks that only src/weaving_routes.stet and src/accounts.stet have handlers
+that take a plain `SignedIn` or `Anyone`.
 
 **Proved of every route:** none changes or removes an order, except to cancel it, or gives out a
 strip that the order doesn't have. An order holds its own copy of its design.

@@ -6,5 +6,5 @@ limits src/main.stet
   may read $BACKUP_SENT
   // `including` lets an operator link a subfolder to another disk, which they name in MORE_DATA.
   may edit ($DATA or data) including $MORE_DATA
-  // No other module has a route that a weaver may call, so none can show them an order's notes.
+  // So that a route elsewhere, which may show an order's notes, isn't opened to weavers by mistake.
   only src/accounts, src/weaving_routes may use http.SignedIn.admit, http.Anyone.admit

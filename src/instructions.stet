@@ -73,7 +73,6 @@ pub fn for_strip(order: Order, number: Int) -> Instructions {
     prove section[0].first_row == plan.heights()[..k].sum() + 1
     prove plan.heights()[..k + 1].sum() == plan.heights()[..k].sum() + rows_in(section)
     prove plan.section_starts()[..k + 1] == plan.section_starts()[..k] + [section[0].first_row]
-    prove seam_rows(blocks + steps) == seam_rows(blocks) + seam_rows(steps)
     blocks.append(steps)
   }
 

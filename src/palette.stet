@@ -45,11 +45,7 @@ pub fn Palette.of(design: Design) -> Palette {
   check_known(roles, design.template.default_colors, "default_colors")
 
   var fixed = design.template.fixed_colors
-  for done, figure in design.figures {
-    invariant every i in 0..done { keeps_figure(fixed, design.figures[i]) }
-
-    add_fixed(edit fixed, figure)
-  }
+  for figure in design.figures { add_fixed(edit fixed, figure) }
 
   Palette { roles, fixed, defaults: design.template.default_colors }
 }

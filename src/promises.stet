@@ -70,6 +70,14 @@ pub proof fn there_is_enough_yarn(order: Order, number: Int, color: Color) {
     cloth = order.cloth
     steps_have_the_picks(told.blocks, cloth.pieces_at(number), cloth, color)
     stripes_have_the_ends(told.warp, cloth, number, color)
+
+    // So the yarn that's listed is just what those picks and ends need.
+    prove weft_listed(told.yarn, color) == yarn.strip_weft(cloth, cloth.pattern_at(number), color)
+    prove warp_listed(told.yarn, color) == yarn.strip_warp(cloth, cloth.pattern_at(number), color)
+    prove weft_listed(told.yarn, color)
+      == yarn.weft_needed(picks_told(told.blocks, color), cloth.loom)
+    prove warp_listed(told.yarn, color)
+      == yarn.warp_needed(ends_told(told.warp, color), told.rows_woven(), cloth.loom)
     needed_is_enough(
       picks_told(told.blocks, color),
       ends_told(told.warp, color),
