@@ -182,6 +182,42 @@ test "a color that a motif comes to fix is fixed for the next order" with scenar
   })
 }
 
+// One keyboard types á as one character, and another as an a and an accent.
+const sika = "sik\u{e1}"
+const sika_typed_apart = "sika\u{301}"
+
+test "another spelling of a fixed role isn't left open" with scenarios {
+  with_server(() => {
+    ama = designer_with_chequer()
+    expect ama.put("/motifs/babadua", samples.babadua.replace("royal", sika)).status() == 200
+    refused = ama.put("/templates/chequer", samples.chequer.replace("stripe", sika_typed_apart))
+    expect refused.status() == 422 and refused.text_at("error") == "lookalike"
+    expect ama.put("/templates/chequer", samples.chequer.replace("stripe", sika))
+        .json_at("colors.open")
+      == `["ground"]`
+  })
+}
+
+test "another spelling of a color doesn't split its yarn total" with scenarios {
+  with_server(() => {
+    ama = designer_with_chequer()
+    expect ama.put("/motifs/babadua", samples.babadua.replace("gold", sika)).status() == 200
+    refused = ama.post("/orders", samples.stole.replace("indigo", sika_typed_apart))
+    expect refused.status() == 422 and refused.text_at("field") == "colors.ground"
+    expect ama.post("/quotes", samples.stole.replace("indigo", sika)).int_at("yarn.size") == 2
+  })
+}
+
+test "an edit under another spelling doesn't make a second design" with scenarios {
+  (path, body) = each(("/motifs", samples.babadua), ("/templates", samples.chequer))
+  with_server(() => {
+    ama = designer_with_chequer()
+    expect ama.put("{path}/{sika.percent_encode()}", body).status() == 201
+    expect ama.put("{path}/{sika_typed_apart.percent_encode()}", body).status() == 409
+    expect ama.put("{path}/{sika.percent_encode()}", body).status() == 200
+  })
+}
+
 fn order_once(client: TestClient, key: Int) -> Reply {
   client.with_header("idempotency-key", "key-{key}").post("/orders", samples.stole)
 }
