@@ -1,7 +1,7 @@
 import ./design
 import ./motif { Band, Motif }
 import ./samples { plain, sequence, side_by_side }
-import ./template { Template }
+import ./template { Stripe, Template }
 
 // Each of these motifs is named after the color that it fixes for its role "trim".
 fn trimmed(name: Str) -> Motif {
@@ -56,4 +56,84 @@ test "a template's colors have to be for roles that it has" {
   expect palette_of(template) fails :unknown_role("default_colors.figrue")
   template.fixed_colors["gruond"] = "red"
   expect palette_of(template) fails :unknown_role("fixed_colors.gruond")
+}
+
+// Every spelling of a word reads the same, and no two of the words do.
+table Word | joined: Str | apart: Str {
+  bare     | "sika"      | "sika"
+  high     | "sik\u{e1}" | "sika\u{301}"
+  low      | "sik\u{e0}" | "sika\u{300}"
+}
+
+table Gap        | written: Str {
+  space          | " "
+  two_spaces     | "  "
+  no_break       | "\u{a0}"
+  zero_width_too | " \u{200b} "
+}
+
+data Spelling { word: Word, is_apart: Bool, gap: Gap }
+
+fn Spelling.written(self) -> Text {
+  "{if @is_apart { @word.apart } else { @word.joined }}{@gap.written}futuro"
+}
+
+fn Spelling.is_lookalike_of(self, other: Spelling) -> Bool {
+  @word == other.word and @written() != other.written()
+}
+
+type RolePlace = warp | weft | renamed
+
+test "a role that reads as a fixed one is fixed or refused, and any other is open" (
+  fixed: Spelling,
+  other: Spelling,
+  place: RolePlace,
+) {
+  var strip = sequence("", "m"), motif = plain(1, 1, 9)
+  motif.bands.push(Band { rows: 1, weft: [fixed.written()] })
+  motif.fixed_colors[fixed.written()] = "gold"
+  match place {
+    :warp => strip.warp.push(Stripe { role: other.written(), ends: 1 })
+    :weft => motif.bands.push(Band { rows: 1, weft: [other.written()] })
+    :renamed => strip.body[0].blocks[0].roles["ground"] = other.written()
+  }
+
+  palette = Palette.of(design.resolve(side_by_side([strip]), _ => motif)) catch _ {
+    expect other.is_lookalike_of(fixed)
+    return
+  }
+
+  expect palette.open_roles().has(other.written()) == (other.word != fixed.word)
+}
+
+type ColorPlace = motif | template | default | order
+
+test "colors that read the same are one color or refused, wherever they're given" (
+  given: [(Spelling, ColorPlace); 2],
+) {
+  roles: List<Name> = ["figure", "trim"]
+  var motif = Motif { ..plain(1, 1, 9), bands: [Band { rows: 1, weft: roles }] }
+  var template = side_by_side([sequence("", "m")]), asked = Colors()
+  for i, (color, place) in given {
+    match place {
+      :motif => motif.fixed_colors[roles[i]] = color.written()
+      :template => template.fixed_colors[roles[i]] = color.written()
+      :default => template.default_colors[roles[i]] = color.written()
+      :order => asked[roles[i]] = color.written()
+    }
+  }
+
+  [(first, _), (second, _)] = given
+  palette = Palette.of(design.resolve(template, _ => motif)) catch _ {
+    expect first.is_lookalike_of(second)
+    return
+  }
+
+  // An order isn't refused for the designer's mistake.
+  chosen = palette.choose(asked) catch _ {
+    expect first.is_lookalike_of(second) and not asked.is_empty()
+    return
+  }
+
+  expect (chosen["figure"] == chosen["trim"]) == (first.word == second.word)
 }
