@@ -45,6 +45,9 @@ SPEC.md is a short brief. These are the guesses that matter most, for the owner 
 - Any member can be given strips. Removing someone frees theirs. Weavers don't see an order's notes.
 - A designer can't remove a designer, or reset their password. A member's name can't have an @.
 - Other names have 1 to 60 characters and no slash, and case matters. Colors are in lower case.
+- Two names look the same if they differ only in how their accents or spaces were typed, or in
+  invisible characters. Two such roles or colors in a template or a cloth are refused as a
+  `lookalike`, and so is a new motif or template whose name looks the same as a saved one's.
 - A cloth can be ordered up to 1,000 cm each way. A block or a section has up to 2,000 rows, a
   section 8 blocks, and a border or a repeat 64 sections. A template has up to 32 strips and 200
   motifs, a motif 64 bands, and a band 4 roles. A request has up to 64 KiB.

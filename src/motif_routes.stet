@@ -9,6 +9,7 @@ import ./motif { Motif }
 import ./names { Name }
 import ./paging { Listing, Wanted }
 import ./palette { Palette }
+import ./refusal
 import ./state { database, State }
 
 pub fn add_routes(edit router: http.Router<Text>) {
@@ -52,7 +53,9 @@ fn save(caller: Designer, request: Request, name: Name, motif: Motif) -> Respons
   motif.validate() catch e { fail e.error() }
   broken_templates = database.read(request, state => templates_broken_by(state, name, motif))
   database.write(request, caller, (state, _) => {
-    status: u16 = if state.motifs.has(name) { 200 } else { 201 }
+    is_new = not state.motifs.has(name)
+    if is_new { refusal.check_new_name(name, state.motifs.all().keys()) }
+    status: u16 = if is_new { 201 } else { 200 }
     state.motifs.put(name, motif)
     http.json_of(status, MotifView { ..view(name, motif), broken_templates })
   })

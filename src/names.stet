@@ -21,6 +21,26 @@ fn is_name(text: Str) -> Bool {
     and text.char_list().all(c => c != '/' and not c.is_unsafe_to_print())
 }
 
+// The first name that reads the same as an earlier one, but was typed in another way.
+pub fn find_lookalike(names: [Text]) -> Size? {
+  var first_by_look = Map<Text, Size>()
+  for i, name in names {
+    if names[first_by_look.get_or_insert(look(name), i)] != name { return i }
+  }
+
+  none
+}
+
+pub fn are_lookalikes(one: Str, other: Str) -> Bool { one != other and look(one) == look(other) }
+
+// A name without what a reader can't see: how its accents and spaces were typed, and any invisible
+// characters.
+fn look(name: Str) -> Text {
+  if name.is_ascii() and not name.contains("  ") { return name }  // This only saves time.
+  visible = unicode.split_where(name, c => unicode.is_default_ignorable(c)).join("")
+  unicode.nfc(unicode.words(visible).join(" "))
+}
+
 test is_name {
   "Nkyimkyim"    => true
   "Ɔhene aniwa"  => true

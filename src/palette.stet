@@ -41,11 +41,13 @@ pub fn Palette.of(design: Design) -> Palette {
   claim if succeeds { all_roles(design, role => result.roles.has(role)) }
 
   roles = roles_in(design)
+  check_role_spellings(roles.keys())
   check_known(roles, design.template.fixed_colors, "fixed_colors")
   check_known(roles, design.template.default_colors, "default_colors")
 
   var fixed = design.template.fixed_colors
   for figure in design.figures { add_fixed(edit fixed, figure) }
+  check_color_spellings(fixed.entry_list() + design.template.default_colors.entry_list())
 
   Palette { roles, fixed, defaults: design.template.default_colors }
 }
@@ -71,8 +73,9 @@ pub fn Palette.choose(self, asked: Colors) -> Colors {
     every role in @roles { result.has(role) }
   }
 
-  // Colors are only refused for an unknown role, for replacing a fixed color, or if one is missing.
-  claim if fails {
+  // Apart from their spelling, colors are only refused for an unknown role, for replacing a fixed
+  // color, or if one is missing.
+  claim if fails and not fails :lookalike(_) {
     (any role, color in asked {
       not @roles.has(role) or (@fixed.get(role) else color) != color
     })
@@ -100,6 +103,7 @@ pub fn Palette.choose(self, asked: Colors) -> Colors {
     colors[role] = @defaults.get(role) else fail Refusal.missing_color("colors.{role}")
   }
 
+  check_color_spellings(colors.entry_list())
   colors
 }
 
@@ -138,5 +142,17 @@ fn roles_in(design: Design) -> Set<Name> {
 fn check_known(roles: Set<Name>, colors: Colors, field: Str) {
   for role, _ in colors {
     if not roles.has(role) { fail Refusal.unknown_role("{field}.{role}") }
+  }
+}
+
+// A second spelling of a fixed role would be left open.
+fn check_role_spellings(roles: [Name]) {
+  if names.find_lookalike(roles) is some(i) { fail Refusal.lookalike("roles.{roles[i]}") }
+}
+
+// A second spelling of a color would get a yarn total of its own.
+fn check_color_spellings(given: [MapEntry<Name, Color>]) {
+  if names.find_lookalike(given.map(entry => entry.value)) is some(i) {
+    fail Refusal.lookalike("colors.{given[i].key}")
   }
 }

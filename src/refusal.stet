@@ -1,6 +1,7 @@
 // Why a design or an order can't be woven. A `field` is a path in the JSON that was sent.
 import error
 import ./cloth { Cm }
+import ./names
 
 pub type Refusal =
   | no_whole_unit(unit_rows: Int)
@@ -14,6 +15,7 @@ pub type Refusal =
   | border_cannot_line_up(section: Int)
   | body_cannot_line_up(section: Int)
   | color_conflict(field: Text)
+  | lookalike(field: Text)
   | fixed_color(field: Text)
   | missing_color(field: Text)
   | no_fit(nearest_cm: Cm)
@@ -62,6 +64,11 @@ pub fn Refusal.error(self) -> error.Error {
       field,
       "the template and its motifs fix two colors for this role, so rename it in one block",
     )
+    :lookalike(field) => unprocessable(
+      "lookalike",
+      field,
+      "this has two spellings that look the same, so copy one of them to every place",
+    )
     :fixed_color(field) => unprocessable("fixed_color", field, "the designer has fixed this color")
     :missing_color(field) => unprocessable("missing_color", field, "this role needs a color")
     :no_fit(nearest_cm) => unprocessable(
@@ -72,6 +79,13 @@ pub fn Refusal.error(self) -> error.Error {
     :unknown_template => unprocessable("unknown_template", "template", "there is no such template")
     :unknown_strip(count) =>
       unprocessable("unknown_strip", "strips", "the strips are numbered from 1 to {count}")
+  }
+}
+
+// Refuses a new design whose name reads the same as a saved one's, since an edit was likely meant.
+pub fn check_new_name(name: Str, saved: [Text]) {
+  if saved.any(other => names.are_lookalikes(name, other)) {
+    fail error.conflict("a saved name looks the same, so copy it from the list", code: "lookalike")
   }
 }
 

@@ -7,6 +7,7 @@ import ./access { Designer, Seller }
 import ./names { Name }
 import ./paging { Listing, Wanted }
 import ./palette { Colors, Palette }
+import ./refusal
 import ./state { database, State }
 import ./template { Template }
 
@@ -54,7 +55,9 @@ fn show(_: Seller, request: Request, name: Name) -> TemplateView {
 fn save(caller: Designer, request: Request, name: Name, template: Template) -> Response {
   database.write(request, caller, (state, _) => {
     colors = colors_of(state, template) catch e { fail e.error() }
-    status: u16 = if state.templates.has(name) { 200 } else { 201 }
+    is_new = not state.templates.has(name)
+    if is_new { refusal.check_new_name(name, state.templates.all().keys()) }
+    status: u16 = if is_new { 201 } else { 200 }
     state.templates.put(name, template)
     http.json_of(status, TemplateView { name, colors, problem: none, template })
   })
