@@ -15,6 +15,16 @@ test "a length is fitted only within the template's tolerance" {
   expect cloth_of(template, 1, 10) fails :no_fit(5)
 }
 
+test "a refusal doesn't give the ordered length as the nearest" {
+  var template = side_by_side([sequence("", "five")])
+  template.loom.rows_per_cm = 24
+  template.tolerance_cm = 0
+
+  // Each of these misses by one row.
+  expect cloth_of(template, 181, 10) fails :no_fit(181.1)
+  expect cloth_of(template, 184, 10) fails :no_fit(183.9)
+}
+
 test "a width is the nearest whole number of strips, and at least one" {
   template = side_by_side([sequence("", "c")])
   counts = [1, 14, 15, 204, 205].map(width => cloth_of(template, 10, width).strip_count)
