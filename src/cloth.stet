@@ -47,6 +47,14 @@ pub fn Cloth.new(design: Design, length_cm: SizeCm, width_cm: SizeCm, asked: Col
     )
   }
 
+  // A refusal gives that plan's length to within a millimeter, and outside the tolerance too.
+  claim if fails :no_fit(nearest) {
+    spec per_cm = design.template.loom.rows_per_cm
+    spec rows = Plan.nearest(design, length_cm * per_cm).rows()
+    (nearest.units * per_cm - 10 * rows).abs() < per_cm
+      and (nearest.units - 10 * length_cm).abs() > 10 * design.template.tolerance_cm
+  }
+
   // Its width is within half a strip of the order's, unless that's less than one strip.
   claim if succeeds {
     spec excess_mm = result.strip_count * result.loom.strip_width_mm - 10 * width_cm
