@@ -29,7 +29,7 @@ SPEC.md is a short brief. These are the guesses that matter most, for the owner 
 - Of two lengths that are as near to the order, the cloth gets the longer, and likewise the wider.
   Of the ways to fill that length, it gets the one whose border and body are nearest the middle of
   their limits. The body is woven at least once.
-- A refusal for `no_fit` says the nearest length that does fit.
+- A refusal for `no_fit` says the nearest length that does fit, rounded away from the order.
 - All of a template's borders need the same number of sections. Its bodies may differ, and a repeat
   lasts until they all end together. An offset wraps around, and doesn't move the border.
 - A cloth is fitted for all of its template's strips, even if it's too narrow to use them all.

@@ -69,7 +69,8 @@ pub fn Cloth.new(design: Design, length_cm: SizeCm, width_cm: SizeCm, asked: Col
   wanted_rows = length_cm * loom.rows_per_cm
   plan = Plan.nearest(design, wanted_rows)
   if (plan.rows() - wanted_rows).abs() > template.tolerance_cm * loom.rows_per_cm {
-    fail Refusal.no_fit(cm(plan.rows(), loom.rows_per_cm))
+    away_from_order: Round = if plan.rows() > wanted_rows { :up } else { :down }
+    fail Refusal.no_fit(cm(plan.rows(), loom.rows_per_cm, away_from_order))
   }
 
   Cloth {
@@ -92,8 +93,8 @@ fn strips_for(width_cm: SizeCm, loom: Loom) -> Size {
   max((20 * width_cm + loom.strip_width_mm) / (2 * loom.strip_width_mm), 1)
 }
 
-fn cm(amount: Int, per_cm: Int) -> Cm {
-  Cm.from_ratio(amount, per_cm, :half_up) else panic("a cloth's size fits")
+fn cm(amount: Int, per_cm: Int, rounding: Round = :half_up) -> Cm {
+  Cm.from_ratio(amount, per_cm, rounding) else panic("a cloth's size fits")
 }
 
 pub fn Cloth.length_cm(self) -> Cm { cm(@plan.rows(), @loom.rows_per_cm) }
