@@ -39,7 +39,7 @@ def call(method, path, body=None):
 
 def motif(name, unit, least, most, weft=("ground",)):
     body = {"bands": [{"rows": unit, "weft": weft}], "min_rows": least, "max_rows": most}
-    call("PUT", "/motifs/" + name, body)
+    return call("PUT", "/motifs/" + name, body)
 
 
 def section(*motifs, repeat=1):
@@ -92,7 +92,7 @@ def order_the_hardest():
     hard = call("GET", "/templates/most-choice")["template"]
     for i in range(8):
         call("PUT", f"/templates/copy-{i}", hard)
-    motif("free", 1, 2, 2000)
+    assert motif("free", 1, 2, 2000)["broken_templates"] == []
 
     # Lengths with no even spacing, which are the slowest to add up.
     motif("thirds", 3, 3, 2000)
@@ -116,10 +116,22 @@ def order_the_hardest():
     return order_largest("most-blocks", [], [section(name)], {r: longest_name(r) for r in weft})
 
 
+def edit_a_motif_of_too_many_templates():
+    """These templates are quick to save, but would take minutes to check after the edit."""
+    motif("free", 1, 1, 2)
+    hard = call("GET", "/templates/most-choice")["template"]
+    for i in range(1000):
+        call("PUT", f"/templates/copy-{i}", hard)
+    reply = motif("free", 1, 1, 2000)
+    assert call("GET", "/motifs/free")["motif"]["max_rows"] == 2000
+    assert "broken_templates" not in reply
+
+
 server = start()
 try:
     token = call("POST", "/login", LOGIN)["token"]
     strip = order_the_hardest()
+    edit_a_motif_of_too_many_templates()
     for listing in ["/motifs", "/templates", "/orders", "/work"]:
         call("GET", listing + "?limit=200")
 
