@@ -2,6 +2,7 @@
 import error
 import json { Json }
 import server/http { Request, Response }
+import server/saved_state
 import server/verbs { Verbs }
 import ./access { Designer, Seller }
 import ./design
@@ -50,6 +51,9 @@ fn show(_: Seller, request: Request, name: Name) -> MotifView {
 // An edit is saved even if it breaks a template, since two motifs that line up may both have to
 // change. The list of those templates is only a warning, as each order checks its own again.
 fn save(caller: Designer, request: Request, name: Name, motif: Motif) -> Response {
+  // No failure keeps a sound motif from its write.
+  claim after Motif.validate(_) returned _ { saved_state.Database.write called }
+
   motif.validate() catch e { fail e.error() }
   broken_templates = database.read(request, state => templates_broken_by(state, name, motif))
   database.write(request, caller, (state, _) => {
