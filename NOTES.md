@@ -39,7 +39,8 @@ SPEC.md is a short brief. These are the guesses that matter most, for the owner 
 - A template is refused if no strip uses one of its sequences.
 - A template uses its motifs as they are now. An edit of a motif is saved even if it breaks
   templates. Its reply lists those, each shows its `problem`, and orders for it get 409 until it's
-  mended. A motif that a template uses can't be deleted.
+  mended. If finding them takes over 10 seconds, the reply has no `broken_templates` at all. A motif
+  that a template uses can't be deleted.
 - Yarn is rounded up to whole meters for each strip, color and direction, and totals add those up.
 - A canceled order stays readable and says that it's canceled, but its strips can't be given out.
 - Any member can be given strips. Removing someone frees theirs. Weavers don't see an order's notes.

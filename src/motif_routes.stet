@@ -1,6 +1,7 @@
 // The routes for motifs.
 import error
 import json { Json }
+import tasks
 import server/http { Request, Response }
 import server/saved_state
 import server/verbs { Verbs }
@@ -22,7 +23,9 @@ pub fn add_routes(edit router: http.Router<Text>) {
   router.write("DELETE /motifs/:name", delete)
 }
 
-// Only the reply to a save has `broken_templates`.
+const max_warning_time = 10s  // This leaves most of a request's 30 s for the save.
+
+// Only the reply to a save has `broken_templates`, and only if they were found in time.
 data MotifView is Json {
   name: Text,
   unit_rows: Int,
@@ -55,7 +58,12 @@ fn save(caller: Designer, request: Request, name: Name, motif: Motif) -> Respons
   claim after Motif.validate(_) returned _ { saved_state.Database.write called }
 
   motif.validate() catch e { fail e.error() }
-  broken_templates = database.read(request, state => templates_broken_by(state, name, motif))
+  broken_templates: List<BrokenTemplate>? = tasks.limit_waits(max_warning_time, () => {
+    database.read(request, state => templates_broken_by(state, name, motif))
+  }) catch _ {
+    none
+  }
+
   database.write(request, caller, (state, _) => {
     is_new = not state.motifs.has(name)
     if is_new { refusal.check_new_name(name, state.motifs.all().keys()) }
