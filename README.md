@@ -119,7 +119,9 @@ those lengths isn't proved, so a cloth that failed this check would be an error,
   in order, with their repeats, mirrors, offsets and renamed roles.
 - Its length is within the template's tolerance, and `no_fit` is only given if the fit that was
   found isn't. Its width is the nearest whole number of strips, and at least one.
-- An order's colors are only refused for an unknown role, a fixed color or a missing one.
+- Apart from their spelling, an order's colors are only refused for a role that the template doesn't
+  use, a color that the designer fixed, or a missing one. A role with no other color takes its
+  default.
 
 **Proved of what a weaver reads** (src/work.stet and src/privacy.stet):
 - They get the strips and worksheets that they've been given, and no others. `GET /work` lists none
@@ -143,8 +145,10 @@ JSON, and rely on Stet's libraries and store.
 
 **Only tested:**
 - That the fit is the nearest there is, against trying every one.
-- That a sound template is accepted, and that a role with no other color takes its default.
-  Generated cloths are woven row by row, and compared with a plain reading of their templates.
+- That a sound template is accepted. Generated cloths are woven row by row, and compared with a
+  plain reading of their templates.
+- That two spellings that look the same are refused, and no others. To the proofs, they'd be two
+  different roles or colors.
 - That `POST /orders` saves the cloth that was made, and the sizes in centimeters that are shown.
 - Which roles may call each route, and that `GET /work` leaves nothing out. Two tests run the whole
   server twice, and compare all that a weaver can see when the notes or another's strips differ.

@@ -46,6 +46,8 @@ pub fn Motif.roles(self) -> Set<Name> {
     every role in band.weft { result.has(role) }
   }
 
+  claim every role in result { @bands.any(band => band.weft.has(role)) }
+
   Set.of(@bands.flat_map(band => copy band.weft))
 }
 

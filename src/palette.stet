@@ -20,10 +20,23 @@ pub spec fn keeps_figure(colors: Colors, figure: Figure) -> Bool {
   }
 }
 
+// The template fixes this color for the role, or any of its motifs does.
+pub spec fn is_fixed(design: Design, role: Name, color: Color) -> Bool {
+  design.template.fixed_colors.get(role) == some(color) or any figure in design.figures {
+    any own_role, fixed in figure.motif.fixed_colors {
+      figure.role_for(own_role) == role and fixed == color
+    }
+  }
+}
+
 // Whether `is_there` holds of the role of each stripe and each pick.
 pub spec fn all_roles(design: Design, is_there: fn(Name) -> Bool) -> Bool {
   design.strips.all(strip => strip.warp.all(stripe => is_there(stripe.role)))
     and design.figures.all(figure => all_picks(figure, is_there))
+}
+
+spec fn is_used(design: Design, role: Name) -> Bool {
+  not all_roles(design, other => other != role)
 }
 
 spec fn all_picks(figure: Figure, is_there: fn(Name) -> Bool) -> Bool {
@@ -40,6 +53,17 @@ pub fn Palette.of(design: Design) -> Palette {
 
   claim if succeeds { all_roles(design, role => result.roles.has(role)) }
 
+  // It has no other roles or fixed colors than those, and keeps the designer's defaults.
+  claim if succeeds {
+    every role in result.roles { is_used(design, role) }
+  }
+
+  claim if succeeds {
+    every role, color in result.fixed { is_fixed(design, role, color) }
+  }
+
+  claim if succeeds { result.defaults == design.template.default_colors }
+
   roles = roles_in(design)
   check_role_spellings(roles.keys())
   check_known(roles, design.template.fixed_colors, "fixed_colors")
@@ -54,6 +78,11 @@ pub fn Palette.of(design: Design) -> Palette {
 
 fn add_fixed(edit fixed: Colors, figure: Figure) {
   claim if succeeds { keeps(fixed, old fixed) and keeps_figure(fixed, figure) }
+  claim every role, color in fixed {
+    (old fixed).get(role) == some(color) or any own, wanted in figure.motif.fixed_colors {
+      figure.role_for(own) == role and wanted == color
+    }
+  }
 
   for own_role, color in figure.motif.fixed_colors {
     role = figure.role_for(own_role)
@@ -71,6 +100,13 @@ pub fn Palette.choose(self, asked: Colors) -> Colors {
   claim if succeeds { keeps(result, @fixed) and keeps(result, asked) }
   claim if succeeds {
     every role in @roles { result.has(role) }
+  }
+
+  // A role that's neither fixed nor asked for takes its default.
+  claim if succeeds {
+    every role, color in result {
+      @fixed.has(role) or asked.has(role) or @defaults.get(role) == some(color)
+    }
   }
 
   // Apart from their spelling, colors are only refused for an unknown role, for replacing a fixed
@@ -111,6 +147,7 @@ pub fn Palette.open_roles(self) -> List<Name> { @roles.filter(role => not @fixed
 
 fn roles_in(design: Design) -> Set<Name> {
   claim all_roles(design, role => result.has(role))
+  claim every role in result { is_used(design, role) }
 
   var roles = Set<Name>()
   for strip in design.strips {

@@ -28,15 +28,6 @@ pub proof fn colors_are_never_substituted(
   }
 }
 
-// The template fixes this color for the role, or any of its motifs does.
-spec fn is_fixed(design: Design, role: Name, color: Color) -> Bool {
-  design.template.fixed_colors.get(role) == some(color) or any figure in design.figures {
-    any own_role, fixed in figure.motif.fixed_colors {
-      figure.role_for(own_role) == role and fixed == color
-    }
-  }
-}
-
 spec fn warp_shows(shown: [WarpStripe], stripes: [Stripe], role: Name, color: Color) -> Bool {
   shown.size == stripes.size and every i in 0..shown.size {
     if stripes[i].role == role { shown[i].color == color }
