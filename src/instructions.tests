@@ -12,7 +12,7 @@ type MotifName = filler | pair | triple | royal
 fn motif_named(name: Str) -> Motif {
   band = Band { rows: 1, weft: ["ground"] }
   inlay = Band { rows: 1, weft: ["ground", "figure"] }
-  match MotifName.from_name(name) else panic("templates only use those names") {
+  motif = match MotifName.from_name(name) else panic("templates only use those names") {
     :filler => Motif { bands: [band], min_rows: 1, max_rows: 30 }
     :pair => Motif { bands: [band, inlay], min_rows: 3, max_rows: 19 }
     :triple => Motif { bands: [Band { ..band, rows: 2 }, inlay], min_rows: 3, max_rows: 20 }
@@ -23,6 +23,8 @@ fn motif_named(name: Str) -> Motif {
       fixed_colors: Map.of_pairs([("crown", "gold")]),
     }
   }
+
+  Motif { ..motif, meaning: "what {name} means" }
 }
 
 // The order chooses the ground and the figure. The template fixes the edge, and has a default for
@@ -179,6 +181,7 @@ fn woven(told: Instructions, sections: [List<Placement>]) -> List<List<Text>> {
     == placements.map(block => (Text(block.motif), block.mirrored))
   expect told.blocks.map(step => step.lines_up)
     == sections.flat_map(blocks => List.filled_by(blocks.size, i => i == 0))
+  expect told.meanings == Map.of(told.blocks, step => (step.motif, "what {step.motif} means"))
 
   var rows = List<List<Text>>()
   for i, step in told.blocks {

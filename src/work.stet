@@ -21,7 +21,7 @@ pub data Worksheet {
 pub Worksheet is Json
 
 pub fn Worksheet.of(id: Str, order: Order, strips: [Int]) -> Worksheet {
-  claim result.order == id and result.strips == strips
+  claim result.order == id and result.strips == strips and result.status == order.status
   claim is_yarn_for(result.yarn, order.cloth, strips)
 
   Worksheet {
