@@ -5,6 +5,11 @@ SPEC.md is a short brief. These are the guesses that matter most, for the owner 
 - **How does the designer say which blocks line up?** She groups blocks into sections. Every
   section starts on the same row in every strip, so its first block lines up across each seam, and
   its other blocks needn't. An offset counts sections.
+- **Should a section's first block still start on the same row where the section is reversed?** It
+  doesn't. At the foot and in a mirrored strip it's woven last, so it ends with its section, and
+  another block is marked `lines_up`. A 10-row star and a 20-row moon that start together at the
+  head start 10 rows apart at the foot. A block that's alone in its section always lines up. The
+  alternative keeps the order inside a section, and then the foot doesn't mirror the head.
 - **May a cloth differ from the ordered size?** Yes, since motifs and strips stay whole. The length
   is the nearest that fits, within the template's tolerance, and the width is the nearest whole
   number of strips.
@@ -14,6 +19,19 @@ SPEC.md is a short brief. These are the guesses that matter most, for the owner 
   strips with the same number of rows would have different lengths.
 - **Is this one workshop?** Yes. All designers share the motifs and templates, and all sales staff
   share the orders.
+- **What if a designer leaves, or her password is stolen?** Nobody can remove her or reset her
+  password, so that account can go on changing every design. The alternatives are to let designers
+  remove each other, or to add an owner above them.
+- **Should a narrow cloth depend on strips that it doesn't have?** It does. A stole of one strip can
+  be refused for the second strip's lengths, or for lack of its colors. The alternative fits only
+  the strips that are used, so two widths of one length could get different blocks.
+- **Are "Royal" and "royal" one role?** No, so fixing one leaves the other open. Nor is a Greek ε
+  taken for the Twi ɛ. The alternative is to refuse such pairs as `lookalike` too.
+- **Are orders kept forever?** Yes, in memory and with no quota. A simple one takes little, but one
+  of the largest design takes 30 MB, and about 50 of those filled a server with 2 GB, which then
+  refused the next. The alternatives are smaller designs, or archiving old orders.
+- **May a length be ordered in millimeters?** No. So with a tolerance of 0, a refusal can give a
+  nearest length, such as 181.1 cm, that can't be ordered.
 
 ## Rules that must always hold
 1. All the strips in a cloth have exactly the same number of woven rows.

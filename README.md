@@ -106,8 +106,8 @@ those lengths isn't proved, so a cloth that failed this check would be an error,
 - All of an order's strips come to the same number of rows. Each block's `times` and `bands` fill
   its `first_row` to `last_row` exactly, with no gap or overlap between blocks.
 - No motif is cut short, or is outside its limits.
-- The blocks marked `lines_up` are the first of each section, and start on the same rows in every
-  strip.
+- The blocks marked `lines_up` are the first to be woven in each section, and start on the same rows
+  in every strip. At the foot and in a mirrored strip's body, that's the section's last block.
 - Every pick and warp stripe has its role's color. If the template or any of its motifs fixes that
   color, or the order chose it, it's never substituted.
 - In each color, the yarn is enough for the blocks and the warp that are shown, with the waste and
@@ -118,7 +118,8 @@ those lengths isn't proved, so a cloth that failed this check would be an error,
 - It's made from the saved template and motifs. Each strip has its sequence's warp, and its motifs
   in order, with their repeats, mirrors, offsets and renamed roles.
 - Its length is within the template's tolerance, and `no_fit` is only given if the fit that was
-  found isn't. Its width is the nearest whole number of strips, and at least one.
+  found isn't. That refusal gives the fit's length within a millimeter, and outside the tolerance.
+- Its width is the nearest whole number of strips, and at least one.
 - Apart from their spelling, an order's colors are only refused for a role that the template doesn't
   use, a color that the designer fixed, or a missing one. A role with no other color takes its
   default.
@@ -130,9 +131,9 @@ those lengths isn't proved, so a cloth that failed this check would be an error,
   they have no strips in, or on who has the other strips.
 
 Those proofs leave out signing in, finding a member by name, the handlers that pass the caller on,
-where a page of `GET /work` ends, and timing. They take ids as given, and an order's id begins with
-a counter. The compiler checks that only src/weaving_routes.stet and src/accounts.stet have handlers
-that take a plain `SignedIn` or `Anyone`.
+where a page of `GET /work` ends, and timing. They take ids as given, and an order's id shows when
+it was placed. The compiler checks that only src/weaving_routes.stet and src/accounts.stet have
+handlers that take a plain `SignedIn` or `Anyone`.
 
 **Proved of every route:** none changes or removes an order, except to cancel it, or gives out a
 strip that the order doesn't have. An order holds its own copy of its design.
