@@ -45,6 +45,20 @@ api GET /work
 api GET /orders/$id/strips/2
 ```
 
+## The head
+
+The designer whom `DESIGNER_NAME` names when the service starts is the **head** for that run. Only
+she can remove another designer or reset her password, and either ends that designer's sessions at
+once. Removing her frees her strips, and leaves every design and order. Any designer can add people,
+so look through `GET /people` after a password is stolen.
+
+Nobody can remove the head or reset her password. She changes it herself, by `PUT /password`.
+
+**To replace a lost head, start with another name.** It can be another designer's, or a new one with
+its `DESIGNER_PASSWORD`. The old head is then an ordinary designer, whom the new one can remove or
+give a password. A start never changes a member's role or password, and won't add a name that it has
+added before. If the setting is missing or names no designer, the run has no head, and the log says so.
+
 ## Designs
 
 A **motif** is a unit of `bands`. Each row of a band takes one pick of each color role in its
@@ -88,7 +102,7 @@ A designer may do all that sales staff may, and they may do all that a weaver ma
 | | `PUT /orders/:id/weavers/:name` | `strips` replaces that weaver's. `[]` takes them back |
 | Designer | `PUT`, `DELETE /motifs/:name` and `/templates/:name` | |
 | | `POST /people` | `name`, `password` and `role` (`weaver`, `sales` or `designer`) |
-| | `PUT /people/:name/password`, `DELETE /people/:name` | |
+| | `PUT /people/:name/password`, `DELETE /people/:name` | Only the head may do these to a designer |
 
 Strips are numbered from 1 at the left, and rows from 1 at the head. A list has `items` and `next`,
 and takes `?from=NEXT&limit=50`. A write that repeats its `idempotency-key` header is done once. An

@@ -8,3 +8,6 @@ limits src/main.stet
   may edit ($DATA or data) including $MORE_DATA
   // So that a route elsewhere, which may show an order's notes, isn't opened to weavers by mistake.
   only src/accounts, src/weaving_routes may use http.SignedIn.admit, http.Anyone.admit
+  // Only a start chooses the head, and only her permission reaches another designer's account.
+  only src/main may use src/access.Head.among
+  only src/access may use members.allowed_by_app

@@ -1,6 +1,8 @@
 // Who may do what. A handler's first parameter is one of the callers here.
+import error
 import json { Json }
 import server/http
+import server/members { Member, Members, Permission }
 import server/verbs
 
 // A member's role in the library is `rank`, and a higher one includes the lower ones.
@@ -33,3 +35,27 @@ pub fn Viewer.of(caller: http.SignedIn<Text>) -> Viewer {
 pub fn Viewer.sees_all_work(self) -> Bool { @rank >= Role.sales.rank }
 
 pub fn Viewer.may_see_work_of(self, weaver: Str) -> Bool { @sees_all_work() or @id == weaver }
+
+// The head of the workshop, if this run has one. She's kept by her id, so that someone who later
+// takes the same name doesn't become the head.
+pub type Head { pub readonly id: Text? }
+
+pub fn Head.among(people: Members, name: Str?) -> Head {
+  if name is some(given) and people.by_name(given) is some(member) and is_designer(member) {
+    return Head { id: member.id }
+  }
+
+  Head { id: none }
+}
+
+fn is_designer(member: Member) -> Bool { member.role >= Role.designer.rank }
+
+// The caller's permission to remove this member, or to reset their password.
+pub fn permission_over(member: Member, caller: Designer, head: Head) -> Permission {
+  if not is_designer(member) { return members.as_staff(caller) }
+  if head.id == some(caller.id) and member.id != caller.id { return members.allowed_by_app() }
+  fail error.forbidden(
+    "only the head may remove a designer or reset her password, and nobody may do so to the head",
+    code: "outranked",
+  )
+}

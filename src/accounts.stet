@@ -1,11 +1,12 @@
 // The people of the workshop. A designer adds them, and nobody signs up by themselves.
 import error
 import json { Json }
+import settings
 import server/account { Password }
 import server/http { Anyone, NoLimit, Request, Response, SignedIn }
 import server/members { Member, Members }
 import server/verbs { Verbs }
-import ./access { Designer, Role, Seller }
+import ./access { Designer, Head, Role, Seller }
 import ./paging { Listing, Wanted }
 import ./state { database }
 
@@ -75,12 +76,12 @@ fn add(caller: Designer, request: Request, new: NewPerson) -> Response {
 
 data NewPassword is Json { password: Text }
 
-// This and `remove` get 403 for a designer, so that one can't take over or lock out another.
 fn reset_password(caller: Designer, request: Request, name: Str, new: NewPassword) -> Response {
   hash = members.hash_password(new.password, database)
   database.write(request, caller, (_, tx) => {
-    id = named(tx.members, name).id
-    members.set_password(edit tx, id, hash, members.as_staff(caller), database)
+    member = named(tx.members, name)
+    permission = access.permission_over(member, caller, settings.Given<Head>.get())
+    members.set_password(edit tx, member.id, hash, permission, database)
     http.empty(204)
   })
 }
@@ -88,9 +89,10 @@ fn reset_password(caller: Designer, request: Request, name: Str, new: NewPasswor
 // Their strips are left with no weaver.
 fn remove(caller: Designer, request: Request, name: Str) -> Response {
   database.write(request, caller, (state, tx) => {
-    id = named(tx.members, name).id
-    members.remove_account(edit tx, id, members.as_staff(caller), database)
-    _ = state.assignments.remove_range(:under(id))
+    member = named(tx.members, name)
+    permission = access.permission_over(member, caller, settings.Given<Head>.get())
+    members.remove_account(edit tx, member.id, permission, database)
+    _ = state.assignments.remove_range(:under(member.id))
     http.empty(204)
   })
 }

@@ -9,7 +9,7 @@ import server/config
 import server/http
 import server/members
 import server/saved_state
-import ./access { Role }
+import ./access { Head, Role }
 import ./accounts
 import ./motif_routes
 import ./order_routes
@@ -45,16 +45,23 @@ fn main() {
   http_config.validate(host)
   with saved_state.Store = database.open() {
     members.add_admin_from_env("DESIGNER_NAME", "DESIGNER_PASSWORD", database, Role.designer.rank)
-    cores.each(config.core_count(port), _ => {
-      http.serve(
-        host,
-        port,
-        http_config,
-        sign_in,
-        http.coded_errors,
-        add_routes,
-        store: database.upkeep(),
-      )
-    })
+    head = Head.among(database.members(), settings.text("DESIGNER_NAME"))
+    if head.id is none {
+      Log.line("DESIGNER_NAME names no designer, so this run has no head")
+    }
+
+    with settings.Given = settings.give(head) {
+      cores.each(config.core_count(port), _ => {
+        http.serve(
+          host,
+          port,
+          http_config,
+          sign_in,
+          http.coded_errors,
+          add_routes,
+          store: database.upkeep(),
+        )
+      })
+    }
   }
 }
