@@ -41,6 +41,13 @@ pub fn Viewer.may_see_work_of(self, weaver: Str) -> Bool { @sees_all_work() or @
 pub type Head { pub readonly id: Text? }
 
 pub fn Head.among(people: Members, name: Str?) -> Head {
+  claim if result.id is some(id) {
+    name is some(given)
+      and people.by_name(given) is some(member)
+      and member.id == id
+      and member.role >= Role.designer.rank
+  }
+
   if name is some(given) and people.by_name(given) is some(member) and is_designer(member) {
     return Head { id: member.id }
   }
@@ -50,8 +57,15 @@ pub fn Head.among(people: Members, name: Str?) -> Head {
 
 fn is_designer(member: Member) -> Bool { member.role >= Role.designer.rank }
 
+// A designer's account is only the head's to manage, and the head's own is nobody's.
+pub spec fn may_manage(caller: Text, member: Member, head: Head) -> Bool {
+  member.role < Role.designer.rank or (head.id == some(caller) and head.id != some(member.id))
+}
+
 // The caller's permission to remove this member, or to reset their password.
 pub fn permission_over(member: Member, caller: Designer, head: Head) -> Permission {
+  claim succeeds == may_manage(caller.id, member, head)
+
   if not is_designer(member) { return members.as_staff(caller) }
   if head.id == some(caller.id) and member.id != caller.id { return members.allowed_by_app() }
   fail error.forbidden(

@@ -77,6 +77,12 @@ fn add(caller: Designer, request: Request, new: NewPerson) -> Response {
 data NewPassword is Json { password: Text }
 
 fn reset_password(caller: Designer, request: Request, name: Str, new: NewPassword) -> Response {
+  claim before members.set_password(_, id, _, _, _) {
+    any access.permission_over(member, asker, _) returned _ {
+      member.id == id and asker.id == caller.id
+    }
+  }
+
   hash = members.hash_password(new.password, database)
   database.write(request, caller, (_, tx) => {
     member = named(tx.members, name)
@@ -88,6 +94,12 @@ fn reset_password(caller: Designer, request: Request, name: Str, new: NewPasswor
 
 // Their strips are left with no weaver.
 fn remove(caller: Designer, request: Request, name: Str) -> Response {
+  claim before members.remove_account(_, id, _, _) {
+    any access.permission_over(member, asker, _) returned _ {
+      member.id == id and asker.id == caller.id
+    }
+  }
+
   database.write(request, caller, (state, tx) => {
     member = named(tx.members, name)
     permission = access.permission_over(member, caller, settings.Given<Head>.get())

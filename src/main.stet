@@ -18,6 +18,10 @@ import ./state { database }
 import ./template_routes
 import ./weaving_routes
 
+// Only these two handlers remove a member or set their password, and each claims to ask first.
+claim never uses members.remove_account except [accounts.remove]
+claim never uses members.set_password except [accounts.reset_password]
+
 fn add_routes(edit router: http.Router<Text>) {
   accounts.add_routes(edit router)
   motif_routes.add_routes(edit router)
