@@ -82,6 +82,11 @@ its first block lines up across the seams, and its others share out the rest of 
 names a `motif`, and may be `mirrored`, which reverses its bands. Its `roles`, such as
 `{"ground": "accent"}`, give the motif's roles other names, and so other colors.
 
+**Names** keep their spelling, and are looked up exactly. Two that differ only in capitals, in how
+accents or spaces were typed, or in invisible characters look the same, and are refused as a
+`lookalike`. That's 422 for two roles or colors, and 409 for a new motif or template that's named
+like a saved one. Letters of different scripts, such as Greek ε and Twi ɛ, are different letters.
+
 ## Routes
 
 A designer may do all that sales staff may, and they may do all that a weaver may.

@@ -218,6 +218,42 @@ test "an edit under another spelling doesn't make a second design" with scenario
   })
 }
 
+// The chequer with no default colors, and this role for its narrow warp stripe.
+fn striped(role: Str) -> Text {
+  samples.chequer.replace(`"stripe": "white"`, "").replace("stripe", role)
+}
+
+fn is_refused(reply: Reply, status: Int, code: Str) -> Bool {
+  reply.status() == status and reply.text_at("error") == code
+}
+
+test "a template can't have two roles that differ only in capitals" with scenarios {
+  with_server(() => {
+    ama = designer_with_chequer()
+    expect is_refused(ama.put("/templates/new", striped("Royal")), 422, "lookalike")
+    expect ama.get("/templates/new").status() == 404
+    expect ama.put("/templates/new", striped("royal")).status() == 201
+    id = ama.post("/orders", samples.stole.replace("chequer", "new")).text_at("id")
+    expect ama.get("/orders/{id}/strips/1").json_at("warp.1") == `{"color":"gold","ends":20}`
+
+    both = striped("Ɔhene").replace(`"role": "ground"`, `"role": "ɔhene"`)
+    expect is_refused(ama.put("/templates/chief", both), 422, "lookalike")
+    expect ama.put("/templates/chief", striped("Ɔhene")).status() == 201
+    expect ama.get("/templates/chief").text_at("colors.open.1") == "Ɔhene"
+  })
+}
+
+test "a saved name in other capitals is neither found nor free" with scenarios {
+  with_server(() => {
+    ama = designer_with_chequer()
+    expect is_refused(ama.put("/motifs/Babadua", samples.babadua), 409, "lookalike")
+    expect is_refused(ama.put("/templates/CHEQUER", samples.chequer), 409, "lookalike")
+    expect ama.get("/motifs/Babadua").status() == 404
+    order = samples.stole.replace(`"indigo"`, `"indigo","Stripe":"red"`)
+    expect is_refused(ama.post("/orders", order), 422, "unknown_role")
+  })
+}
+
 fn order_once(client: TestClient, key: Int) -> Reply {
   client.with_header("idempotency-key", "key-{key}").post("/orders", samples.stole)
 }

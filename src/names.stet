@@ -23,22 +23,54 @@ fn is_name(text: Str) -> Bool {
 
 // The first name that reads the same as an earlier one, but was typed in another way.
 pub fn find_lookalike(names: [Text]) -> Size? {
-  var first_by_look = Map<Text, Size>()
+  var seen = Map<Text, List<Text>>()
   for i, name in names {
-    if names[first_by_look.get_or_insert(look(name), i)] != name { return i }
+    edit similar = seen.get_or_insert(in_capitals(name), [])
+    if similar.has(name) { continue }
+    if similar.any(other => are_lookalikes(name, other)) { return i }
+    similar.push(name)
   }
 
   none
 }
 
-pub fn are_lookalikes(one: Str, other: Str) -> Bool { one != other and look(one) == look(other) }
+// Two different words can be the same in capitals, so "MASSE" looks like both "maße" and "masse",
+// but those don't look like each other.
+pub fn are_lookalikes(one: Str, other: Str) -> Bool {
+  one != other and in_capitals(one) == in_capitals(other) and small_letters_agree(one, other)
+}
+
+// Lowering comes first because a few letters have two capitals, as ß has ẞ and SS.
+fn in_capitals(name: Str) -> Text { unicode.upper(unicode.lower_simple(look(name))) }
+
+// For names that are the same in capitals: whether they match wherever both have a small letter.
+fn small_letters_agree(one: Str, other: Str) -> Bool {
+  others = small_letters(other)
+  for i, letter in small_letters(one) {
+    if letter is not none and others[i] is not none and letter != others[i] { return false }
+  }
+
+  true
+}
+
+// The small letter behind each character of `in_capitals(name)`, or none if it was typed that way.
+fn small_letters(name: Str) -> List<Char?> {
+  var letters = List<Char?>()
+  for typed in look(name).chars {
+    small = unicode.lower_char(typed)
+    capitals = unicode.upper("{small}")
+    letters.grow_by(capitals.char_count(), if capitals == "{typed}" { none } else { small })
+  }
+
+  letters
+}
 
 // A name without what a reader can't see: how its accents and spaces were typed, and any invisible
-// characters.
+// characters. Turkish İ becomes i, and so does the i with a separate dot that Unicode lowers it to.
 fn look(name: Str) -> Text {
   if name.is_ascii() and not name.contains("  ") { return name }  // This only saves time.
   visible = unicode.split_where(name, c => unicode.is_default_ignorable(c)).join("")
-  unicode.nfc(unicode.words(visible).join(" "))
+  unicode.nfd(unicode.words(visible).join(" ")).replace("i\u{307}", "i").replace("I\u{307}", "i")
 }
 
 test is_name {

@@ -1,3 +1,4 @@
+import unicode
 import ./design
 import ./motif { Band, Motif }
 import ./samples { plain, sequence, side_by_side }
@@ -63,6 +64,7 @@ table Word | joined: Str | apart: Str {
   bare     | "sika"      | "sika"
   high     | "sik\u{e1}" | "sika\u{301}"
   low      | "sik\u{e0}" | "sika\u{300}"
+  dotless  | "sıka"      | "sıka"
 }
 
 table Gap        | written: Str {
@@ -84,26 +86,36 @@ fn Spelling.is_lookalike_of(self, other: Spelling) -> Bool {
 
 type RolePlace = warp | weft | renamed
 
+fn palette_with(fixed: Name, other: Name, place: RolePlace) -> Palette {
+  var strip = sequence("", "m"), motif = plain(1, 1, 9)
+  motif.bands.push(Band { rows: 1, weft: [fixed] })
+  motif.fixed_colors[fixed] = "gold"
+  match place {
+    :warp => strip.warp.push(Stripe { role: other, ends: 1 })
+    :weft => motif.bands.push(Band { rows: 1, weft: [other] })
+    :renamed => strip.body[0].blocks[0].roles["ground"] = other
+  }
+
+  Palette.of(design.resolve(side_by_side([strip]), _ => motif))
+}
+
 test "a role that reads as a fixed one is fixed or refused, and any other is open" (
   fixed: Spelling,
   other: Spelling,
   place: RolePlace,
 ) {
-  var strip = sequence("", "m"), motif = plain(1, 1, 9)
-  motif.bands.push(Band { rows: 1, weft: [fixed.written()] })
-  motif.fixed_colors[fixed.written()] = "gold"
-  match place {
-    :warp => strip.warp.push(Stripe { role: other.written(), ends: 1 })
-    :weft => motif.bands.push(Band { rows: 1, weft: [other.written()] })
-    :renamed => strip.body[0].blocks[0].roles["ground"] = other.written()
-  }
-
-  palette = Palette.of(design.resolve(side_by_side([strip]), _ => motif)) catch _ {
+  palette = palette_with(fixed.written(), other.written(), place) catch _ {
     expect other.is_lookalike_of(fixed)
     return
   }
 
   expect palette.open_roles().has(other.written()) == (other.word != fixed.word)
+}
+
+test "a capital doesn't get around a fixed color" (fixed: Spelling, other: Spelling) {
+  role = Spelling { ..other, word: fixed.word }.written()
+  typed = each(unicode.upper(role), role.replace("s", "S"))
+  expect palette_with(fixed.written(), typed, each(RolePlace.all)) fails :lookalike(_)
 }
 
 type ColorPlace = motif | template | default | order
