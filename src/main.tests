@@ -5,11 +5,13 @@ import server/access_test { Customer }
 import server/request_search
 import server/scenarios { Reply, TestClient, anonymous, as_user, checkpoint, kill, start, wait }
 import server/two_worlds
+import ./motif { Motif }
 import ./samples
+import ./template { Template }
 
-fn with_server(scenario: fn()) {
-  scenarios.run(main, settings: ["DESIGNER_NAME=ama", "DESIGNER_PASSWORD=ama password"], scenario)
-}
+const first_designer = ["DESIGNER_NAME=ama", "DESIGNER_PASSWORD=ama password"]
+
+fn with_server(scenario: fn()) { scenarios.run(main, settings: first_designer, scenario) }
 
 fn log_in(name: Str) -> TestClient {
   as_user(name)
@@ -251,6 +253,71 @@ test "a saved name in other capitals is neither found nor free" with scenarios {
     expect ama.get("/motifs/Babadua").status() == 404
     order = samples.stole.replace(`"indigo"`, `"indigo","Stripe":"red"`)
     expect is_refused(ama.post("/orders", order), 422, "unknown_role")
+  })
+}
+
+// Runs the server on designs that could be saved when capitals still made another name.
+fn with_old_designs(scenario: fn()) {
+  scenarios.run(save_old_designs_and_serve, settings: first_designer, scenario)
+}
+
+fn save_old_designs_and_serve() -> u8 {
+  save_old_designs() catch _ { return 1 }
+  main()
+}
+
+fn save_old_designs() {
+  (babadua, ground) = (json.decode<Motif>(samples.babadua), json.decode<Motif>(samples.ground))
+  chequer = json.decode<Template>(samples.chequer)
+  pink = json.decode<Template>(striped("Royal"))
+  with saved_state.Store = database.open() {
+    members.add_admin_from_env_with(
+      "DESIGNER_NAME",
+      "DESIGNER_PASSWORD",
+      database,
+      Role.designer.rank,
+      (draft, _) => {
+        draft.state.motifs.put("babadua", babadua)
+        for name in ["ground", "Ground"] { draft.state.motifs.put(name, ground) }
+        for name in ["chequer", "Chequer"] { draft.state.templates.put(name, chequer) }
+        draft.state.templates.put("pink", pink)
+      },
+    )
+  }
+}
+
+test "a template that was saved with lookalike roles can't be ordered until it's mended"
+    with scenarios {
+  with_old_designs(() => {
+    ama = log_in("ama")
+    expect ama.get("/templates/pink").text_at("problem").contains("look the same")
+    order = samples.stole.replace("chequer", "pink")
+    for path in ["/quotes", "/orders"] {
+      refused = ama.post(path, order.replace(`"indigo"`, `"indigo","Royal":"pink"`))
+      expect is_refused(refused, 409, "broken_template") and refused.contains("look the same")
+    }
+
+    expect ama.put("/templates/pink", striped("royal")).status() == 200
+    expect ama.post("/orders", order).status() == 201
+  })
+}
+
+test "two saved designs with lookalike names can each be used, edited and deleted" with scenarios {
+  with_old_designs(() => {
+    ama = log_in("ama")
+    pairs = [("chequer", "ground"), ("Chequer", "Ground")]
+    for (name, plain) in pairs {
+      edited = samples.chequer.replace(`"motif": "ground"`, `"motif": ` + json.quote(plain))
+      expect ama.put("/motifs/{plain}", samples.ground).status() == 200
+      expect ama.put("/templates/{name}", edited).status() == 200
+      expect ama.post("/orders", samples.stole.replace("chequer", name)).status() == 201
+    }
+
+    expect ama.delete("/templates/pink").status() == 204
+    for (name, plain) in pairs {
+      expect ama.delete("/templates/{name}").status() == 204
+      expect ama.delete("/motifs/{plain}").status() == 204
+    }
   })
 }
 

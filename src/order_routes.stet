@@ -60,13 +60,18 @@ fn cloth_for(state: State, new: NewOrder) -> Cloth {
   }
 
   template = state.templates.get(new.template) else fail Refusal.unknown_template.error()
-  design = state.design_of(template) catch _ { fail broken_template() }
-  _ = Palette.of(design) catch _ { fail broken_template() }
+  design = state.design_of(template) catch e { fail broken_template(e) }
+  _ = Palette.of(design) catch e { fail broken_template(e) }
   Cloth(design, new.length_cm, new.width_cm, new.colors) catch e { fail e.error() }
 }
 
 // The template was sound when it was saved, and nothing in the order is at fault.
-fn broken_template() -> error.Error {
+fn broken_template(problem: Refusal) -> error.Error {
+  // This needs no edit, since the template may be older than the rule.
+  if problem is :lookalike(_) {
+    return error.conflict("two of the template's names look the same", code: "broken_template")
+  }
+
   error.conflict("an edit of a motif has broken the template", code: "broken_template")
 }
 

@@ -20,7 +20,7 @@ pub fn add_routes(edit router: http.Router<Text>) {
   router.write("DELETE /templates/:name", delete)
 }
 
-// It has either `colors`, or the `problem` that an edit of one of its motifs has caused.
+// It has either `colors`, or the `problem` that an edit of a motif, or a newer rule, has caused.
 data TemplateView is Json { name: Text, colors: ColorsView?, problem: Text?, template: Template }
 data ColorsView { open: List<Name>, fixed: Colors }
 
