@@ -210,6 +210,19 @@ test "another spelling of a color doesn't split its yarn total" with scenarios {
   })
 }
 
+test "colors that really differ each get a yarn total" with scenarios {
+  with_server(() => {
+    ama = designer_with_chequer()
+    placed = ama.post("/orders", samples.stole.replace("indigo", "gold thread"))
+    expect placed.status() == 201 and placed.int_at("cloth.yarn.size") == 3
+    expect List.filled_by(3, i => placed.text_at("cloth.yarn.{i}.color"))
+      == ["gold", "gold thread", "white"]
+
+    same_in_capitals = samples.stole.replace(`"indigo"`, `"kır","stripe":"kir"`)
+    expect ama.post("/quotes", same_in_capitals).int_at("yarn.size") == 3
+  })
+}
+
 test "an edit under another spelling doesn't make a second design" with scenarios {
   (path, body) = each(("/motifs", samples.babadua), ("/templates", samples.chequer))
   with_server(() => {

@@ -23,8 +23,16 @@ fn is_name(text: Str) -> Bool {
 
 // The first name that reads the same as an earlier one, but was typed in another way.
 pub fn find_lookalike(names: [Text]) -> Size? {
+  claim if result is some(i) {
+    i < names.size and any j in 0..i { names[i] != names[j] and are_lookalikes(names[i], names[j]) }
+  }
+
   var seen = Map<Text, List<Text>>()
   for i, name in names {
+    invariant every _, earlier in seen {
+      every other in earlier { names[..i].has(other) }
+    }
+
     edit similar = seen.get_or_insert(in_capitals(name), [])
     if similar.has(name) { continue }
     if similar.any(other => are_lookalikes(name, other)) { return i }

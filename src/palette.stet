@@ -94,6 +94,12 @@ fn add_fixed(edit fixed: Colors, figure: Figure) {
   }
 }
 
+// The color that a role would have in this order. A default that the order replaces isn't there.
+spec fn Palette.color_in_cloth(self, asked: Colors, role: Name) -> Color? {
+  if @fixed.has(role) { return @fixed.get(role) }
+  if @roles.has(role) { asked.get(role) else @defaults.get(role) } else { none }
+}
+
 // The colors of an order. To ask for another color in a fixed role is refused, and not ignored,
 // so that nobody is promised a color that they won't get.
 pub fn Palette.choose(self, asked: Colors) -> Colors {
@@ -109,8 +115,17 @@ pub fn Palette.choose(self, asked: Colors) -> Colors {
     }
   }
 
-  // Apart from their spelling, colors are only refused for an unknown role, for replacing a fixed
-  // color, or if one is missing.
+  // Colors are only refused as a lookalike if two of the cloth's own look the same.
+  claim if fails :lookalike(_) {
+    any role: Name, other_role: Name {
+      @color_in_cloth(asked, role) is some(color)
+        and @color_in_cloth(asked, other_role) is some(other)
+        and color != other
+        and names.are_lookalikes(color, other)
+    }
+  }
+
+  // Any other refusal is for an unknown role, for replacing a fixed color, or for a missing one.
   claim if fails and not fails :lookalike(_) {
     (any role, color in asked {
       not @roles.has(role) or (@fixed.get(role) else color) != color
@@ -127,6 +142,8 @@ pub fn Palette.choose(self, asked: Colors) -> Colors {
       if _rest.has(other) { colors.get(other) == @fixed.get(other) }
     }
 
+    invariant every other, given in colors { @color_in_cloth(asked, other) == some(given) }
+
     if colors.get(role) is some(fixed) and fixed != color {
       fail Refusal.fixed_color("colors.{role}")
     }
@@ -135,10 +152,14 @@ pub fn Palette.choose(self, asked: Colors) -> Colors {
   }
 
   for role in @roles {
+    invariant keeps(colors, @fixed) and keeps(colors, asked)
+    invariant every other, given in colors { @color_in_cloth(asked, other) == some(given) }
+
     if colors.has(role) { continue }
     colors[role] = @defaults.get(role) else fail Refusal.missing_color("colors.{role}")
   }
 
+  prove every role, color in colors { @color_in_cloth(asked, role) == some(color) }
   check_color_spellings(colors.entry_list())
   colors
 }
@@ -177,6 +198,12 @@ fn roles_in(design: Design) -> Set<Name> {
 }
 
 fn check_known(roles: Set<Name>, colors: Colors, field: Str) {
+  claim if (any role, _ in colors { not roles.has(role) }) {
+    fails :unknown_role(_)
+  } else {
+    succeeds
+  }
+
   for role, _ in colors {
     if not roles.has(role) { fail Refusal.unknown_role("{field}.{role}") }
   }
@@ -189,6 +216,14 @@ fn check_role_spellings(roles: [Name]) {
 
 // A second spelling of a color would get a yarn total of its own.
 fn check_color_spellings(given: [MapEntry<Name, Color>]) {
+  claim if fails {
+    fails :lookalike(_) and any one in given {
+      any other in given {
+        one.value != other.value and names.are_lookalikes(one.value, other.value)
+      }
+    }
+  }
+
   if names.find_lookalike(given.map(entry => entry.value)) is some(i) {
     fail Refusal.lookalike("colors.{given[i].key}")
   }
