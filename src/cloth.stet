@@ -32,6 +32,7 @@ pub fn Cloth.new(design: Design, length_cm: SizeCm, width_cm: SizeCm, asked: Col
   }
 
   claim if succeeds { all_roles(design, role => result.colors.has(role)) }
+  claim if succeeds { palette.has_distinct_roles(design) }
   claim if succeeds { result.symmetric == design.template.symmetric }
 
   // A cloth is within the tolerance, and a length is only refused if the plan that was found isn't.

@@ -27,25 +27,48 @@ pub fn find_lookalike(names: [Text]) -> Size? {
     i < names.size and any j in 0..i { names[i] != names[j] and are_lookalikes(names[i], names[j]) }
   }
 
+  claim if result is none { has_no_lookalikes(names) }
+
   var seen = Map<Text, List<Text>>()
   for i, name in names {
     invariant every _, earlier in seen {
       every other in earlier { names[..i].has(other) }
     }
 
+    invariant every other in names[..i] {
+      seen.get(in_capitals(other)) is some(earlier) and earlier.has(other)
+    }
+
+    invariant has_no_lookalikes(names[..i])
+
     edit similar = seen.get_or_insert(in_capitals(name), [])
     if similar.has(name) { continue }
     if similar.any(other => are_lookalikes(name, other)) { return i }
+    prove every other in names[..i] { not are_lookalikes(name, other) }
+    prove every other in names[..i] { not are_lookalikes(other, name) } by {
+      looks_go_both_ways(name, other)
+    }
+
     similar.push(name)
   }
 
   none
 }
 
+spec fn has_no_lookalikes(names: [Text]) -> Bool {
+  every one in names {
+    every other in names { not are_lookalikes(one, other) }
+  }
+}
+
 // Two different words can be the same in capitals, so "MASSE" looks like both "maße" and "masse",
 // but those don't look like each other.
 pub fn are_lookalikes(one: Str, other: Str) -> Bool {
   one != other and in_capitals(one) == in_capitals(other) and small_letters_agree(one, other)
+}
+
+proof fn looks_go_both_ways(one: Str, other: Str) {
+  claim are_lookalikes(one, other) == are_lookalikes(other, one)
 }
 
 // Lowering comes first because a few letters have two capitals, as ß has ẞ and SS.

@@ -35,6 +35,11 @@ pub spec fn all_roles(design: Design, is_there: fn(Name) -> Bool) -> Bool {
     and design.figures.all(figure => all_picks(figure, is_there))
 }
 
+// No two of the roles in its stripes and picks look the same.
+pub spec fn has_distinct_roles(design: Design) -> Bool {
+  all_roles(design, one => all_roles(design, other => not names.are_lookalikes(one, other)))
+}
+
 spec fn is_used(design: Design, role: Name) -> Bool {
   not all_roles(design, other => other != role)
 }
@@ -52,6 +57,7 @@ pub fn Palette.of(design: Design) -> Palette {
   }
 
   claim if succeeds { all_roles(design, role => result.roles.has(role)) }
+  claim if succeeds { has_distinct_roles(design) }
 
   // It has no other roles or fixed colors than those, and keeps the designer's defaults.
   claim if succeeds {
@@ -211,6 +217,13 @@ fn check_known(roles: Set<Name>, colors: Colors, field: Str) {
 
 // A second spelling of a fixed role would be left open.
 fn check_role_spellings(roles: [Name]) {
+  claim if fails { fails :lookalike(_) }
+  claim if succeeds {
+    every one in roles {
+      every other in roles { not names.are_lookalikes(one, other) }
+    }
+  }
+
   if names.find_lookalike(roles) is some(i) { fail Refusal.lookalike("roles.{roles[i]}") }
 }
 
