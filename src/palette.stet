@@ -70,8 +70,13 @@ pub fn Palette.of(design: Design) -> Palette {
 
   claim if succeeds { result.defaults == design.template.default_colors }
 
+  claim if fails {
+    fails :lookalike(_) or fails :unknown_role(_) or fails :color_conflict(_)
+  }
+
   roles = roles_in(design)
   check_role_spellings(roles.keys())
+  proof distinct_roles_cover(design, roles)  // Without this, the search only sometimes succeeds.
   check_known(roles, design.template.fixed_colors, "fixed_colors")
   check_known(roles, design.template.default_colors, "default_colors")
 
@@ -83,6 +88,7 @@ pub fn Palette.of(design: Design) -> Palette {
 }
 
 fn add_fixed(edit fixed: Colors, figure: Figure) {
+  claim if fails { fails :color_conflict(_) }
   claim if succeeds { keeps(fixed, old fixed) and keeps_figure(fixed, figure) }
   claim every role, color in fixed {
     (old fixed).get(role) == some(color) or any own, wanted in figure.motif.fixed_colors {
@@ -140,6 +146,8 @@ pub fn Palette.choose(self, asked: Colors) -> Colors {
         not (@fixed.has(role) or asked.has(role) or @defaults.has(role))
       }
   }
+
+  claim never fails :no_fit(_)  // This keeps the proof about a cloth's length quick.
 
   check_known(@roles, asked, "colors")
   var colors = @fixed
@@ -239,5 +247,19 @@ fn check_color_spellings(given: [MapEntry<Name, Color>]) {
 
   if names.find_lookalike(given.map(entry => entry.value)) is some(i) {
     fail Refusal.lookalike("colors.{given[i].key}")
+  }
+}
+
+// A design's roles are distinct if they're all in a set that has no lookalikes.
+proof fn distinct_roles_cover(design: Design, roles: Set<Name>) {
+  require all_roles(design, role => roles.has(role))
+  require every one in roles {
+    every other in roles { not names.are_lookalikes(one, other) }
+  }
+
+  claim has_distinct_roles(design)
+
+  prove every one in roles {
+    all_roles(design, other => not names.are_lookalikes(one, other))
   }
 }
