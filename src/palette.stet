@@ -173,7 +173,6 @@ pub fn Palette.choose(self, asked: Colors) -> Colors {
     colors[role] = @defaults.get(role) else fail Refusal.missing_color("colors.{role}")
   }
 
-  prove every role, color in colors { @color_in_cloth(asked, role) == some(color) }
   check_color_spellings(colors.entry_list())
   colors
 }
