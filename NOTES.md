@@ -49,7 +49,7 @@ None.
 - A canceled order stays readable and says that it's canceled, but its strips can't be given out.
 - Any member can be given strips. Removing someone frees theirs. Weavers don't see an order's notes.
 - Orders are kept forever, in memory and with no quota.
-- This is one workshop. All designers share the motifs and templates, and all sales staff the orders.
+- This is one workshop. All designers share the designs, and all sales staff share the orders.
 - The head is the designer whom `DESIGNER_NAME` names when the service starts, whether or not that
   start adds her. If it names nobody who is then a designer, that run has no head. No request makes
   anyone the head. Her role reads `designer`, and she changes her own password with the old one.

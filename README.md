@@ -10,7 +10,10 @@ service fits whole motifs to the length, and gives each weaver their blocks and 
     DESIGNER_NAME=ama DESIGNER_PASSWORD='a long password' tmp/main
 
 It listens on `HOST` and `PORT` (127.0.0.1:8080), and keeps its data in the folder `DATA` (data/).
-The two `DESIGNER_` settings add the first designer, who adds everyone else.
+The two `DESIGNER_` settings add the first designer, who is the head and adds everyone else.
+
+Orders are kept forever, in memory as well as on disk. An ordinary one, like the one below, takes
+about 3 KB of memory. One of the largest design takes 30 to 40 MB, so about 50 of those fill 2 GB.
 
 This goes from a motif to a weaver's instructions:
 
@@ -49,7 +52,7 @@ api GET /orders/$id/strips/2
 
 The designer whom `DESIGNER_NAME` names when the service starts is the **head** for that run. Only
 she can remove another designer or reset her password, and either ends that designer's sessions at
-once. Removing her frees her strips, and leaves every design and order. Any designer can add people,
+once. A removal frees her strips, and leaves every design and order. Any designer can add people,
 so look through `GET /people` after a password is stolen.
 
 Nobody can remove the head or reset her password. She changes it herself, by `PUT /password`.
@@ -57,7 +60,7 @@ Nobody can remove the head or reset her password. She changes it herself, by `PU
 **To replace a lost head, start with another name.** It can be another designer's, or a new one with
 its `DESIGNER_PASSWORD`. The old head is then an ordinary designer, whom the new one can remove or
 give a password. A start never changes a member's role or password, and won't add a name that it has
-added before. If the setting is missing or names no designer, the run has no head, and the log says so.
+added before. If the setting is missing or names no designer, the run has no head, and logs that.
 
 ## Designs
 
@@ -82,10 +85,22 @@ its first block lines up across the seams, and its others share out the rest of 
 names a `motif`, and may be `mirrored`, which reverses its bands. Its `roles`, such as
 `{"ground": "accent"}`, give the motif's roles other names, and so other colors.
 
+A reversed section, at the foot or in a mirrored strip, is a true mirror, so its first block is
+woven last. If a block must always start on the same row as its neighbor, put it in a section of its
+own.
+
+A narrow cloth is fitted and colored for all of its template's strips, even those that it doesn't
+have, so that a stole matches the wide cloth of the same length.
+
+Lengths are ordered in whole centimeters, so a tolerance of 0 can rule out a length that whole
+motifs would fill, such as 181.1 cm.
+
 **Names** keep their spelling, and are looked up exactly. Two that differ only in capitals, in how
 accents or spaces were typed, or in invisible characters look the same, and are refused as a
 `lookalike`. That's 422 for two roles or colors, and 409 for a new motif or template that's named
 like a saved one. Letters of different scripts, such as Greek ε and Twi ɛ, are different letters.
+A saved template with such a pair of roles shows it as its `problem`, and can't be quoted or ordered
+until it's mended.
 
 ## Routes
 
@@ -139,9 +154,16 @@ those lengths isn't proved, so a cloth that failed this check would be an error,
 - Its length is within the template's tolerance, and `no_fit` is only given if the fit that was
   found isn't. That refusal gives the fit's length within a millimeter, and outside the tolerance.
 - Its width is the nearest whole number of strips, and at least one.
-- Apart from their spelling, an order's colors are only refused for a role that the template doesn't
-  use, a color that the designer fixed, or a missing one. A role with no other color takes its
-  default.
+- No two of its roles look the same.
+- With a sound template, an order's colors are only refused for a role that the template doesn't
+  use, a color that the designer fixed, a missing one, or because two of that cloth's colors are
+  different spellings that look the same. A role with no other color takes its default.
+
+**Proved of removing a member or resetting a password** (src/access.stet and src/accounts.stet):
+both routes get permission for that caller and that member first. If the member is a designer, it's
+given to the head alone, and never over herself. The head is a designer with the name that was
+looked up. The compiler checks that no other route makes those calls, and that only src/main.stet
+looks up a head.
 
 **Proved of what a weaver reads** (src/work.stet and src/privacy.stet):
 - They get the strips and worksheets that they've been given, and no others. `GET /work` lists none
@@ -167,8 +189,11 @@ JSON, and rely on Stet's libraries and store.
 - That the fit is the nearest there is, against trying every one.
 - That a sound template is accepted. Generated cloths are woven row by row, and compared with a
   plain reading of their templates.
-- That two spellings that look the same are refused, and no others. To the proofs, they'd be two
-  different roles or colors.
+- Which spellings look the same, including every letter's capital. The proofs take that as given.
+- That two colors that look the same are always refused, as is a new design that's named like a
+  saved one.
+- That the routes use the head whom `DESIGNER_NAME` named, and that a removal or a reset ends the
+  sessions, even in a race.
 - That `POST /orders` saves the cloth that was made, and the sizes in centimeters that are shown.
 - Which roles may call each route, and that `GET /work` leaves nothing out. Two tests run the whole
   server twice, and compare all that a weaver can see when the notes or another's strips differ.
