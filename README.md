@@ -195,6 +195,7 @@ JSON, and rely on Stet's libraries and store.
 - That the routes use the head whom `DESIGNER_NAME` named, and that a removal or a reset ends the
   sessions, even in a race.
 - That `POST /orders` saves the cloth that was made, and the sizes in centimeters that are shown.
+- That no other code refuses the colors that `Palette.choose` accepts.
 - Which roles may call each route, and that `GET /work` leaves nothing out. Two tests run the whole
   server twice, and compare all that a weaver can see when the notes or another's strips differ.
 - Crashes, disk faults and races. test/largest.py runs the largest designs and cloths through the
