@@ -11,11 +11,15 @@ None.
 5. Once a cloth is ordered, its instructions never change, whatever the designer edits.
 6. A weaver is never told to fetch less yarn than the strips take.
 7. Only a designer changes a design. A weaver sees only their own strips, and no strip has two
-   weavers.
+   weavers. Nothing that a weaver reads depends on the marks of another's strips.
 8. Only the head can remove another designer or reset her password, and nobody can do either to the
    head.
 9. No cloth is newly quoted or ordered with two roles that differ only in capitals.
 10. Colors that really differ are never refused for their spelling.
+11. Each of a weaver's unwoven strips is whole on exactly one warp of her plan, which has that
+    strip's colors end for end. No other strip is there.
+12. No warp exceeds `max_cm`, and each has enough length and yarn for its strips.
+13. A woven strip is never given out again. It stays with its weaver for as long as she's a member.
 
 ## Other rules
 - The designer says which blocks line up by grouping them into sections. Every section starts on the
@@ -46,8 +50,13 @@ None.
   mended. If finding them takes over 10 seconds, the reply has no `broken_templates` at all. A motif
   that a template uses can't be deleted.
 - Yarn is rounded up to whole meters for each strip, color and direction, and totals add those up.
+  Only a plan of warps counts otherwise: it rounds the warp yarn up for each warp and color.
 - A canceled order stays readable and says that it's canceled, but its strips can't be given out.
-- Any member can be given strips. Removing someone frees theirs. Weavers don't see an order's notes.
+- Any member can be given strips. Removing someone frees their unwoven ones. Weavers don't see an
+  order's notes.
+- A mark belongs to the strip, and doesn't record who made it or when. So a weaver sees, and can
+  undo, a mark that sales staff put on her strip.
+- A bad `max_cm`, even an empty one, gets 400 before any 404 or 409.
 - Orders are kept forever, in memory and with no quota.
 - This is one workshop. All designers share the designs, and all sales staff share the orders.
 - The head is the designer whom `DESIGNER_NAME` names when the service starts, whether or not that
