@@ -3,6 +3,7 @@ import error
 import json { Json }
 import server/http
 import server/members { Member, Members, Permission }
+import server/saved_state { Tx }
 import server/verbs
 
 // A member's role in the library is `rank`, and a higher one includes the lower ones.
@@ -31,6 +32,8 @@ pub fn Viewer.of(caller: http.SignedIn<Text>) -> Viewer {
 
   Viewer { id: caller.id, rank: caller.role }
 }
+
+pub fn Viewer.of_change(tx: Tx) -> Viewer { Viewer { id: tx.user_id, rank: tx.role } }
 
 pub fn Viewer.sees_all_work(self) -> Bool { @rank >= Role.sales.rank }
 

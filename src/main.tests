@@ -392,7 +392,7 @@ test "each weaver gets their own strips and yarn, and nobody else's" with scenar
     expect give(kofi, id, "kofi", [1]).status() == 403
     expect give(esi, id, "kofi", [4, 1, 3, 1]).json_at("strips") == "[1,3,4]"
     expect esi.get("/orders/{id}/weavers").body
-      == `{"weavers":[{"name":"kofi","strips":[1,3,4]}],"unassigned":[2]}`
+      == `{"weavers":[{"name":"kofi","strips":[1,3,4]}],"unassigned":[2],"woven":[]}`
     expect yaw.get("/orders/{id}/strips/2").status() == 404
     expect give(esi, id, "yaw", [2]).status() == 200
 
@@ -443,6 +443,7 @@ test "a weaver can't tell who has the other strips" with scenarios {
       2,
     ]))
 
+    expect mark(kofi, ids[0], 1).status() == 204 and mark(kofi, ids[0], 2).status() == 404
     worlds.also_get(["/orders/{ids[0]}/strips/2", "/orders/{ids[0]}/weavers/yaw", "/work?limit=1"])
   })
 }
@@ -488,6 +489,87 @@ test "a strip is free again once it's taken back, or its weaver leaves" with sce
     expect yaw.get("/orders/{id}/strips/1").text_at("status") == "canceled"
     expect give(ama, id, "yaw", [3]).text_at("error") == "canceled"
     expect give(ama, id, "yaw", []).status() == 200 and yaw.get("/work").int_at("items.size") == 0
+  })
+}
+
+// README.md's example, in which kofi has strips 1 and 2 of four. Returns ama, kofi and the order.
+fn kofis_order() -> (TestClient, TestClient, Text) {
+  ama = designer_with_chequer()
+  kofi = hire(ama, "kofi", "weaver")
+  id = ama.post("/orders", samples.stole).text_at("id")
+  expect give(ama, id, "kofi", [1, 2]).status() == 200
+  (ama, kofi, id)
+}
+
+fn hire_yaw_for_strip_3(ama: TestClient, id: Str) -> TestClient {
+  yaw = hire(ama, "yaw", "weaver")
+  expect give(ama, id, "yaw", [3]).status() == 200
+  yaw
+}
+
+fn mark(caller: TestClient, id: Str, number: Int) -> Reply {
+  caller.put("/orders/{id}/strips/{number}/woven", "")
+}
+
+fn unmark(caller: TestClient, id: Str, number: Int) -> Reply {
+  caller.delete("/orders/{id}/strips/{number}/woven")
+}
+
+test "a strip is marked by those who may read it, once it has a weaver" with scenarios {
+  with_server(() => {
+    (ama, kofi, id) = kofis_order()
+    (yaw, esi) = (hire_yaw_for_strip_3(ama, id), hire(ama, "esi", "sales"))
+    expect mark(esi, id, 2).status() == 204
+    for number in [1, 2, 4, 5] {
+      unread = yaw.get("/orders/{id}/strips/{number}")
+      for reply in [mark(yaw, id, number), unmark(yaw, id, number)] {
+        expect reply.status() == 404 and reply.body == unread.body
+      }
+    }
+
+    expect is_refused(mark(ama, id, 4), 409, "unassigned") and unmark(ama, id, 4).status() == 204
+    expect mark(ama, id, 5).status() == 404 and unmark(ama, id, 5).status() == 404
+    expect mark(ama, "missing", 1).status() == 404
+    expect ama.get("/orders/{id}").json_at("woven") == "[2]"
+    for _ in 0..2 { expect unmark(kofi, id, 2).status() == 204 }
+    expect ama.get("/orders/{id}").json_at("woven") == "[]"
+  })
+}
+
+test "marks survive a restart, and show in orders and in their own weaver's worksheets"
+    with scenarios {
+  with_server(() => {
+    (ama, kofi, id) = kofis_order()
+    yaw = hire_yaw_for_strip_3(ama, id)
+    (sheet, strip) = (kofi.get("/orders/{id}/weavers/kofi"), kofi.get("/orders/{id}/strips/1"))
+    expect mark(yaw, id, 3).status() == 204
+    for _ in 0..2 { expect mark(kofi, id, 1).status() == 204 }
+
+    kill()
+    start([])
+    marked = kofi.get("/orders/{id}/weavers/kofi")
+    expect marked.json_at("woven") == "[1]" and marked.json_at("yarn") == sheet.json_at("yarn")
+    expect kofi.get("/work").json_at("items.0") == marked.body
+    expect give(ama, id, "kofi", [1, 2]).body == marked.body
+    expect kofi.get("/orders/{id}/strips/1").body == strip.body
+
+    order = ama.get("/orders/{id}")
+    expect order.json_at("woven") == "[1,3]" and order.json_at("finished") == "false"
+    expect ama.get("/orders").json_at("items.0.woven") == "[1,3]"
+    expect ama.get("/orders/{id}/weavers").json_at("woven") == "[1,3]"
+    next = ama.post("/orders", samples.stole)
+    expect next.json_at("woven") == "[]" and next.json_at("finished") == "false"
+  })
+}
+
+test "whatever fails, a mark that was acknowledged is kept" with scenarios {
+  with_server(() => {
+    (ama, kofi, id) = kofis_order()
+    replies = simulate(() => tasks.map_index(2, i => mark(kofi, id, i + 1)))
+    woven = json.decode<List<Int>>(ama.get("/orders/{id}").json_at("woven"))
+    for i, reply in replies {
+      if reply.end is :status(204) { expect woven.has(i + 1) }
+    }
   })
 }
 
@@ -692,6 +774,7 @@ fn set_up_weaver(name: Str) -> Customer {
   expect give(sales, id, name, [1, 2]).status() == 200
   expect weaver.get("/orders/{id}/strips/1").status() == 200
   expect weaver.get("/orders/{id}/weavers/{name}").status() == 200
+  expect mark(weaver, id, 1).status() == 204 and unmark(weaver, id, 2).status() == 204
   spare = log_in(name)
   Customer {
     people: [weaver],

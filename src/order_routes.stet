@@ -35,18 +35,23 @@ data OrderView is Json {
   placed_at: Moment,
   notes: Text,
   ordered: OrderedSize,
+  woven: List<Int>,
+  finished: Bool,
   cloth: ClothView? = none,  // A list leaves this out.
 }
 
 data OrderedSize { length_cm: Int, width_cm: Int }
 
-fn summary(id: Str, order: Order) -> OrderView {
+fn summary(state: State, id: Str, order: Order) -> OrderView {
   Order { template, status, placed_at, notes, length_cm, width_cm, .. } = order
-  OrderView { id, template, status, placed_at, notes, ordered: OrderedSize { length_cm, width_cm } }
+  ordered = OrderedSize { length_cm, width_cm }
+  woven = state.woven_strips(id)
+  finished = woven.size == order.cloth.strip_count
+  OrderView { id, template, status, placed_at, notes, ordered, woven, finished }
 }
 
-fn view(id: Str, order: Order) -> OrderView {
-  OrderView { ..summary(id, order), cloth: ClothView.of(order.cloth) }
+fn view(state: State, id: Str, order: Order) -> OrderView {
+  OrderView { ..summary(state, id, order), cloth: ClothView.of(order.cloth) }
 }
 
 fn cloth_for(state: State, new: NewOrder) -> Cloth {
@@ -87,20 +92,20 @@ fn place(seller: Seller, request: Request, new: NewOrder) -> Response {
     order = Order { template, notes, length_cm, width_cm, placed_at: tx.now, cloth }
     id = tx.new_id()
     state.orders.insert(id, order)
-    http.json_of(201, view(id, order))
+    http.json_of(201, view(state, id, order))
   })
 }
 
 fn list(_: Seller, request: Request, wanted: Wanted) -> Listing<OrderView> {
   database.read(request, state => {
     newest_first = state.orders.all().reversed()
-    page = newest_first.page(wanted.from, wanted.limit, (id, order) => summary(id, order))
+    page = newest_first.page(wanted.from, wanted.limit, (id, order) => summary(state, id, order))
     Listing { items: page.items, next: page.next }
   })
 }
 
 fn show(_: Seller, request: Request, id: Str) -> OrderView {
-  database.read(request, state => view(id, error.found(state.orders.get(id))))
+  database.read(request, state => view(state, id, error.found(state.orders.get(id))))
 }
 
 fn cancel(seller: Seller, request: Request, id: Str) -> Response {

@@ -15,9 +15,14 @@ pub type State {
   // The numbers of the strips that a weaver has, by the weaver's id and the order's.
   pub assignments: store.Table<(Text, Text), List<Int>, store.InMemory, AssignmentIndexes> =
     store.Table(),
+
+  // A row for each woven strip, by the order's id and the strip's number. It outlasts the weaver.
+  pub marks: store.Table<(Text, Int), Mark> = store.Table(),
 }
 
 pub State is store.Tables
+
+pub data Mark {}
 
 pub data TemplateIndexes { motif: store.Index<Text> }
 
@@ -64,12 +69,23 @@ pub fn State.is_given(self, weaver: Str, order_id: Str, number: Int) -> Bool {
   @assignments.get((weaver, order_id)) is some(strips) and strips.has(number)
 }
 
+pub fn State.has_weaver(self, order_id: Str, number: Int) -> Bool {
+  @assignments.count_by(it => it.strip, (order_id, number)) > 0
+}
+
+pub fn State.is_woven(self, order_id: Str, number: Int) -> Bool { @marks.has((order_id, number)) }
+
+// In ascending order.
+pub fn State.woven_strips(self, order_id: Str) -> List<Int> {
+  @marks.all().under(order_id).keys().map(((_, number)) => number)
+}
+
 pub State is saved_state.Stored {
   keeps_members = true
 
   fn rules(before: State, after: State, edit tx: Tx) {
     // A new table won't compile until it's listed here.
-    State { motifs, templates, orders, assignments } = after
+    State { motifs, templates, orders, assignments, marks } = after
 
     is_designer = tx.role >= Role.designer.rank
     by_designer = motifs.all_changes(before.motifs, (_, _, _) => is_designer)
@@ -111,5 +127,20 @@ pub State is saved_state.Stored {
 
     kept_strips = tx.keeps_rule("a weaver's strips are in their order", strips_exist)
     proved require kept_strips
+
+    by_reader = marks.all_changes(
+      before.marks,
+      ((id, number), _, _) => is_seller or before.is_given(tx.user_id, id, number),
+    )
+
+    kept_marks = tx.keeps_rule("a weaver only marks or unmarks their own strips", by_reader)
+    proved require kept_marks
+
+    had_weaver = marks.all_changes(
+      before.marks,
+      ((id, number), old_mark, _) => old_mark is not none or before.has_weaver(id, number),
+    )
+
+    tx.guard_rule("a strip needs a weaver to become woven", had_weaver)
   }
 }

@@ -9,6 +9,10 @@ fn starting_state() -> State {
   state.templates.put("first", template_of("used"))
   state.orders.put("placed", order_of(20))
   state.orders.put("canceled", Order { ..order_of(20), status: :canceled })
+  state.orders.put("begun", order_of(20))
+  state.assignments.put(("someone", "begun"), [1])
+  state.assignments.put(("another", "begun"), [2, 3])
+  state.marks.put(("begun", 2), Mark {})
   state
 }
 
@@ -68,4 +72,16 @@ test "a weaver's strips are in their order" {
   expect is_allowed(:sales, state => state.assignments.put(("kofi", "placed"), [1, 3]))
   expect not is_allowed(:sales, state => state.assignments.put(("kofi", "placed"), [1, 4]))
   expect not is_allowed(:sales, state => state.assignments.put(("kofi", "missing"), [1]))
+}
+
+test "a weaver only marks or unmarks their own strips" {
+  role = each(Role.all)
+  expect is_allowed(role, state => state.marks.put(("begun", 1), Mark {}))
+  expect is_allowed(role, state => state.marks.put(("begun", 3), Mark {})) == (role is not :weaver)
+  expect is_allowed(role, state => state.marks.remove(("begun", 2))) == (role is not :weaver)
+}
+
+test "a strip needs a weaver to become woven" {
+  expect not is_allowed(:sales, state => state.marks.put(("placed", 1), Mark {}))
+  expect not is_allowed(:sales, state => state.marks.put(("begun", 4), Mark {}))
 }

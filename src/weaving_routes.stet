@@ -1,4 +1,4 @@
-// The routes by which strips are given out, and weavers get their instructions.
+// The routes by which strips are given out, and weavers get their instructions and mark their work.
 import error
 import json { Json }
 import server/http { Request, Response, SignedIn }
@@ -17,15 +17,18 @@ pub fn add_routes(edit router: http.Router<Text>) {
   router.read("GET /orders/:id/weavers/:name", show_worksheet)
   router.read("GET /work", list_own_work)
   router.read("GET /orders/:id/strips/:number", show_strip)
+  router.write("PUT /orders/:id/strips/:number/woven", mark)
+  router.write("DELETE /orders/:id/strips/:number/woven", unmark)
 }
 
-data Weavers is Json { weavers: List<WeaverStrips>, unassigned: List<Int> }
+data Weavers is Json { weavers: List<WeaverStrips>, unassigned: List<Int>, woven: List<Int> }
 data WeaverStrips { name: Text, strips: List<Int> }
 
 fn list_weavers(_: Seller, request: Request, id: Str) -> Weavers {
-  (strip_count, assignments) = database.read(request, state => {
+  (strip_count, assignments, woven) = database.read(request, state => {
     order = error.found(state.orders.get(id))
-    (order.cloth.strip_count, state.assignments.all_with_key(it => it.order, id).to_list())
+    given = state.assignments.all_with_key(it => it.order, id).to_list()
+    (order.cloth.strip_count, given, state.woven_strips(id))
   })
 
   // A member may have been removed since that read, and their strips are then free.
@@ -38,6 +41,7 @@ fn list_weavers(_: Seller, request: Request, id: Str) -> Weavers {
   Weavers {
     weavers,
     unassigned: all.filter(number => not weavers.any(one => one.strips.has(number))),
+    woven,
   }
 }
 
@@ -63,7 +67,7 @@ fn assign(seller: Seller, request: Request, id: Str, name: Str, new: NewStrips) 
       state.assignments.put(key, strips)
     }
 
-    http.json_of(200, Worksheet.of(id, order, strips))
+    http.json_of(200, Worksheet.of(state, id, order, strips))
   })
 }
 
@@ -78,4 +82,18 @@ fn list_own_work(caller: SignedIn<Text>, request: Request, wanted: Wanted) -> Li
 
 fn show_strip(caller: SignedIn<Text>, request: Request, id: Str, number: Int) -> Instructions {
   database.read(request, state => work.strip(state, Viewer.of(caller), id, number))
+}
+
+fn mark(caller: SignedIn<Text>, request: Request, id: Str, number: Int) -> Response {
+  database.write(request, caller, (state, tx) => {
+    work.mark(edit state, Viewer.of_change(tx), id, number)
+    http.empty(204)
+  })
+}
+
+fn unmark(caller: SignedIn<Text>, request: Request, id: Str, number: Int) -> Response {
+  database.write(request, caller, (state, tx) => {
+    work.unmark(edit state, Viewer.of_change(tx), id, number)
+    http.empty(204)
+  })
 }

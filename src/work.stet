@@ -1,12 +1,12 @@
-// All that a weaver can read of the stored data. privacy.stet proves what these replies leave out,
-// so put any new logic here and not in a handler.
+// All that a weaver can read or change of the stored data. privacy.stet proves what the reads leave
+// out, so put any new logic here and not in a handler.
 import error
 import json { Json }
 import ./access { Viewer }
 import ./instructions { Instructions }
 import ./order { Order, Status }
 import ./paging { Listing, Wanted }
-import ./state { State }
+import ./state { Mark, State }
 import ./yarn { Yarn, is_yarn_for }
 
 // One weaver's part of an order.
@@ -15,20 +15,23 @@ pub data Worksheet {
   template: Text,
   status: Status,
   strips: List<Int>,
+  woven: List<Int>,
   yarn: List<Yarn>,
 }
 
 pub Worksheet is Json
 
-pub fn Worksheet.of(id: Str, order: Order, strips: [Int]) -> Worksheet {
+pub fn Worksheet.of(state: State, id: Str, order: Order, strips: [Int]) -> Worksheet {
   claim result.order == id and result.strips == strips and result.status == order.status
   claim is_yarn_for(result.yarn, order.cloth, strips)
+  claim result.woven == strips.filter(number => state.marks.row((id, number)) is not none)
 
   Worksheet {
     order: id,
     template: order.template,
     status: order.status,
     strips,
+    woven: strips.filter(number => state.is_woven(id, number)),
     yarn: yarn.for_strips(order.cloth, strips),
   }
 }
@@ -44,7 +47,7 @@ pub fn worksheet(state: State, viewer: Viewer, id: Str, weaver: Str) -> Workshee
 
   if not viewer.may_see_work_of(weaver) { fail error.not_found() }
   strips = error.found(state.assignments.get((weaver, id)))
-  Worksheet.of(id, state.assigned_order(id), strips)
+  Worksheet.of(state, id, state.assigned_order(id), strips)
 }
 
 // Newest order first.
@@ -82,7 +85,7 @@ pub fn listed(state: State, id: Str, strips: [Int]) -> Worksheet? {
     and state.orders.row(id) is some(order)
     and is_yarn_for(sheet.yarn, order.cloth, strips)
 
-  Worksheet.of(id, state.assigned_order(id), strips)
+  Worksheet.of(state, id, state.assigned_order(id), strips)
 }
 
 spec fn is_worksheet_of(sheet: Worksheet, state: State, weaver: Str) -> Bool {
@@ -103,11 +106,31 @@ pub fn strip(state: State, viewer: Viewer, id: Str, number: Int) -> Instructions
     state.orders.row(id) is some(order) and identical(result, instructions.for_strip(order, number))
   }
 
+  instructions.for_strip(order_with_strip(state, viewer, id, number), number)
+}
+
+pub fn mark(edit state: State, viewer: Viewer, id: Str, number: Int) {
+  _ = order_with_strip(state, viewer, id, number)
+  if state.is_woven(id, number) { return }
+  if not state.has_weaver(id, number) {
+    fail error.conflict("the strip has no weaver", code: "unassigned")
+  }
+
+  state.marks.insert((id, number), Mark {})
+}
+
+pub fn unmark(edit state: State, viewer: Viewer, id: Str, number: Int) {
+  _ = order_with_strip(state, viewer, id, number)
+  state.marks.remove((id, number))
+}
+
+// Fails with the same 404 whether the strip isn't there, or the viewer may not read it.
+fn order_with_strip(state: State, viewer: Viewer, id: Str, number: Int) -> Order {
   if not viewer.sees_all_work() and not state.is_given(viewer.id, id, number) {
     fail error.not_found()
   }
 
   order = error.found(state.orders.get(id))
   if not order.cloth.has_strip(number) { fail error.not_found() }
-  instructions.for_strip(order, number)
+  order
 }
