@@ -92,7 +92,7 @@ fn reset_password(caller: Designer, request: Request, name: Str, new: NewPasswor
   })
 }
 
-// Their strips are left with no weaver.
+// Their strips are left with no weaver. The woven ones keep their marks, so only the rest are free.
 fn remove(caller: Designer, request: Request, name: Str) -> Response {
   claim before members.remove_account(_, id, _, _) {
     any access.permission_over(member, asker, _) returned _ {

@@ -573,6 +573,63 @@ test "whatever fails, a mark that was acknowledged is kept" with scenarios {
   })
 }
 
+test "a woven strip stays with its weaver, and isn't given out again until it's unmarked"
+    with scenarios {
+  with_server(() => {
+    (ama, kofi, id) = kofis_order()
+    yaw = hire_yaw_for_strip_3(ama, id)
+    expect mark(kofi, id, 1).status() == 204 and mark(yaw, id, 3).status() == 204
+    before = ama.get("/orders/{id}/weavers").body
+    expect is_refused(give(ama, id, "kofi", [2]), 409, "woven")
+    expect is_refused(give(ama, id, "kofi", []), 409, "woven")
+    expect is_refused(give(ama, id, "kofi", [5]), 422, "unknown_strip")
+    expect is_refused(give(ama, id, "yaw", [1, 3]), 409, "strip_taken")
+    expect ama.get("/orders/{id}/weavers").body == before
+    expect give(ama, id, "yaw", [3, 4]).status() == 200
+
+    expect ama.delete("/people/yaw").status() == 204
+    expect ama.get("/orders/{id}/weavers").body
+      == `{"weavers":[{"name":"kofi","strips":[1,2]}],"unassigned":[4],"woven":[1,3]}`
+    expect is_refused(give(ama, id, "kofi", [1, 2, 3]), 409, "woven")
+    _ = hire(ama, "yaw", "weaver")
+    expect is_refused(give(ama, id, "yaw", [3]), 409, "woven")
+    expect mark(ama, id, 3).status() == 204
+
+    expect give(ama, id, "kofi", [1, 2, 4]).status() == 200
+    expect mark(kofi, id, 2).status() == 204 and mark(kofi, id, 4).status() == 204
+    expect progress(ama, id) == ("open", true)
+    expect unmark(ama, id, 3).status() == 204 and progress(ama, id) == ("open", false)
+    expect ama.get("/orders/{id}/weavers").json_at("unassigned") == "[3]"
+    expect give(ama, id, "kofi", [1, 2, 3, 4]).status() == 200
+
+    expect ama.post("/orders/{id}/cancel", "").status() == 204
+    expect mark(kofi, id, 3).status() == 204 and progress(ama, id) == ("canceled", true)
+    expect unmark(kofi, id, 3).status() == 204 and progress(ama, id) == ("canceled", false)
+    expect is_refused(give(ama, id, "kofi", [3]), 409, "canceled")
+    expect is_refused(give(ama, id, "kofi", []), 409, "woven")
+  })
+}
+
+// An order's status, and whether it's finished.
+fn progress(seller: TestClient, id: Str) -> (Text, Bool) {
+  order = seller.get("/orders/{id}")
+  (order.text_at("status"), json.decode<Bool>(order.json_at("finished")))
+}
+
+test "when a strip is marked and taken back at once, only one of those happens" with scenarios {
+  with_server(() => {
+    (ama, kofi, id) = kofis_order()
+    statuses = simulate(only: [], () => tasks.map_index(2, i => {
+      if i == 0 { mark(kofi, id, 1).status() } else { give(ama, id, "kofi", [2]).status() }
+    }))
+
+    sheet = kofi.get("/orders/{id}/weavers/kofi")
+    left = (sheet.json_at("strips"), sheet.json_at("woven"))
+    expect (statuses == [204, 409] and left == ("[1,2]", "[1]"))
+      or (statuses == [404, 200] and left == ("[2]", "[]"))
+  })
+}
+
 fn log_in_status(name: Str, password: Str) -> Int {
   anonymous().post("/login", "name={name}&password={password.percent_encode()}", :form).status()
 }

@@ -80,6 +80,14 @@ pub fn State.woven_strips(self, order_id: Str) -> List<Int> {
   @marks.all().under(order_id).keys().map(((_, number)) => number)
 }
 
+// Whether the weaver would gain or lose a woven strip, if these replaced her strips.
+pub fn State.moves_woven_strip(self, weaver: Str, order_id: Str, strips: [Int]) -> Bool {
+  held = @assignments.get((weaver, order_id)) else []
+  (held + strips).any(
+    number => @is_woven(order_id, number) and held.has(number) != strips.has(number)
+  )
+}
+
 pub State is saved_state.Stored {
   keeps_members = true
 
@@ -127,6 +135,24 @@ pub State is saved_state.Stored {
 
     kept_strips = tx.keeps_rule("a weaver's strips are in their order", strips_exist)
     proved require kept_strips
+
+    not_given_again = assignments.all_changes(before.assignments, ((weaver, id), _, strips) => {
+      numbers = strips else return true
+      numbers.all(number => not before.is_woven(id, number) or before.is_given(weaver, id, number))
+    })
+
+    kept_woven = tx.keeps_rule("a woven strip is never given out again", not_given_again)
+    proved require kept_woven
+
+    not_taken = assignments.all_changes(before.assignments, ((weaver, id), strips, _) => {
+      numbers = strips else return true
+      tx.members.get(weaver) is none
+        or numbers.all(
+          number => not before.is_woven(id, number) or after.is_given(weaver, id, number)
+        )
+    })
+
+    tx.guard_rule("a woven strip stays with its weaver, unless she's removed", not_taken)
 
     by_reader = marks.all_changes(
       before.marks,

@@ -1,5 +1,6 @@
 // These tests break each rule in `State.rules` on purpose. The routes never do, so nothing else
 // would notice if a rule were weakened or removed.
+import server/members
 import ./cloth { Cloth, SizeCm }
 import ./samples { plain, sequence, side_by_side }
 
@@ -84,4 +85,29 @@ test "a weaver only marks or unmarks their own strips" {
 test "a strip needs a weaver to become woven" {
   expect not is_allowed(:sales, state => state.marks.put(("placed", 1), Mark {}))
   expect not is_allowed(:sales, state => state.marks.put(("begun", 4), Mark {}))
+}
+
+test "a woven strip is never given out again" {
+  number = each(2, 3)
+  is_moved = is_allowed(:sales, state => {
+    state.assignments.remove(("another", "begun"))
+    state.assignments.put(("someone", "begun"), [1, number])
+  })
+
+  expect is_moved == (number == 3)
+}
+
+test "a woven strip stays with its weaver, unless she's removed" {
+  (is_member, kept) = (each(true, false), each(1, 2))
+  var tx = saved_state.fake_tx("someone", Moment.epoch(), Role.sales.rank)
+  member = members.add_account(edit tx, "kofi", members.no_password(), database)
+  key: (Text, Text) = (if is_member { member.id } else { "removed" }, "placed")
+
+  var before = starting_state()
+  before.assignments.put(key, [1, 2])
+  before.marks.put(("placed", 1), Mark {})
+  var after = copy before
+  after.assignments.put(key, [kept])
+  saved_state.run_rules(before, after, edit tx)
+  expect (tx.broken_rule is none) == (kept == 1 or not is_member)
 }

@@ -31,7 +31,7 @@ fn list_weavers(_: Seller, request: Request, id: Str) -> Weavers {
     (order.cloth.strip_count, given, state.woven_strips(id))
   })
 
-  // A member may have been removed since that read, and their strips are then free.
+  // A member may have been removed since that read, and their unwoven strips are then free.
   people = database.members()
   weavers = assignments.filter_map((((weaver, _), strips)) => {
     WeaverStrips { name: (try people.get(weaver)).name, strips }
@@ -40,7 +40,9 @@ fn list_weavers(_: Seller, request: Request, id: Str) -> Weavers {
   all = List.filled_by(strip_count, i => Int(i + 1))
   Weavers {
     weavers,
-    unassigned: all.filter(number => not weavers.any(one => one.strips.has(number))),
+    unassigned: all.filter(
+      number => not woven.has(number) and not weavers.any(one => one.strips.has(number))
+    ),
     woven,
   }
 }
@@ -52,17 +54,20 @@ fn assign(seller: Seller, request: Request, id: Str, name: Str, new: NewStrips) 
   strips = Set.of(new.strips).keys().sorted()
   database.write(request, seller.caller, (state, tx) => {
     order = error.found(state.orders.get(id))
-    key: (Text, Text) = (accounts.named(tx.members, name).id, id)
+    weaver = accounts.named(tx.members, name).id
+    key: (Text, Text) = (weaver, id)
     if not strips.all(number => order.cloth.has_strip(number)) {
       fail Refusal.unknown_strip(order.cloth.strip_count).error()
     }
 
-    if strips.is_empty() {
-      state.assignments.remove(key)
-    } else if order.status is :canceled {
+    if order.status is :canceled and not strips.is_empty() {
       fail error.conflict("the order is canceled", code: "canceled")
     } else if state.assignments.has_conflict(key, strips) {
       fail error.conflict("another weaver has one of those strips", code: "strip_taken")
+    } else if state.moves_woven_strip(weaver, id, strips) {
+      fail error.conflict("a woven strip can't be taken back or given out", code: "woven")
+    } else if strips.is_empty() {
+      state.assignments.remove(key)
     } else {
       state.assignments.put(key, strips)
     }
