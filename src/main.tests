@@ -8,6 +8,8 @@ import server/two_worlds
 import ./motif { Motif }
 import ./samples
 import ./template { Template }
+import ./warps { WarpPlan }
+import ./yarn { Yarn }
 
 const first_designer = ["DESIGNER_NAME=ama", "DESIGNER_PASSWORD=ama password"]
 
@@ -426,7 +428,11 @@ test "a weaver can't tell what an order's notes say" with scenarios {
     id = placed.text_at("id")
     expect give(ama, id, "kofi", [1]).status() == 200
     expect kofi.get("/orders/{id}/strips/1").status() == 200
-    worlds.also_get(["/orders/{id}/weavers/kofi", "/work?limit=1"])
+    worlds.also_get([
+      "/orders/{id}/weavers/kofi",
+      "/orders/{id}/weavers/kofi/warps",
+      "/work?limit=1",
+    ])
   })
 }
 
@@ -444,7 +450,12 @@ test "a weaver can't tell who has the other strips" with scenarios {
     ]))
 
     expect mark(kofi, ids[0], 1).status() == 204 and mark(kofi, ids[0], 2).status() == 404
-    worlds.also_get(["/orders/{ids[0]}/strips/2", "/orders/{ids[0]}/weavers/yaw", "/work?limit=1"])
+    worlds.also_get([
+      "/orders/{ids[0]}/strips/2",
+      "/orders/{ids[0]}/weavers/yaw",
+      "/orders/{ids[0]}/weavers/yaw/warps",
+      "/work?limit=1",
+    ])
   })
 }
 
@@ -627,6 +638,146 @@ test "when a strip is marked and taken back at once, only one of those happens" 
     left = (sheet.json_at("strips"), sheet.json_at("woven"))
     expect (statuses == [204, 409] and left == ("[1,2]", "[1]"))
       or (statuses == [404, 200] and left == ("[2]", "[]"))
+  })
+}
+
+fn plan_of(caller: TestClient, id: Str, name: Str, query: Str = "") -> Reply {
+  caller.get("/orders/{id}/weavers/{name}/warps{query}")
+}
+
+// Each warp's length and strips.
+fn warps_in(plan: Reply) -> List<(Int, List<Int>)> {
+  json.decode<WarpPlan>(plan.body).warps
+    .map(warp => (warp.length_cm, warp.strips.map(placed => placed.strip)))
+}
+
+// Each color's warp_m and weft_m.
+fn yarn_in(reply: Reply) -> List<Text> {
+  json.decode<List<Yarn>>(reply.json_at("yarn")).map(one => "{one.color} {one.warp_m}/{one.weft_m}")
+}
+
+test "strips that share a warp count its waste once" with scenarios {
+  with_server(() => {
+    (ama, kofi, id) = kofis_order()
+    plan = plan_of(kofi, id, "kofi")
+    expect warps_in(plan) == [(451, [1, 2])]
+    expect plan.json_at("warps.0.warp")
+      == `[{"color":"indigo","ends":180},{"color":"white","ends":20}]`
+    expect plan.json_at("warps.0.strips.0") == `{"strip":1,"first_row":1,"last_row":1800}`
+    expect plan.json_at("warps.0.strips.1") == `{"strip":2,"first_row":1801,"last_row":3600}`
+    expect yarn_in(plan) == ["gold 0/58", "indigo 812/396", "white 91/0"]
+    expect plan.json_at("warps.0.yarn") == plan.json_at("yarn")
+    expect yarn_in(kofi.get("/orders/{id}/weavers/kofi"))
+      == ["gold 0/58", "indigo 912/396", "white 102/0"]
+
+    // The loom is the one that was ordered.
+    wasteful = samples.chequer.replace(`"rows_per_cm"`, `"warp_waste_cm": 90, "rows_per_cm"`)
+    expect ama.put("/templates/chequer", wasteful).status() == 200
+    expect plan_of(ama, id, "kofi").body == plan.body
+  })
+}
+
+test "a strip that would take a warp past max_cm starts another" with scenarios {
+  with_server(() => {
+    (ama, kofi, id) = kofis_order()
+    expect give(ama, id, "kofi", [1, 2, 3, 4]).status() == 200
+    plan = plan_of(kofi, id, "kofi", "?max_cm=649")
+    expect warps_in(plan) == [(649, [1, 2, 3]), (253, [4])]
+    expect plan.json_at("warps.1.strips.0") == `{"strip":4,"first_row":1,"last_row":1800}`
+    expect yarn_in(plan) == ["gold 0/116", "indigo 1625/792", "white 181/0"]
+    expect warps_in(plan_of(kofi, id, "kofi", "?max_cm=648")) == [(451, [1, 2]), (451, [3, 4])]
+    expect warps_in(plan_of(kofi, id, "kofi", "?max_cm=253")).size == 4
+    expect warps_in(plan_of(kofi, id, "kofi", "?max_cm=100000")).size == 1
+
+    short = plan_of(kofi, id, "kofi", "?max_cm=252")
+    expect is_refused(short, 422, "warp_too_short") and short.text_at("message").contains("253")
+    for bad in ["0", "100001", "long", "649.5", "-1", ""] {
+      expect plan_of(kofi, id, "kofi", "?max_cm={bad}").status() == 400
+    }
+  })
+}
+
+test "a warp is at most 5,000 cm unless the weaver says otherwise" with scenarios {
+  (waste_cm, count) = each((140, 1), (141, 2))
+  with_server(() => {
+    (ama, kofi, _) = kofis_order()
+    loom = `"allowance_percent": 0, "warp_waste_cm": ` + "{waste_cm}" + `, "rows_per_cm"`
+    expect ama.put("/templates/chequer", samples.chequer.replace(`"rows_per_cm"`, loom)).status()
+      == 200
+    id = ama.post("/orders", samples.stole.replace("40", "270")).text_at("id")
+    expect give(ama, id, "kofi", List.filled_by(27, i => Int(i + 1))).status() == 200
+    expect warps_in(plan_of(kofi, id, "kofi")).size == count
+  })
+}
+
+test "a plan has its own weaver's unwoven strips, until the order is canceled" with scenarios {
+  with_server(() => {
+    (ama, kofi, id) = kofis_order()
+    yaw = hire_yaw_for_strip_3(ama, id)
+    expect warps_in(plan_of(yaw, id, "yaw")) == [(253, [3])]
+    expect mark(kofi, id, 1).status() == 204 and mark(yaw, id, 3).status() == 204
+
+    kill()
+    start([])
+    left = plan_of(kofi, id, "kofi")
+    expect warps_in(left) == [(253, [2])]
+    expect left.json_at("warps.0.strips.0") == `{"strip":2,"first_row":1,"last_row":1800}`
+    expect plan_of(yaw, id, "yaw", "?max_cm=1").body == `{"warps":[],"yarn":[]}`
+
+    expect ama.post("/orders/{id}/cancel", "").status() == 204
+    expect is_refused(plan_of(kofi, id, "kofi"), 409, "canceled")
+    expect is_refused(plan_of(kofi, id, "kofi", "?max_cm=1"), 409, "canceled")
+    expect is_refused(plan_of(yaw, id, "yaw"), 409, "canceled")
+  })
+}
+
+test "a plan has the same 404s as a worksheet" with scenarios {
+  is_canceled = each(false, true)
+  with_server(() => {
+    (ama, _, id) = kofis_order()
+    yaw = hire_yaw_for_strip_3(ama, id)
+    if is_canceled { expect ama.post("/orders/{id}/cancel", "").status() == 204 }
+    for (caller, path) in [
+      (yaw, "/orders/{id}/weavers/kofi"),
+      (yaw, "/orders/{id}/weavers/nobody"),
+      (yaw, "/orders/{id}x/weavers/yaw"),
+      (ama, "/orders/{id}/weavers/ama"),
+    ] {
+      refused = caller.get("{path}/warps")
+      expect refused.status() == 404 and refused.body == caller.get(path).body
+    }
+  })
+}
+
+// Kofi's plan for all four strips of a symmetric chequer, with this color for its narrow stripe.
+fn symmetric_plan(stripe: Str) -> Reply {
+  (ama, kofi, _) = kofis_order()
+  symmetric = samples.chequer.replace(`"strips"`, `"symmetric": true, "strips"`)
+  expect ama.put("/templates/mirror", symmetric).status() == 201
+  order = samples.stole
+    .replace("chequer", "mirror")
+    .replace("180", "181")
+    .replace(`"indigo"`, `"indigo","stripe":` + json.quote(stripe))
+  id = ama.post("/orders", order).text_at("id")
+  expect give(ama, id, "kofi", [1, 2, 3, 4]).status() == 200
+  plan_of(kofi, id, "kofi")
+}
+
+test "a reflected strip needs a warp of its own" with scenarios {
+  with_server(() => {
+    plan = symmetric_plan("white")
+    expect warps_in(plan) == [(453, [1, 2]), (453, [3, 4])]
+    expect plan.text_at("warps.1.warp.0.color") == "white"
+    expect plan.int_at("warps.1.strips.0.last_row") == 1_808
+  })
+}
+
+test "a reflected strip shares a warp that has its colors end for end" with scenarios {
+  with_server(() => {
+    plan = symmetric_plan("indigo")
+    expect warps_in(plan) == [(851, [1, 2, 3, 4])]
+    expect plan.json_at("warps.0.warp") == `[{"color":"indigo","ends":200}]`
+    expect yarn_in(plan) == ["gold 0/116", "indigo 1702/796"]
   })
 }
 
@@ -831,6 +982,7 @@ fn set_up_weaver(name: Str) -> Customer {
   expect give(sales, id, name, [1, 2]).status() == 200
   expect weaver.get("/orders/{id}/strips/1").status() == 200
   expect weaver.get("/orders/{id}/weavers/{name}").status() == 200
+  expect plan_of(weaver, id, name, "?max_cm=1000").status() == 200
   expect mark(weaver, id, 1).status() == 204 and unmark(weaver, id, 2).status() == 204
   spare = log_in(name)
   Customer {

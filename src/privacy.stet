@@ -5,20 +5,23 @@ import ./instructions { Instructions }
 import ./names { Note }
 import ./order { Order }
 import ./state { State }
+import ./warps { MaxCm, WarpPlan }
 import ./work { Worksheet }
 
 // What a weaver can ask for. Add a case for each new route.
 pub type Get =
   | strip(id: Text, number: Int)
   | worksheet(id: Text, weaver: Text)
+  | warps(id: Text, weaver: Text, max_cm: MaxCm)
   | listed(id: Text)  // one item of GET /work. A proof can't tell where a page ends.
 
-type Outcome = strip(Instructions) | worksheet(Worksheet?) | refused(error.Error)
+type Outcome = strip(Instructions) | worksheet(Worksheet?) | warps(WarpPlan) | refused(error.Error)
 
 fn reply_to(state: State, viewer: Viewer, get: Get) -> Outcome {
   match get {
     :strip(id, number) => :strip(work.strip(state, viewer, id, number))
     :worksheet(id, weaver) => :worksheet(work.worksheet(state, viewer, id, weaver))
+    :warps(id, weaver, max_cm) => :warps(work.warp_plan(state, viewer, id, weaver, max_cm))
     :listed(id) => {
       strips = state.assignments.get((viewer.id, id)) else return :worksheet(none)
       :worksheet(work.listed(state, id, strips))

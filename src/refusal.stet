@@ -21,6 +21,7 @@ pub type Refusal =
   | no_fit(nearest_cm: Cm)
   | unknown_template
   | unknown_strip(count: Int)
+  | warp_too_short(needed_cm: Int)
 
 pub fn Refusal.error(self) -> error.Error {
   match self {
@@ -79,6 +80,8 @@ pub fn Refusal.error(self) -> error.Error {
     :unknown_template => unprocessable("unknown_template", "template", "there is no such template")
     :unknown_strip(count) =>
       unprocessable("unknown_strip", "strips", "the strips are numbered from 1 to {count}")
+    :warp_too_short(needed_cm) =>
+      unprocessable("warp_too_short", "max_cm", "one strip needs a warp of {needed_cm} cm")
   }
 }
 

@@ -9,12 +9,14 @@ import ./instructions { Instructions }
 import ./paging { Listing, Wanted }
 import ./refusal { Refusal }
 import ./state { database }
+import ./warps { MaxCm, WarpPlan }
 import ./work { Worksheet }
 
 pub fn add_routes(edit router: http.Router<Text>) {
   router.read("GET /orders/:id/weavers", list_weavers)
   router.write("PUT /orders/:id/weavers/:name", assign)
   router.read("GET /orders/:id/weavers/:name", show_worksheet)
+  router.read("GET /orders/:id/weavers/:name/warps", show_warps)
   router.read("GET /work", list_own_work)
   router.read("GET /orders/:id/strips/:number", show_strip)
   router.write("PUT /orders/:id/strips/:number/woven", mark)
@@ -79,6 +81,22 @@ fn assign(seller: Seller, request: Request, id: Str, name: Str, new: NewStrips) 
 fn show_worksheet(caller: SignedIn<Text>, request: Request, id: Str, name: Str) -> Worksheet {
   weaver = accounts.named(database.members(), name).id
   database.read(request, state => work.worksheet(state, Viewer.of(caller), id, weaver))
+}
+
+data WarpLimit is http.Query { max_cm: MaxCm = 5_000 }
+
+fn show_warps(
+  caller: SignedIn<Text>,
+  request: Request,
+  id: Str,
+  name: Str,
+  limit: WarpLimit,
+) -> WarpPlan {
+  weaver = accounts.named(database.members(), name).id
+  database.read(
+    request,
+    state => work.warp_plan(state, Viewer.of(caller), id, weaver, limit.max_cm),
+  )
 }
 
 fn list_own_work(caller: SignedIn<Text>, request: Request, wanted: Wanted) -> Listing<Worksheet> {

@@ -7,6 +7,7 @@ import ./instructions { Instructions }
 import ./order { Order, Status }
 import ./paging { Listing, Wanted }
 import ./state { Mark, State }
+import ./warps { MaxCm, WarpPlan }
 import ./yarn { Yarn, is_yarn_for }
 
 // One weaver's part of an order.
@@ -45,9 +46,25 @@ pub fn worksheet(state: State, viewer: Viewer, id: Str, weaver: Str) -> Workshee
     is_worksheet_of(result, state, weaver) and result.order == id
   }
 
-  if not viewer.may_see_work_of(weaver) { fail error.not_found() }
-  strips = error.found(state.assignments.get((weaver, id)))
+  strips = strips_of(state, viewer, id, weaver)
   Worksheet.of(state, id, state.assigned_order(id), strips)
+}
+
+pub fn warp_plan(state: State, viewer: Viewer, id: Str, weaver: Str, max_cm: MaxCm) -> WarpPlan {
+  strips = strips_of(state, viewer, id, weaver)
+  order = state.assigned_order(id)
+  if order.status is :canceled {
+    fail error.conflict("the order is canceled", code: "canceled")
+  }
+
+  unwoven = strips.filter(number => not state.is_woven(id, number))
+  warps.for_strips(order.cloth, unwoven, max_cm) catch e { fail e.error() }
+}
+
+// Fails with the same 404 whether the weaver has no strips here, or the viewer may not see them.
+fn strips_of(state: State, viewer: Viewer, id: Str, weaver: Str) -> List<Int> {
+  if not viewer.may_see_work_of(weaver) { fail error.not_found() }
+  error.found(state.assignments.get((weaver, id)))
 }
 
 // Newest order first.

@@ -1,9 +1,10 @@
 // Yarn estimates. Each strip's are rounded up to whole meters, and a total is the sum of its
-// strips', so an order's total covers what all of its weavers fetch.
+// strips', so an order's total covers what all of its weavers fetch. Only `for_warp` counts strips
+// together.
 part proofs/yarn
 
 import json { Json }
-import ./cloth { Cloth, WeftBand, is_dyed_weft }
+import ./cloth { Cloth, WarpStripe, WeftBand, is_dyed_weft }
 import ./names { Color }
 import ./palette { Colors }
 import ./plan { Piece }
@@ -48,6 +49,57 @@ pub fn for_cloth(cloth: Cloth) -> List<Yarn> {
   claim is_yarn_for(result, cloth, range_list(1, cloth.strip_count + 1))
 
   for_strips(cloth, List.filled_by(cloth.strip_count, i => Int(i + 1)))
+}
+
+// The picks in a strip of each of a cloth's patterns. They're slow to count again for every warp.
+pub type Picks { by_pattern: List<Counts> }
+
+pub fn Picks.of(cloth: Cloth) -> Picks {
+  Picks { by_pattern: List.filled_by(cloth.plan.patterns.size, i => picks_by_color(cloth, i)) }
+}
+
+// The yarn to lay one warp and weave these strips on it. Its length has the waste and the
+// allowance.
+pub fn for_warp(
+  stripes: [WarpStripe],
+  length_cm: Size,
+  cloth: Cloth,
+  numbers: [Int],
+  picks: Picks,
+) -> List<Yarn> {
+  require every number in numbers { cloth.has_strip(number) }
+
+  var totals = to_lay(stripes, length_cm)
+  for pattern, counts in picks.by_pattern {
+    alike = numbers.count(number => cloth.pattern_of(number) == pattern)
+    if alike > 0 { add_weft(edit totals, counts, cloth.loom, alike) }
+  }
+
+  listed(totals)
+}
+
+fn to_lay(stripes: [WarpStripe], length_cm: Size) -> Totals {
+  var counts = Counts(), totals = Totals()
+  for stripe in stripes { counts.get_or_insert(stripe.color, 0) += stripe.ends }
+  for color, ends in counts {
+    totals[color] = Yarn { color, warp_m: (ends * length_cm).ceil_div(100) }
+  }
+
+  totals
+}
+
+pub fn total(lists: [[Yarn]]) -> List<Yarn> {
+  var totals = Totals()
+  for list in lists { add_all(edit totals, list) }
+  listed(totals)
+}
+
+fn add_all(edit totals: Totals, list: [Yarn]) {
+  for yarn in list {
+    edit sum = totals.get_or_insert(yarn.color, Yarn { color: yarn.color })
+    sum.warp_m += yarn.warp_m
+    sum.weft_m += yarn.weft_m
+  }
 }
 
 type Counts = Map<Color, Size>
