@@ -651,6 +651,10 @@ fn warps_in(plan: Reply) -> List<(Int, List<Int>)> {
     .map(warp => (warp.length_cm, warp.strips.map(placed => placed.strip)))
 }
 
+fn same_as_in(plan: Reply) -> List<Int> {
+  json.decode<WarpPlan>(plan.body).warps.flat_map(warp => warp.strips.map(placed => placed.same_as))
+}
+
 // Each color's warp_m and weft_m.
 fn yarn_in(reply: Reply) -> List<Text> {
   json.decode<List<Yarn>>(reply.json_at("yarn")).map(one => "{one.color} {one.warp_m}/{one.weft_m}")
@@ -663,8 +667,10 @@ test "strips that share a warp count its waste once" with scenarios {
     expect warps_in(plan) == [(451, [1, 2])]
     expect plan.json_at("warps.0.warp")
       == `[{"color":"indigo","ends":180},{"color":"white","ends":20}]`
-    expect plan.json_at("warps.0.strips.0") == `{"strip":1,"first_row":1,"last_row":1800}`
-    expect plan.json_at("warps.0.strips.1") == `{"strip":2,"first_row":1801,"last_row":3600}`
+    expect plan.json_at("warps.0.strips.0")
+      == `{"strip":1,"first_row":1,"last_row":1800,"same_as":1}`
+    expect plan.json_at("warps.0.strips.1")
+      == `{"strip":2,"first_row":1801,"last_row":3600,"same_as":2}`
     expect yarn_in(plan) == ["gold 0/58", "indigo 812/396", "white 91/0"]
     expect plan.json_at("warps.0.yarn") == plan.json_at("yarn")
     expect yarn_in(kofi.get("/orders/{id}/weavers/kofi"))
@@ -682,8 +688,9 @@ test "a strip that would take a warp past max_cm starts another" with scenarios 
     (ama, kofi, id) = kofis_order()
     expect give(ama, id, "kofi", [1, 2, 3, 4]).status() == 200
     plan = plan_of(kofi, id, "kofi", "?max_cm=649")
-    expect warps_in(plan) == [(649, [1, 2, 3]), (253, [4])]
-    expect plan.json_at("warps.1.strips.0") == `{"strip":4,"first_row":1,"last_row":1800}`
+    expect warps_in(plan) == [(649, [1, 2, 3]), (253, [4])] and same_as_in(plan) == [1, 2, 1, 2]
+    expect plan.json_at("warps.1.strips.0")
+      == `{"strip":4,"first_row":1,"last_row":1800,"same_as":2}`
     expect yarn_in(plan) == ["gold 0/116", "indigo 1625/792", "white 181/0"]
     expect warps_in(plan_of(kofi, id, "kofi", "?max_cm=648")) == [(451, [1, 2]), (451, [3, 4])]
     expect warps_in(plan_of(kofi, id, "kofi", "?max_cm=253")).size == 4
@@ -715,13 +722,15 @@ test "a plan has its own weaver's unwoven strips, until the order is canceled" w
     (ama, kofi, id) = kofis_order()
     yaw = hire_yaw_for_strip_3(ama, id)
     expect warps_in(plan_of(yaw, id, "yaw")) == [(253, [3])]
+    expect same_as_in(plan_of(yaw, id, "yaw")) == [3]
     expect mark(kofi, id, 1).status() == 204 and mark(yaw, id, 3).status() == 204
 
     kill()
     start([])
     left = plan_of(kofi, id, "kofi")
     expect warps_in(left) == [(253, [2])]
-    expect left.json_at("warps.0.strips.0") == `{"strip":2,"first_row":1,"last_row":1800}`
+    expect left.json_at("warps.0.strips.0")
+      == `{"strip":2,"first_row":1,"last_row":1800,"same_as":2}`
     expect plan_of(yaw, id, "yaw", "?max_cm=1").body == `{"warps":[],"yarn":[]}`
 
     expect ama.post("/orders/{id}/cancel", "").status() == 204
@@ -766,7 +775,7 @@ fn symmetric_plan(stripe: Str) -> Reply {
 test "a reflected strip needs a warp of its own" with scenarios {
   with_server(() => {
     plan = symmetric_plan("white")
-    expect warps_in(plan) == [(453, [1, 2]), (453, [3, 4])]
+    expect warps_in(plan) == [(453, [1, 2]), (453, [3, 4])] and same_as_in(plan) == [1, 2, 3, 4]
     expect plan.text_at("warps.1.warp.0.color") == "white"
     expect plan.int_at("warps.1.strips.0.last_row") == 1_808
   })
@@ -775,7 +784,7 @@ test "a reflected strip needs a warp of its own" with scenarios {
 test "a reflected strip shares a warp that has its colors end for end" with scenarios {
   with_server(() => {
     plan = symmetric_plan("indigo")
-    expect warps_in(plan) == [(851, [1, 2, 3, 4])]
+    expect warps_in(plan) == [(851, [1, 2, 3, 4])] and same_as_in(plan) == [1, 2, 2, 1]
     expect plan.json_at("warps.0.warp") == `[{"color":"indigo","ends":200}]`
     expect yarn_in(plan) == ["gold 0/116", "indigo 1702/796"]
   })
