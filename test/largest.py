@@ -1,6 +1,6 @@
 #!/usr/bin/env python3
 """Sends the built server the hardest designs and the largest cloths that its limits allow, checks
-what weavers are told, and kills it to see that an order is really on the disk."""
+what weavers are told, and kills it to see that an order and its marks are really on the disk."""
 import json
 import os
 import subprocess
@@ -34,7 +34,7 @@ def call(method, path, body=None):
         raise SystemExit(f"{method} {path}: {error.code} {error.read()}")
     if (took := time.monotonic() - began) > 0.05:
         print(f"{method} {path}: {took:.2f} s, {len(reply):,} bytes")
-    return json.loads(reply)
+    return json.loads(reply) if reply else None
 
 
 def motif(name, unit, least, most, weft=("ground",)):
@@ -46,10 +46,22 @@ def section(*motifs, repeat=1):
     return {"blocks": [{"motif": name} for name in motifs], "repeat": repeat}
 
 
+def check_plans(path, worksheet):
+    """Plans all 500 strips on the longest warps, the usual ones, and then a warp for each."""
+    for max_cm in [100_000, 5_000, 2_300]:
+        plan = call("GET", f"{path}/weavers/ama/warps?max_cm={max_cm}")
+        placed = [strip["strip"] for warp in plan["warps"] for strip in warp["strips"]]
+        assert placed == worksheet["strips"]
+        assert all(warp["length_cm"] <= max_cm for warp in plan["warps"])
+        assert [y["weft_m"] for y in plan["yarn"]] == [y["weft_m"] for y in worksheet["yarn"]]
+    assert len(plan["warps"]) == 500
+
+
 def order_largest(name, border, body, colors):
     """Orders 500 strips of about 60,000 rows, and returns the path of one's instructions."""
     print(name)
-    warp = [{"role": next(iter(colors)), "ends": 10_000}] * 200
+    roles = list(colors)
+    warp = [{"role": roles[i % len(roles)], "ends": 10_000} for i in range(200)]
     call("PUT", "/templates/" + name, {
         "loom": {"strip_width_mm": 20, "rows_per_cm": 60, "allowance_percent": 100},
         "tolerance_cm": 100,
@@ -73,6 +85,7 @@ def order_largest(name, border, body, colors):
         assert rows == cloth["rows"]
         seams.append([block["first_row"] for block in blocks if block["lines_up"]])
     assert seams[0] == seams[1]
+    check_plans(path, worksheet)
     return path + "/strips/2"
 
 
@@ -131,6 +144,9 @@ server = start()
 try:
     token = call("POST", "/login", LOGIN)["token"]
     strip = order_the_hardest()
+    order = strip.split("/strips/")[0]
+    for number in range(1, 501):
+        call("PUT", f"{order}/strips/{number}/woven")
     edit_a_motif_of_too_many_templates()
     for listing in ["/motifs", "/templates", "/orders", "/work"]:
         call("GET", listing + "?limit=200")
@@ -140,6 +156,8 @@ try:
     server.wait()
     server = start()
     assert call("GET", strip) == told
+    assert call("GET", order)["woven"] == list(range(1, 501)) and call("GET", order)["finished"]
+    assert call("GET", order + "/weavers/ama/warps") == {"warps": [], "yarn": []}
     server.terminate()
     assert server.wait(20) == 0
 finally:
