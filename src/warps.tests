@@ -35,7 +35,7 @@ data StripSketch {
   is_split: Bool,
   has_border_turned: Bool,
   edge: Role,
-  swaps_blues: Bool,
+  ground: Role,  // what it weaves in place of the body's ground
   offset: u8,
   mirrored: Bool,
 }
@@ -49,8 +49,8 @@ data Sketch {
   count: Few,
 }
 
-fn BlockSketch.placement(self, swaps_blues: Bool) -> Placement {
-  role: Role = if swaps_blues and @ground is :ground { :shadow } else { @ground }
+fn BlockSketch.placement(self, ground: Role) -> Placement {
+  role = if @ground is :ground { ground } else { @ground }
   Placement {
     motif: @motif.name,
     mirrored: @mirrored,
@@ -68,9 +68,7 @@ fn StripSketch.sequence(self, body: [OneOrTwo<BlockSketch>]) -> Sequence {
   Sequence {
     warp: middle + [Stripe { role: @edge.name, ends: 2 }, Stripe { role: "ground", ends: 1 }],
     border: [Section { blocks: [Placement { motif: "cane", mirrored: @has_border_turned }] }],
-    body: body.map(blocks => Section {
-      blocks: blocks.map(block => block.placement(@swaps_blues)),
-    }),
+    body: body.map(blocks => Section { blocks: blocks.map(block => block.placement(@ground)) }),
   }
 }
 
