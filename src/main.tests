@@ -459,6 +459,19 @@ test "a weaver can't tell who has the other strips" with scenarios {
   })
 }
 
+test "a weaver can't tell whether another's strips are woven" with scenarios {
+  set_time_limit(3m)
+  two_worlds.run(with_server, worlds => {
+    (ama, kofi, id) = kofis_order()
+    yaw = hire_yaw_for_strip_3(ama, id)
+
+    // With a weaver as the owner, the library probes the sales routes until the test is stopped.
+    _ = worlds.secretly(owner: ama, outsiders: [yaw], () => mark(kofi, id, 1))
+    expect mark(yaw, id, 1).status() == 404 and unmark(yaw, id, 1).status() == 404
+    worlds.also_get(["/orders/{id}/weavers/yaw", "/orders/{id}/weavers/yaw/warps", "/work?limit=1"])
+  })
+}
+
 test "a weaver's list has all of their work, and another's cursor shows them no more"
     with scenarios {
   with_server(() => {

@@ -4,7 +4,7 @@ import ./access { Role, Viewer }
 import ./instructions { Instructions }
 import ./names { Note }
 import ./order { Order }
-import ./state { State }
+import ./state { Mark, State }
 import ./warps { MaxCm, WarpPlan }
 import ./work { Worksheet }
 
@@ -22,10 +22,7 @@ fn reply_to(state: State, viewer: Viewer, get: Get) -> Outcome {
     :strip(id, number) => :strip(work.strip(state, viewer, id, number))
     :worksheet(id, weaver) => :worksheet(work.worksheet(state, viewer, id, weaver))
     :warps(id, weaver, max_cm) => :warps(work.warp_plan(state, viewer, id, weaver, max_cm))
-    :listed(id) => {
-      strips = state.assignments.get((viewer.id, id)) else return :worksheet(none)
-      :worksheet(work.listed(state, id, strips))
-    }
+    :listed(id) => :worksheet(work.listed(state, viewer.id, id))
   }
 }
 
@@ -63,6 +60,27 @@ pub fn other_orders_change_no_reply(
   viewer = Viewer { id: weaver, rank: Role.weaver.rank }
   before = outcome_of(state, viewer, get)
   if other is some(order) { state.orders.put(id, order) } else { state.orders.remove(id) }
+  proof_only(identical(before, outcome_of(state, viewer, get)))
+}
+
+// Nor does the mark of a strip that isn't theirs.
+pub fn other_marks_change_no_reply(
+  edit state: State,
+  weaver: Str,
+  get: Get,
+  id: Str,
+  number: Int,
+  is_woven: Bool,
+) -> ProofOnly<Bool> fails nothing {
+  claim result
+
+  if state.assignments.get((weaver, id)) is some(own) and own.has(number) {
+    return proof_only(true)
+  }
+
+  viewer = Viewer { id: weaver, rank: Role.weaver.rank }
+  before = outcome_of(state, viewer, get)
+  if is_woven { state.marks.put((id, number), Mark {}) } else { state.marks.remove((id, number)) }
   proof_only(identical(before, outcome_of(state, viewer, get)))
 }
 

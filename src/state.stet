@@ -73,11 +73,21 @@ pub fn State.has_weaver(self, order_id: Str, number: Int) -> Bool {
   @assignments.count_by(it => it.strip, (order_id, number)) > 0
 }
 
-pub fn State.is_woven(self, order_id: Str, number: Int) -> Bool { @marks.has((order_id, number)) }
+pub fn State.is_woven(self, order_id: Str, number: Int) -> Bool {
+  claim result == (@marks.row((order_id, number)) is not none)
+
+  @marks.has((order_id, number))
+}
 
 // In ascending order.
 pub fn State.woven_strips(self, order_id: Str) -> List<Int> {
   @marks.all().under(order_id).keys().map(((_, number)) => number)
+}
+
+pub fn State.woven_among(self, order_id: Str, strips: [Int]) -> List<Int> {
+  claim result == strips.filter(number => @marks.row((order_id, number)) is not none)
+
+  strips.filter(number => @is_woven(order_id, number))
 }
 
 // Whether the weaver would gain or lose a woven strip, if these replaced her strips.

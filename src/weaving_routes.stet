@@ -74,7 +74,7 @@ fn assign(seller: Seller, request: Request, id: Str, name: Str, new: NewStrips) 
       state.assignments.put(key, strips)
     }
 
-    http.json_of(200, Worksheet.of(state, id, order, strips))
+    http.json_of(200, Worksheet.of(id, order, strips, state.woven_among(id, strips)))
   })
 }
 

@@ -22,17 +22,17 @@ pub data Worksheet {
 
 pub Worksheet is Json
 
-pub fn Worksheet.of(state: State, id: Str, order: Order, strips: [Int]) -> Worksheet {
+pub fn Worksheet.of(id: Str, order: Order, strips: [Int], woven: [Int]) -> Worksheet {
   claim result.order == id and result.strips == strips and result.status == order.status
   claim is_yarn_for(result.yarn, order.cloth, strips)
-  claim result.woven == strips.filter(number => state.marks.row((id, number)) is not none)
+  claim result.woven == woven
 
   Worksheet {
     order: id,
     template: order.template,
     status: order.status,
     strips,
-    woven: strips.filter(number => state.is_woven(id, number)),
+    woven,
     yarn: yarn.for_strips(order.cloth, strips),
   }
 }
@@ -47,17 +47,42 @@ pub fn worksheet(state: State, viewer: Viewer, id: Str, weaver: Str) -> Workshee
   }
 
   strips = strips_of(state, viewer, id, weaver)
-  Worksheet.of(state, id, state.assigned_order(id), strips)
+  Worksheet.of(id, state.assigned_order(id), strips, state.woven_among(id, strips))
 }
 
 pub fn warp_plan(state: State, viewer: Viewer, id: Str, weaver: Str, max_cm: MaxCm) -> WarpPlan {
+  claim if succeeds { viewer.rank > 0 or viewer.id == weaver }
+
+  // It's the plan for just this weaver's unwoven strips.
+  claim if succeeds {
+    state.assignments.row((weaver, id)) is some(own)
+      and state.orders.row(id) is some(order)
+      and order.status is :open
+      and result.is_for(
+        order.cloth,
+        own.filter(number => state.marks.row((id, number)) is none),
+        max_cm,
+      )
+  }
+
   strips = strips_of(state, viewer, id, weaver)
-  order = state.assigned_order(id)
+  woven = state.woven_among(id, strips)
+  prove strips.filter(number => not woven.has(number))
+    == strips.filter(number => state.marks.row((id, number)) is none)
+  plan_unwoven(state.assigned_order(id), strips, woven, max_cm)
+}
+
+fn plan_unwoven(order: Order, strips: [Int], woven: [Int], max_cm: MaxCm) -> WarpPlan {
+  claim if succeeds {
+    order.status is :open
+      and result.is_for(order.cloth, strips.filter(number => not woven.has(number)), max_cm)
+  }
+
   if order.status is :canceled {
     fail error.conflict("the order is canceled", code: "canceled")
   }
 
-  unwoven = strips.filter(number => not state.is_woven(id, number))
+  unwoven = strips.filter(number => not woven.has(number))
   warps.for_strips(order.cloth, unwoven, max_cm) catch e { fail e.error() }
 }
 
@@ -72,41 +97,23 @@ pub fn own_worksheets(state: State, viewer: Viewer, wanted: Wanted) -> Listing<W
   claim every sheet in result.items { is_worksheet_of(sheet, state, viewer.id) }
 
   own = state.assignments.all().under(viewer.id).reversed()
-  page = own.page(wanted.from, wanted.limit, ((_, id), strips) => listed(state, id, strips))
-
-  prove every sheet in page.items {
-    any key: (Text, Text) {
-      key.0 == viewer.id
-        and state.assignments.row(key) is some(strips)
-        and identical(listed(state, key.1, strips), some(sheet))
-    }
-  }
-
-  prove every sheet in page.items {
-    state.assignments.row((viewer.id, sheet.order)) == some(sheet.strips)
-  }
-
-  prove every sheet in page.items {
-    state.orders.row(sheet.order) is some(order)
-      and is_yarn_for(sheet.yarn, order.cloth, sheet.strips)
-  }
-
+  page = own.page(wanted.from, wanted.limit, ((_, id), _) => listed(state, viewer.id, id))
   Listing { items: page.items, next: page.next }
 }
 
-// It's never none, but a proof can only follow `page` into a function whose result is optional.
-pub fn listed(state: State, id: Str, strips: [Int]) -> Worksheet? {
-  claim result is some(sheet)
-    and sheet.order == id
-    and sheet.strips == strips
-    and state.orders.row(id) is some(order)
-    and is_yarn_for(sheet.yarn, order.cloth, strips)
+// This looks the strips up again, since a proof can't follow them through `page`.
+pub fn listed(state: State, weaver: Str, id: Str) -> Worksheet? {
+  claim (result is none) == (state.assignments.row((weaver, id)) is none)
+  claim if result is some(sheet) { sheet.order == id and is_worksheet_of(sheet, state, weaver) }
 
-  Worksheet.of(state, id, state.assigned_order(id), strips)
+  strips = try state.assignments.get((weaver, id))
+  Worksheet.of(id, state.assigned_order(id), strips, state.woven_among(id, strips))
 }
 
 spec fn is_worksheet_of(sheet: Worksheet, state: State, weaver: Str) -> Bool {
   state.assignments.row((weaver, sheet.order)) == some(sheet.strips)
+    and sheet.woven
+      == sheet.strips.filter(number => state.marks.row((sheet.order, number)) is not none)
     and state.orders.row(sheet.order) is some(order)
     and is_yarn_for(sheet.yarn, order.cloth, sheet.strips)
 }

@@ -55,6 +55,8 @@ pub fn for_cloth(cloth: Cloth) -> List<Yarn> {
 pub type Picks { by_pattern: List<Counts> }
 
 pub fn Picks.of(cloth: Cloth) -> Picks {
+  claim result.are_of(cloth)
+
   Picks { by_pattern: List.filled_by(cloth.plan.patterns.size, i => picks_by_color(cloth, i)) }
 }
 
@@ -68,34 +70,96 @@ pub fn for_warp(
   picks: Picks,
 ) -> List<Yarn> {
   require every number in numbers { cloth.has_strip(number) }
+  proved require picks.are_of(cloth)
+  claim is_yarn_for_warp(result, stripes, length_cm, cloth, numbers)
 
   var totals = to_lay(stripes, length_cm)
   for pattern, counts in picks.by_pattern {
+    invariant is_keyed(totals)
+    invariant every color: Color {
+      warp_in(totals, color) == meters_to_lay(ends_shown(stripes, color), length_cm)
+        and weft_in(totals, color) == weft_before(numbers, pattern, cloth, color)
+    }
+
     alike = numbers.count(number => cloth.pattern_of(number) == pattern)
+    prove alike == numbers.count(number => cloth.pattern_at(number) == pattern)
     if alike > 0 { add_weft(edit totals, counts, cloth.loom, alike) }
+    prove every color: Color {
+      weft_in(totals, color) == weft_before(numbers, pattern + 1, cloth, color)
+    } by {
+      one_more_pattern(numbers, pattern, cloth, color)
+    }
   }
 
   listed(totals)
 }
 
 fn to_lay(stripes: [WarpStripe], length_cm: Size) -> Totals {
-  var counts = Counts(), totals = Totals()
-  for stripe in stripes { counts.get_or_insert(stripe.color, 0) += stripe.ends }
+  claim is_keyed(result)
+  claim every color: Color {
+    warp_in(result, color) == meters_to_lay(ends_shown(stripes, color), length_cm)
+      and weft_in(result, color) == 0
+  }
+
+  var totals = Totals()
+  counts = count_ends(stripes)
   for color, ends in counts {
+    invariant every other: Color {
+      warp_in(totals, other)
+        == if _rest.has(other) { 0 } else { meters_to_lay(count_in(counts, other), length_cm) }
+    }
+
     totals[color] = Yarn { color, warp_m: (ends * length_cm).ceil_div(100) }
   }
 
   totals
 }
 
+fn count_ends(stripes: [WarpStripe]) -> Counts {
+  claim every color: Color { count_in(result, color) == ends_shown(stripes, color) }
+
+  var ends = Counts()
+  for i, stripe in stripes {
+    invariant every color: Color { count_in(ends, color) == ends_shown(stripes[..i], color) }
+
+    ends.get_or_insert(stripe.color, 0) += stripe.ends
+  }
+
+  ends
+}
+
 pub fn total(lists: [[Yarn]]) -> List<Yarn> {
+  claim is_total_of(result, lists)
+
   var totals = Totals()
-  for list in lists { add_all(edit totals, list) }
+  for i, list in lists {
+    invariant is_keyed(totals)
+    invariant every color: Color {
+      warp_in(totals, color) == lists[..i].sum(part => warp_listed(part, color))
+        and weft_in(totals, color) == lists[..i].sum(part => weft_listed(part, color))
+    }
+
+    add_all(edit totals, list)
+  }
+
   listed(totals)
 }
 
 fn add_all(edit totals: Totals, list: [Yarn]) {
-  for yarn in list {
+  proved require is_keyed(totals)
+  claim is_keyed(totals)
+  claim every color: Color {
+    warp_in(totals, color) == warp_in(old totals, color) + warp_listed(list, color)
+      and weft_in(totals, color) == weft_in(old totals, color) + weft_listed(list, color)
+  }
+
+  for i, yarn in list {
+    invariant is_keyed(totals)
+    invariant every color: Color {
+      warp_in(totals, color) == warp_in(old totals, color) + warp_listed(list[..i], color)
+        and weft_in(totals, color) == weft_in(old totals, color) + weft_listed(list[..i], color)
+    }
+
     edit sum = totals.get_or_insert(yarn.color, Yarn { color: yarn.color })
     sum.warp_m += yarn.warp_m
     sum.weft_m += yarn.weft_m
@@ -277,6 +341,38 @@ pub spec fn is_yarn_for(list: [Yarn], cloth: Cloth, numbers: [Int]) -> Bool {
       and weft_listed(list, color)
         == numbers.sum(number => strip_weft(cloth, cloth.pattern_at(number), color))
   }
+}
+
+// Each end runs the warp's whole length, and the weft is the sum of the strips'.
+pub spec fn is_yarn_for_warp(
+  list: [Yarn],
+  stripes: [WarpStripe],
+  length_cm: Int,
+  cloth: Cloth,
+  numbers: [Int],
+) -> Bool {
+  list.all(yarn => yarn.total_m == yarn.warp_m + yarn.weft_m) and every color: Color {
+    warp_listed(list, color) == meters_to_lay(ends_shown(stripes, color), length_cm)
+      and weft_listed(list, color)
+        == numbers.sum(number => strip_weft(cloth, cloth.pattern_at(number), color))
+  }
+}
+
+pub spec fn is_total_of(list: [Yarn], parts: [[Yarn]]) -> Bool {
+  list.all(yarn => yarn.total_m == yarn.warp_m + yarn.weft_m) and every color: Color {
+    warp_listed(list, color) == parts.sum(part => warp_listed(part, color))
+      and weft_listed(list, color) == parts.sum(part => weft_listed(part, color))
+  }
+}
+
+pub spec fn meters_to_lay(ends: Int, length_cm: Int) -> Int {
+  claim 100 * (result - 1) < ends * length_cm <= 100 * result
+
+  (ends * length_cm).ceil_div(100)
+}
+
+pub spec fn ends_shown(warp: [WarpStripe], color: Color) -> Int {
+  warp.sum(stripe => if stripe.color == color { stripe.ends } else { 0 })
 }
 
 pub spec fn warp_listed(list: [Yarn], color: Color) -> Int {
