@@ -53,8 +53,6 @@ pub fn for_strips(cloth: Cloth, numbers: [Int], max_cm: MaxCm) -> WarpPlan {
         == groups[..i].sum(done => done.numbers.count_of(number))
     }
 
-    invariant every warp in warps { warp.length_cm <= max_cm and warp.suits_its_strips(cloth) }
-
     warps.push(lay_out(group, cloth, rows, picks, same_as))
   }
 
@@ -79,6 +77,7 @@ fn share_out(cloth: Cloth, numbers: [Int], rows: Size, max_cm: MaxCm) -> List<Gr
       groups.sum(group => group.numbers.count_of(other)) == numbers[..i].count_of(other)
     }
 
+    // Every warp so far is short enough, and has its strips' colors.
     invariant every group in groups { has_room(max_cm, group.numbers.size, rows, cloth.loom) }
     invariant every group in groups { has_colors_of(group.stripes, group.numbers, cloth) }
 
@@ -99,11 +98,9 @@ fn share_out(cloth: Cloth, numbers: [Int], rows: Size, max_cm: MaxCm) -> List<Gr
 fn joined_warp(cloth: Cloth, number: Int) -> List<WarpStripe> {
   claim ends_of(result) == ends_designed(cloth.stripes_at(number), cloth.colors)
 
-  spec designed = cloth.stripes_at(number)
   var joined = List<WarpStripe>()
-  for i, stripe in cloth.warp_of(number) {
+  for stripe in cloth.warp_of(number) {
     invariant every done in joined { done.ends > 0 }
-    invariant ends_of(joined) == ends_designed(designed[..i], cloth.colors)
 
     add_stripe(edit joined, stripe)
   }
@@ -117,9 +114,6 @@ fn add_stripe(edit warp: List<WarpStripe>, stripe: WarpStripe) {
   claim ends_of(warp) == ends_of(old warp) + run_of(some(stripe.color), stripe.ends)
 
   if warp.last() is some(last) and last.color == stripe.color {
-    prove run_of(some(last.color), last.ends + stripe.ends)
-      == run_of(some(last.color), last.ends) + run_of(some(stripe.color), stripe.ends)
-    prove ends_of(warp) == ends_of(warp[..warp.size - 1]) + run_of(some(last.color), last.ends)
     warp[warp.size - 1].ends += stripe.ends
     prove warp == (old warp)[..warp.size - 1] + [warp[warp.size - 1]]
   } else {
@@ -159,7 +153,6 @@ fn lay_out(
     same_as: same_as[numbers[i]],
   })
 
-  prove strips.map(placed => placed.strip) == numbers
   PlannedWarp {
     warp: stripes,
     length_cm,

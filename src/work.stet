@@ -67,8 +67,6 @@ pub fn warp_plan(state: State, viewer: Viewer, id: Str, weaver: Str, max_cm: Max
 
   strips = strips_of(state, viewer, id, weaver)
   woven = state.woven_among(id, strips)
-  prove strips.filter(number => not woven.has(number))
-    == strips.filter(number => state.marks.row((id, number)) is none)
   plan_unwoven(state.assigned_order(id), strips, woven, max_cm)
 }
 

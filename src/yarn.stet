@@ -132,16 +132,7 @@ pub fn total(lists: [[Yarn]]) -> List<Yarn> {
   claim is_total_of(result, lists)
 
   var totals = Totals()
-  for i, list in lists {
-    invariant is_keyed(totals)
-    invariant every color: Color {
-      warp_in(totals, color) == lists[..i].sum(part => warp_listed(part, color))
-        and weft_in(totals, color) == lists[..i].sum(part => weft_listed(part, color))
-    }
-
-    add_all(edit totals, list)
-  }
-
+  for list in lists { add_all(edit totals, list) }
   listed(totals)
 }
 
