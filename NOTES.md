@@ -1,7 +1,9 @@
 # Notes
 
 ## Open questions
-None.
+- Should sales staff be able to take back just the unwoven strips of a canceled order? Today they
+  can't, if that weaver has a woven one too: `[]` gets 409 `woven`, and a list of only her woven
+  strips gets 409 `canceled`, since the older refusals come first.
 
 ## Rules that must always hold
 1. All the strips in a cloth have exactly the same number of woven rows.

@@ -2,7 +2,8 @@
 
 An HTTP service for cloths that are woven as narrow strips and then sewn side by side. A designer
 defines motifs and templates. Sales staff order a template in a size and a set of colors. The
-service fits whole motifs to the length, and gives each weaver their blocks and yarn estimates.
+service fits whole motifs to the length, and gives each weaver their blocks and yarn estimates. It
+also plans each weaver's warps, and records which strips are woven.
 
 ## Running it
 
@@ -14,8 +15,10 @@ The two `DESIGNER_` settings add the first designer, who is the head and adds ev
 
 Orders are kept forever, in memory as well as on disk. An ordinary one, like the one below, takes
 about 3 KB of memory. One of the largest design takes 30 to 40 MB, so about 50 of those fill 2 GB.
+A plan lists every color for every warp. With tens of thousands of colors on a hundred warps, it's
+too large to send and gets 507, unless a larger `max_cm` makes fewer warps.
 
-This goes from a motif to a weaver's instructions:
+This goes from a motif to a weaver's instructions, his plan and a woven strip:
 
 ```sh
 api() { curl -s -X "$1" "127.0.0.1:8080$2" -H "Authorization: Bearer $token" ${3:+--json "$3"}; echo; }
@@ -46,14 +49,54 @@ api PUT /orders/$id/weavers/kofi '{"strips": [1, 2]}'
 log_in '{"name": "kofi", "password": "another password"}'
 api GET /work
 api GET /orders/$id/strips/2
+api GET /orders/$id/weavers/kofi/warps  # strips 1 and 2, on one warp of 451 cm
+api PUT /orders/$id/strips/1/woven
+api GET /orders/$id/weavers/kofi/warps  # strip 2 alone, on 253 cm
 ```
+
+## Warps and yarn
+
+A weaver's **plan** puts her unwoven strips end to end on long warps. `?max_cm=` is the longest warp
+that she can lay, from 1 to 100,000 (5,000). If one strip needs more, she gets 422 `warp_too_short`,
+with that length. A canceled order gets 409 `canceled`.
+
+Strips can share a warp if theirs have the same colors, end for end from left to right. In number
+order, each joins the latest such warp if there's room, and else starts a new one. Each of the
+plan's `warps` has:
+
+| Field | Meaning |
+|-|-|
+| `warp` | Its stripes, with neighbors of one color joined |
+| `length_cm` | Its strips, the waste once, and the allowance on both, rounded up |
+| `strips` | Each `strip`, with its `first_row` and `last_row` along this warp. `same_as` is the plan's lowest strip with the same warp and `blocks` |
+| `yarn` | A color's `warp_m` is its ends times `length_cm`, rounded up to meters. Its `weft_m` is the sum of the strips' |
+
+**Which yarn figure to use:**
+- **To fetch yarn for the warps of a plan, use the plan's `yarn`,** or one warp's. It counts the
+  waste once for each warp, and leaves out woven strips. It always plans new warps, so keep the plan
+  that you laid a warp by until you've woven it off.
+- **To price or buy for a cloth before it's shared out, or to weave each strip on its own warp, use
+  the yarn of the quote, order, worksheet or strip.** Those count each strip alone with its own
+  waste, woven or not. Their warp yarn is usually more than a plan's. It can be a little less where
+  a plan saves no waste, since a plan rounds each warp up to a whole centimeter.
+
+## Woven strips
+
+Whoever may read a strip may mark it as woven, or undo that, even in a canceled order. An unwoven
+strip needs a weaver first, or marking it gets 409 `unassigned`. An order and its list of weavers
+show the `woven` strips, and a worksheet shows its own weaver's. An order is `finished` while all of
+its strips are woven, whatever its `status`.
+
+A woven strip stays with its weaver, so a change that would take it back or give it to someone else
+gets 409 `woven`. If she's removed, it stays woven with no weaver. It then isn't `unassigned`, and
+can't be given out until it's unmarked.
 
 ## The head
 
 The designer whom `DESIGNER_NAME` names when the service starts is the **head** for that run. Only
 she can remove another designer or reset her password, and either ends that designer's sessions at
-once. A removal frees her strips, and leaves every design and order. Any designer can add people,
-so look through `GET /people` after a password is stolen.
+once. A removal frees her unwoven strips, and leaves every design and order. Any designer can add
+people, so look through `GET /people` after a password is stolen.
 
 Nobody can remove the head or reset her password. She changes it herself, by `PUT /password`.
 
@@ -114,12 +157,14 @@ A designer may do all that sales staff may, and they may do all that a weaver ma
 | | `GET /work` | Their strips and yarn in each order |
 | | `GET /orders/:id/weavers/:name` | The same for one order. A weaver gets only their own |
 | | `GET /orders/:id/strips/:number` | A strip's warp, yarn and ordered blocks. A weaver gets only their own |
+| | `GET /orders/:id/weavers/:name/warps` | The plan for their unwoven strips, with `?max_cm=`. A weaver gets only their own |
+| | `PUT`, `DELETE /orders/:id/strips/:number/woven` | Marks or unmarks a strip that the caller may read |
 | Sales | `GET /motifs`, `/motifs/:name`, `/templates`, `/templates/:name`, `/people` | A template shows its open and fixed roles |
 | | `POST /orders` | `template`, `length_cm`, `width_cm`, and optionally `colors` and `notes` |
 | | `POST /quotes` | The same, for the real size and the yarn, without ordering |
 | | `GET /orders`, `/orders/:id`, `POST /orders/:id/cancel` | |
-| | `GET /orders/:id/weavers` | Who has which strips, and which are unassigned |
-| | `PUT /orders/:id/weavers/:name` | `strips` replaces that weaver's. `[]` takes them back |
+| | `GET /orders/:id/weavers` | Who has which strips, and which are unassigned or woven |
+| | `PUT /orders/:id/weavers/:name` | `strips` replaces that weaver's. `[]` takes them back, if none is woven |
 | Designer | `PUT`, `DELETE /motifs/:name` and `/templates/:name` | |
 | | `POST /people` | `name`, `password` and `role` (`weaver`, `sales` or `designer`) |
 | | `PUT /people/:name/password`, `DELETE /people/:name` | Only the head may do these to a designer |
@@ -159,6 +204,17 @@ those lengths isn't proved, so a cloth that failed this check would be an error,
   use, a color that the designer fixed, a missing one, or because two of that cloth's colors are
   different spellings that look the same. A role with no other color takes its default.
 
+**Proved of a weaver's plan** (src/warps.stet and `warp_plan` in src/work.stet):
+- Each of her unwoven strips is in it as often as in her saved list, and no other strip is there.
+  That the list has no number twice is only tested.
+- Each strip is whole, on a warp that has its colors end for end. A warp's strips run from row 1,
+  with no gap or overlap.
+- No warp exceeds `max_cm`. Each is the fewest centimeters that hold its strips, the waste and the
+  allowance.
+- In each color, a warp's yarn is enough for every end to run that length, and for its strips' weft.
+  The plan's yarn is the sum of its warps'.
+- The planner refuses just when one strip alone doesn't fit, and gives the length that it needs.
+
 **Proved of removing a member or resetting a password** (src/access.stet and src/accounts.stet):
 both routes get permission for that caller and that member first. If the member is a designer, it's
 given to the head alone, and never over herself. The head is a designer with the name that was
@@ -166,10 +222,11 @@ looked up. The compiler checks that no other route makes those calls, and that o
 looks up a head.
 
 **Proved of what a weaver reads** (src/work.stet and src/privacy.stet):
-- They get the strips and worksheets that they've been given, and no others. `GET /work` lists none
-  but their own.
-- No strip, worksheet, item of that list or refusal depends on an order's notes, on an order that
-  they have no strips in, or on who has the other strips.
+- They get the strips and worksheets that they've been given, and no others. They get nobody else's
+  plan, and `GET /work` lists none but their own. The `woven` of a worksheet that they read has just
+  its own marked strips.
+- No strip, worksheet, plan, item of that list or refusal of a read depends on an order's notes, on
+  an order that they have no strips in, on who has the other strips, or on those strips' marks.
 
 Those proofs leave out signing in, finding a member by name, the handlers that pass the caller on,
 where a page of `GET /work` ends, and timing. They take ids as given, and an order's id shows when
@@ -177,10 +234,12 @@ it was placed. The compiler checks that only src/weaving_routes.stet and src/acc
 handlers that take a plain `SignedIn` or `Anyone`.
 
 **Proved of every route:** none changes or removes an order, except to cancel it, or gives out a
-strip that the order doesn't have. An order holds its own copy of its design.
+strip that the order doesn't have, or one that's marked as woven. None lets a weaver mark or unmark
+a strip that isn't theirs. An order holds its own copy of its design.
 
 **Checked on every change:** only a designer changes a design, a weaver can't change an order or who
-weaves it, a template's motifs exist, and no strip has two weavers.
+weaves it, a template's motifs exist, and no strip has two weavers. A strip needs a weaver to become
+woven, and then stays with her unless she's removed.
 
 The proofs are about calls that finish without a panic. They stop at the values that are written as
 JSON, and rely on Stet's libraries and store.
@@ -196,7 +255,13 @@ JSON, and rely on Stet's libraries and store.
   sessions, even in a race.
 - That `POST /orders` saves the cloth that was made, and the sizes in centimeters that are shown.
 - That no other code refuses the colors that `Palette.choose` accepts.
-- Which roles may call each route, and that `GET /work` leaves nothing out. Two tests run the whole
-  server twice, and compare all that a weaver can see when the notes or another's strips differ.
+- That strips share a warp whenever the rule says so, the order of warps and strips, that stripes
+  are joined, and `same_as`. Generated plans are compared with slow ones that are made from the
+  strips' instructions.
+- That a plan or a mark isn't refused without cause, that a mark is saved, and an order's `woven`,
+  `finished` and `unassigned`.
+- Which roles may call each route, and that `GET /work` leaves nothing out. Three tests run the
+  whole server twice, and compare all that a weaver can see when the notes, another's strips or
+  their marks differ.
 - Crashes, disk faults and races. test/largest.py runs the largest designs and cloths through the
   built server.
