@@ -1,15 +1,16 @@
 # Notes
 
 ## Open questions
-- Should sales staff be able to take back just the unwoven strips of a canceled order? Today they
-  can't, if that weaver has a woven one too: `[]` gets 409 `woven`, and a list of only her woven
-  strips gets 409 `canceled`, since the older refusals come first.
+- What should a swap do when the yarn that has run out is one that the designer fixed? The ticket
+  swaps every color, but SPEC.md never substitutes a fixed one (rule 4). Today that quote or order
+  gets 422 `fixed_color`, even if open roles have the color too. Swapping just the open roles would
+  still send a weaver for yarn that isn't there.
 
 ## Rules that must always hold
 1. All the strips in a cloth have exactly the same number of woven rows.
 2. No motif is cut short, or woven outside its length limits.
 3. Blocks meant to line up across a seam start on the same row.
-4. Colors that the designer has fixed are never substituted.
+4. Colors that the designer has fixed are never substituted, even by a swap.
 5. Once a cloth is ordered, its instructions never change, whatever the designer edits.
 6. A weaver is never told to fetch less yarn than the strips take.
 7. Only a designer changes a design. A weaver sees only their own strips, and no strip has two
@@ -22,6 +23,10 @@
     strip's colors end for end. No other strip is there.
 12. No warp exceeds `max_cm`, and each has enough length and yarn for its strips.
 13. A woven strip is never given out again. It stays with its weaver for as long as she's a member.
+14. A swap changes only colors and their yarn. The cloth's size, motifs and rows are the same as
+    without it.
+15. A quote and an order with the same swap have the same colors and yarn.
+16. Nobody gains a strip of a canceled order.
 
 ## Other rules
 - The designer says which blocks line up by grouping them into sections. Every section starts on the
@@ -46,6 +51,11 @@
 - A role has one color throughout a template, so a motif that fixes it fixes it for the other
   motifs and the warp too. A fixed color overrides a default, and two fixed colors for one role are
   refused. So is an order that asks for another color there, and a color for an unknown role.
+- A swap's 422s come after all of an order's other refusals, `no_fit` included, and its `lookalike`
+  comes before its `fixed_color`. A fixed color may be swapped for itself, and others may become it.
+- A swap's keys are compared with the cloth's colors as they were before the swap. An entry that's
+  ignored may look like another entry, or like one of the new colors.
+- An order keeps its new colors, and not the swap that gave them.
 - A template is refused if no strip uses one of its sequences.
 - A template uses its motifs as they are now. An edit of a motif is saved even if it breaks
   templates. Its reply lists those, each shows its `problem`, and orders for it get 409 until it's
@@ -53,7 +63,8 @@
   that a template uses can't be deleted.
 - Yarn is rounded up to whole meters for each strip, color and direction, and totals add those up.
   Only a plan of warps counts otherwise: it rounds the warp yarn up for each warp and color.
-- A canceled order stays readable and says that it's canceled, but its strips can't be given out.
+- A canceled order stays readable and says that it's canceled. Its unwoven strips can be taken back,
+  all at once or a few at a time.
 - Any member can be given strips. Removing someone frees their unwoven ones. Weavers don't see an
   order's notes.
 - A mark belongs to the strip, and doesn't record who made it or when. So a weaver sees, and can
