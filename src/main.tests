@@ -629,8 +629,41 @@ test "a woven strip stays with its weaver, and isn't given out again until it's 
     expect ama.post("/orders/{id}/cancel", "").status() == 204
     expect mark(kofi, id, 3).status() == 204 and progress(ama, id) == ("canceled", true)
     expect unmark(kofi, id, 3).status() == 204 and progress(ama, id) == ("canceled", false)
-    expect is_refused(give(ama, id, "kofi", [3]), 409, "canceled")
+    expect is_refused(give(ama, id, "kofi", [3]), 409, "woven")
     expect is_refused(give(ama, id, "kofi", []), 409, "woven")
+  })
+}
+
+test "a canceled order's unwoven strips can be taken back, and none can be given" with scenarios {
+  with_server(() => {
+    (ama, kofi, id) = kofis_order()
+    expect mark(kofi, id, 1).status() == 204
+    expect ama.post("/orders/{id}/cancel", "").status() == 204
+    expect give(ama, id, "kofi", [1, 2]).status() == 200
+    expect is_refused(give(ama, id, "kofi", [1, 3]), 409, "canceled")
+    expect is_refused(give(ama, id, "kofi", [2]), 409, "woven")
+    expect is_refused(give(ama, id, "kofi", []), 409, "woven")
+
+    // `canceled` comes after `unknown_strip`, and before `strip_taken` and `woven`.
+    expect is_refused(give(ama, id, "kofi", [1, 5]), 422, "unknown_strip")
+    expect is_refused(give(ama, id, "ama", [2]), 409, "canceled")
+    expect is_refused(give(ama, id, "kofi", [3]), 409, "canceled")
+
+    expect give(ama, id, "kofi", [1]).status() == 200
+    expect ama.get("/orders/{id}/weavers").json_at("unassigned") == "[2,3,4]"
+    expect is_refused(give(ama, id, "kofi", [1, 2]), 409, "canceled")
+  })
+}
+
+test "a canceled order's strip that's kept and taken back at once stays taken back" with scenarios {
+  with_server(() => {
+    (ama, kofi, id) = kofis_order()
+    expect ama.post("/orders/{id}/cancel", "").status() == 204
+    lists: List<List<Int>> = [[1], [1, 2]]
+    statuses =
+      simulate(only: [], () => tasks.map_index(2, i => give(ama, id, "kofi", lists[i]).status()))
+    expect statuses == [200, 200] or statuses == [200, 409]
+    expect kofi.get("/orders/{id}/weavers/kofi").json_at("strips") == "[1]"
   })
 }
 

@@ -90,6 +90,12 @@ pub fn State.woven_among(self, order_id: Str, strips: [Int]) -> List<Int> {
   strips.filter(number => @is_woven(order_id, number))
 }
 
+// Whether the weaver would gain a strip, if these replaced her strips.
+pub fn State.gains_strip(self, weaver: Str, order_id: Str, strips: [Int]) -> Bool {
+  held = @assignments.get((weaver, order_id)) else []
+  strips.any(number => not held.has(number))
+}
+
 // Whether the weaver would gain or lose a woven strip, if these replaced her strips.
 pub fn State.moves_woven_strip(self, weaver: Str, order_id: Str, strips: [Int]) -> Bool {
   held = @assignments.get((weaver, order_id)) else []
@@ -145,6 +151,15 @@ pub State is saved_state.Stored {
 
     kept_strips = tx.keeps_rule("a weaver's strips are in their order", strips_exist)
     proved require kept_strips
+
+    none_gained = assignments.all_changes(before.assignments, ((weaver, id), _, strips) => {
+      numbers = strips else return true
+      is_canceled = orders.get(id) is some(placed) and placed.status is :canceled
+      not is_canceled or numbers.all(number => before.is_given(weaver, id, number))
+    })
+
+    kept_canceled = tx.keeps_rule("nobody gains a strip of a canceled order", none_gained)
+    proved require kept_canceled
 
     not_given_again = assignments.all_changes(before.assignments, ((weaver, id), _, strips) => {
       numbers = strips else return true

@@ -10,6 +10,7 @@ fn starting_state() -> State {
   state.templates.put("first", template_of("used"))
   state.orders.put("placed", order_of(20))
   state.orders.put("canceled", Order { ..order_of(20), status: :canceled })
+  state.assignments.put(("someone", "canceled"), [1, 2])
   state.orders.put("begun", order_of(20))
   state.assignments.put(("someone", "begun"), [1])
   state.assignments.put(("another", "begun"), [2, 3])
@@ -73,6 +74,17 @@ test "a weaver's strips are in their order" {
   expect is_allowed(:sales, state => state.assignments.put(("kofi", "placed"), [1, 3]))
   expect not is_allowed(:sales, state => state.assignments.put(("kofi", "placed"), [1, 4]))
   expect not is_allowed(:sales, state => state.assignments.put(("kofi", "missing"), [1]))
+}
+
+test "nobody gains a strip of a canceled order" {
+  key: (Text, Text) = ("someone", "canceled")
+  expect is_allowed(:sales, state => state.assignments.put(key, [2]))
+  expect is_allowed(:sales, state => state.assignments.remove(key))
+  expect not is_allowed(:sales, state => state.assignments.put(key, [3]))
+  expect not is_allowed(:sales, state => {
+    state.assignments.remove(key)
+    state.assignments.put(("another", "canceled"), [1])
+  })
 }
 
 test "a weaver only marks or unmarks their own strips" {

@@ -62,7 +62,7 @@ fn assign(seller: Seller, request: Request, id: Str, name: Str, new: NewStrips) 
       fail Refusal.unknown_strip(order.cloth.strip_count).error()
     }
 
-    if order.status is :canceled and not strips.is_empty() {
+    if order.status is :canceled and state.gains_strip(weaver, id, strips) {
       fail error.conflict("the order is canceled", code: "canceled")
     } else if state.assignments.has_conflict(key, strips) {
       fail error.conflict("another weaver has one of those strips", code: "strip_taken")
