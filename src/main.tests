@@ -1070,5 +1070,6 @@ test "each route keeps weavers apart, and refuses the wrong roles" with scenario
 
 // This fails if a request breaks a rule in state.stet, causes a panic or gets a 500.
 test "no sequence of requests breaks a rule" (seed: request_search.Seed) with scenarios {
+  set_time_limit(120s)
   request_search.run(with_server, seed, set_up_weaver)
 }
