@@ -3,7 +3,7 @@ import server/store
 import ./design { Design }
 import ./motif { Figure, Motif }
 import ./names { Color, Name }
-import ./palette { Colors, Palette, all_roles, keeps, keeps_figure }
+import ./palette { Colors, Palette, Swap, all_roles, keeps, keeps_figure }
 import ./plan { Piece, Plan }
 import ./refusal { Refusal }
 import ./template { Loom, Stripe, Template }
@@ -22,7 +22,13 @@ pub type Cloth {
 
 pub Cloth is store.Row
 
-pub fn Cloth.new(design: Design, length_cm: SizeCm, width_cm: SizeCm, asked: Colors) -> Cloth {
+pub fn Cloth.new(
+  design: Design,
+  length_cm: SizeCm,
+  width_cm: SizeCm,
+  asked: Colors,
+  swap: Swap = Map(),
+) -> Cloth {
   claim if succeeds {
     identical(result.plan.figures, design.figures) and result.plan.follows(design)
   }
@@ -66,7 +72,8 @@ pub fn Cloth.new(design: Design, length_cm: SizeCm, width_cm: SizeCm, asked: Col
 
   template = design.template
   loom = template.loom
-  colors = Palette.of(design).choose(asked)
+  offered = Palette.of(design)
+  chosen = offered.choose(asked)
   wanted_rows = length_cm * loom.rows_per_cm
   plan = Plan.nearest(design, wanted_rows)
   if (plan.rows() - wanted_rows).abs() > template.tolerance_cm * loom.rows_per_cm {
@@ -76,7 +83,7 @@ pub fn Cloth.new(design: Design, length_cm: SizeCm, width_cm: SizeCm, asked: Col
 
   Cloth {
     plan,
-    colors,
+    colors: offered.swapped(chosen, swap),
     loom,
     strip_count: strips_for(width_cm, loom),
     symmetric: template.symmetric,

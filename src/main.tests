@@ -413,6 +413,10 @@ test "each weaver gets their own strips and yarn, and nobody else's" with scenar
   })
 }
 
+// `two_worlds` tries every pair of a scene's words in a quote's `colors` and `swap`, and each row
+// number is a word. So its scenes order four short strips, or they'd go over stet's limits.
+const swatch = `{"template":"chequer","length_cm":40,"width_cm":40,"colors":{"ground":"indigo"}}`
+
 test "a weaver can't tell what an order's notes say" with scenarios {
   set_time_limit(3m)
   two_worlds.run(with_server, worlds => {
@@ -421,8 +425,8 @@ test "a weaver can't tell what an order's notes say" with scenarios {
     placed = worlds.secretly_either(
       owner: ama,
       outsiders: [kofi, anonymous()],
-      () => ama.post("/orders", samples.stole),
-      () => ama.post("/orders", samples.stole.replace("180", `180,"notes":"for the chief"`)),
+      () => ama.post("/orders", swatch),
+      () => ama.post("/orders", swatch.replace(`"colors"`, `"notes":"for the chief","colors"`)),
     )
 
     id = placed.text_at("id")
@@ -442,7 +446,7 @@ test "a weaver can't tell who has the other strips" with scenarios {
     ama = designer_with_chequer()
     kofi = hire(ama, "kofi", "weaver")
     _ = hire(ama, "yaw", "weaver")
-    ids = List.filled_by(2, _ => ama.post("/orders", samples.stole).text_at("id"))
+    ids = List.filled_by(2, _ => ama.post("/orders", swatch).text_at("id"))
     for id in ids { expect give(ama, id, "kofi", [1]).status() == 200 }
     expect give(ama, ids[1], "yaw", [2]).status() == 200
     _ = worlds.secretly(owner: ama, outsiders: [kofi, anonymous()], () => give(ama, ids[0], "yaw", [
@@ -462,7 +466,7 @@ test "a weaver can't tell who has the other strips" with scenarios {
 test "a weaver can't tell whether another's strips are woven" with scenarios {
   set_time_limit(3m)
   two_worlds.run(with_server, worlds => {
-    (ama, kofi, id) = kofis_order()
+    (ama, kofi, id) = kofis_order(swatch)
     yaw = hire_yaw_for_strip_3(ama, id)
 
     // With a weaver as the owner, the library probes the sales routes until the test is stopped.
@@ -517,10 +521,10 @@ test "a strip is free again once it's taken back, or its weaver leaves" with sce
 }
 
 // README.md's example, in which kofi has strips 1 and 2 of four. Returns ama, kofi and the order.
-fn kofis_order() -> (TestClient, TestClient, Text) {
+fn kofis_order(order: Str = samples.stole) -> (TestClient, TestClient, Text) {
   ama = designer_with_chequer()
   kofi = hire(ama, "kofi", "weaver")
-  id = ama.post("/orders", samples.stole).text_at("id")
+  id = ama.post("/orders", order).text_at("id")
   expect give(ama, id, "kofi", [1, 2]).status() == 200
   (ama, kofi, id)
 }
@@ -836,6 +840,141 @@ test "a reflected strip shares a warp that has its colors end for end" with scen
   })
 }
 
+fn with_swap(swap: Str, order: Str = samples.stole) -> Text {
+  order.replace(`"length_cm"`, `"swap":` + swap + `,"length_cm"`)
+}
+
+// Returns the quote, after checking that an order gets the same cloth.
+fn quote_and_order(seller: TestClient, order: Str) -> Reply {
+  (quoted, placed) = (seller.post("/quotes", order), seller.post("/orders", order))
+  expect quoted.status() == 200 and placed.status() == 201
+  expect placed.json_at("cloth") == quoted.body
+  quoted
+}
+
+test "a swap shows wherever its order's colors do, and nowhere else" with scenarios {
+  with_server(() => {
+    (ama, kofi, earlier) = kofis_order()
+    untouched: List<Text> = ["/orders/{earlier}", "/templates/chequer"]
+    before = untouched.map(path => ama.get(path).body)
+
+    order = with_swap(`{"white":"cream"}`)
+    quoted = quote_and_order(ama, order)
+    expect quoted.json_at("colors") == `{"royal":"gold","ground":"indigo","stripe":"cream"}`
+    expect yarn_in(quoted) == ["cream 204/0", "gold 0/116", "indigo 1824/792"]
+    id = ama.post("/orders", order).text_at("id")
+    expect give(ama, id, "kofi", [1, 2]).status() == 200
+
+    if each(false, true) {
+      kill()
+      start([])
+    }
+
+    expect ama.get("/orders/{id}").json_at("cloth") == quoted.body
+    expect not ama.get("/orders/{id}").contains("white")
+    expect yarn_in(kofi.get("/orders/{id}/weavers/kofi"))
+      == ["cream 102/0", "gold 0/58", "indigo 912/396"]
+    plan = plan_of(kofi, id, "kofi")
+    expect plan.json_at("warps.0.warp")
+      == `[{"color":"indigo","ends":180},{"color":"cream","ends":20}]`
+    expect yarn_in(plan) == ["cream 91/0", "gold 0/58", "indigo 812/396"]
+    expect kofi.get("/orders/{id}/strips/1").json_at("warp") == plan.json_at("warps.0.warp")
+
+    expect ama.post("/quotes", samples.stole).text_at("colors.stripe") == "white"
+    expect untouched.map(path => ama.get(path).body) == before
+  })
+}
+
+test "a swap reaches every role that has the color" with scenarios {
+  with_server(() => {
+    ama = designer_with_chequer()
+    edged = samples.chequer
+      .replace(`"ground", "ends": 180}`, `"edge", "ends": 10}, {"role": "ground", "ends": 170}`)
+      .replace(`"stripe": "white"`, `"stripe": "white", "edge": "white"`)
+    expect ama.put("/templates/edged", edged).status() == 201
+    quoted = quote_and_order(ama, with_swap(`{"white":"cream"}`).replace("chequer", "edged"))
+    expect quoted.text_at("colors.edge") == "cream" and quoted.text_at("colors.stripe") == "cream"
+    expect yarn_in(quoted) == ["cream 304/0", "gold 0/116", "indigo 1724/792"]
+  })
+}
+
+test "all swaps happen at once" with scenarios {
+  with_server(() => {
+    ama = designer_with_chequer()
+    traded = quote_and_order(ama, with_swap(`{"white":"indigo","indigo":"white"}`))
+    expect traded.json_at("colors") == `{"royal":"gold","ground":"white","stripe":"indigo"}`
+    expect yarn_in(traded) == ["gold 0/116", "indigo 204/0", "white 1824/792"]
+    chained = quote_and_order(ama, with_swap(`{"indigo":"white","white":"cream"}`))
+    expect chained.json_at("colors") == `{"royal":"gold","ground":"white","stripe":"cream"}`
+  })
+}
+
+test "two colors that become one count as one yarn" with scenarios {
+  with_server(() => {
+    order = with_swap(`{"white":"indigo"}`)
+    (ama, kofi, id) = kofis_order(order)
+    expect yarn_in(quote_and_order(ama, order)) == ["gold 0/116", "indigo 2024/792"]
+    plan = plan_of(kofi, id, "kofi")
+    expect plan.json_at("warps.0.warp") == `[{"color":"indigo","ends":200}]`
+    expect yarn_in(plan) == ["gold 0/58", "indigo 902/396"]
+  })
+}
+
+test "a swap that changes none of the cloth's colors gives the same quote as none" with scenarios {
+  with_server(() => {
+    ama = designer_with_chequer()
+    plain = ama.post("/quotes", samples.stole).body
+    for swap in [`{}`, `{"white":"white"}`, `{"pink":"red"}`, `{"gold":"gold"}`] {
+      expect quote_and_order(ama, with_swap(swap)).body == plain
+    }
+  })
+}
+
+test "a bad swap is refused after an order's other faults, and nothing is saved" with scenarios {
+  path = each("/quotes", "/orders")
+  with_server(() => {
+    ama = designer_with_chequer()
+    for swap in [`{"White":"cream"}`, `{"white":""}`, `["white"]`, `{"pink":"Red"}`] {
+      expect ama.post(path, with_swap(swap)).status() == 400
+    }
+
+    ecru = samples.stole.replace("indigo", `\u00e9cru`)
+    for (swap, order, code) in [
+      (`{"white":"cream"}`, samples.stole.replace(`"ground":"indigo"`, ""), "missing_color"),
+      (
+        `{"red":"gold"}`,
+        samples.stole.replace(`"indigo"`, `"indigo","royal":"red"`),
+        "fixed_color",
+      ),
+      (`{"gold":"yellow"}`, samples.stole.replace("180", "20"), "no_fit"),
+      (`{"e\u0301cru":"cream"}`, ecru, "lookalike"),
+      (`{"white":"e\u0301cru"}`, ecru, "lookalike"),
+      (`{"gold":"e\u0301cru"}`, ecru, "lookalike"),
+    ] {
+      expect is_refused(ama.post(path, with_swap(swap, order)), 422, code)
+    }
+
+    expect ama.get("/orders").int_at("items.size") == 0
+    expect quote_and_order(ama, with_swap(`{"\u00e9cru":"cream"}`, ecru)).text_at("colors.ground")
+      == "cream"
+  })
+}
+
+test "a swap can't replace a color that a motif or the template fixes" with scenarios {
+  path = each("/quotes", "/orders")
+  with_server(() => {
+    ama = designer_with_chequer()
+    refused = ama.post(path, with_swap(`{"white":"cream","gold":"yellow"}`))
+    expect is_refused(refused, 422, "fixed_color") and refused.text_at("field") == "swap.gold"
+
+    fixing = samples.chequer.replace("default_colors", "fixed_colors")
+    expect ama.put("/templates/chequer", fixing).status() == 200
+    expect is_refused(ama.post(path, with_swap(`{"white":"cream"}`)), 422, "fixed_color")
+    expect ama.get("/orders").int_at("items.size") == 0
+    expect quote_and_order(ama, with_swap(`{"indigo":"gold"}`)).text_at("colors.ground") == "gold"
+  })
+}
+
 fn log_in_status(name: Str, password: Str) -> Int {
   anonymous().post("/login", "name={name}&password={password.percent_encode()}", :form).status()
 }
@@ -1028,7 +1167,7 @@ fn set_up_weaver(name: Str) -> Customer {
   expect ama.put("/templates/festival", samples.festival).status() < 300
 
   // A color has the weaver's name in it, so that a leak of their instructions is recognized.
-  order = samples.stole
+  order = with_swap(`{"red":"NAME pink","white":"cream"}`)
     .replace("chequer", "festival")
     .replace(`"indigo"`, `"NAME blue","accent":"red"`)
     .replace("NAME", name)

@@ -55,6 +55,19 @@ pub fn find_lookalike(names: [Text]) -> Size? {
   none
 }
 
+// The first of `names` that's a lookalike of one of `others`. Either list may have thousands.
+pub fn find_lookalike_of(names: [Text], others: [Text]) -> Size? {
+  var by_capitals = Map<Text, Set<Text>>()
+  for other in others {
+    by_capitals.get_or_insert(in_capitals(other), Set()).add(other)
+  }
+
+  names.find_where(name => {
+    by_capitals.get(in_capitals(name)) is some(similar)
+      and similar.any(other => are_lookalikes(name, other))
+  })
+}
+
 spec fn has_no_lookalikes(names: [Text]) -> Bool {
   every one in names {
     every other in names { not are_lookalikes(one, other) }

@@ -8,7 +8,7 @@ import ./cloth { Cloth, SizeCm }
 import ./names { Name, Note }
 import ./order { ClothView, Order, Status }
 import ./paging { Listing, Wanted }
-import ./palette { Colors, Palette }
+import ./palette { Colors, Palette, Swap }
 import ./refusal { Refusal }
 import ./state { database, State }
 
@@ -25,6 +25,7 @@ data NewOrder is Json {
   length_cm: SizeCm,
   width_cm: SizeCm,
   colors: Colors = Map(),
+  swap: Swap = Map(),
   notes: Note = "",
 }
 
@@ -60,14 +61,14 @@ fn cloth_for(state: State, new: NewOrder) -> Cloth {
     state.templates.row(new.template) is some(template)
       and identical(
         result,
-        Cloth(state.design_of(template), new.length_cm, new.width_cm, new.colors),
+        Cloth(state.design_of(template), new.length_cm, new.width_cm, new.colors, new.swap),
       )
   }
 
   template = state.templates.get(new.template) else fail Refusal.unknown_template.error()
   design = state.design_of(template) catch e { fail broken_template(e) }
   _ = Palette.of(design) catch e { fail broken_template(e) }
-  Cloth(design, new.length_cm, new.width_cm, new.colors) catch e { fail e.error() }
+  Cloth(design, new.length_cm, new.width_cm, new.colors, new.swap) catch e { fail e.error() }
 }
 
 // The template was sound when it was saved, and nothing in the order is at fault.

@@ -6,6 +6,9 @@ import ./refusal { Refusal }
 
 pub type Colors = Map<Name, Color>
 
+// For each yarn that has run out, the one to use instead.
+pub type Swap = Map<Color, Color>
+
 pub data Palette { roles: Set<Name>, fixed: Colors, defaults: Colors }
 
 // Each role in `wanted` has that color in `colors`.
@@ -174,6 +177,29 @@ pub fn Palette.choose(self, asked: Colors) -> Colors {
   }
 
   check_color_spellings(colors.entry_list())
+  colors
+}
+
+// Swaps an order's chosen colors, all at once. To swap a fixed color away is refused, and not
+// ignored, so that no weaver is sent for yarn that has run out.
+pub fn Palette.swapped(self, take chosen: Colors, swap: Swap) -> Colors {
+  if swap.is_empty() { return chosen }  // This only saves time.
+
+  keys = swap.keys()
+  if names.find_lookalike_of(keys, chosen.values()) is some(i) {
+    fail Refusal.lookalike("swap.{keys[i]}")
+  }
+
+  var colors = Colors()
+  for role, color in chosen { colors[role] = swap.get(color) else color }
+  if names.find_lookalike(colors.values()) is not none { fail Refusal.lookalike("swap") }
+
+  for _, fixed in @fixed {
+    if swap.get(fixed) is some(other) and other != fixed {
+      fail Refusal.fixed_color("swap.{fixed}")
+    }
+  }
+
   colors
 }
 
