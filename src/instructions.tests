@@ -4,6 +4,7 @@ import ./cloth { Cloth, Cm, SizeCm }
 import ./design
 import ./motif { Band, Motif }
 import ./names { Color, Name }
+import ./palette { Swap }
 import ./template { Loom, Placement, Section, Sequence, Strip, Stripe, Template }
 
 type MotifName = filler | pair | triple | royal
@@ -36,7 +37,16 @@ table Role | color: Str {
   accent   | "white"
 }
 
-fn dyed(role: Str) -> Text { Role.from_name(role)?.color else "gold" }
+fn dyed(role: Str, swap: Swap) -> Color {
+  color = Color(Role.from_name(role)?.color else "gold")
+  swap.get(color) else color
+}
+
+// In alphabetical order, as yarn is listed. No role is green until a swap makes it so.
+type Dye = black | blue | gold | green | red | white
+
+// The colors that aren't fixed. palette.tests has the swaps that are refused.
+type OpenDye = blue | green | red | white
 
 data BlockSketch { motif: MotifName, mirrored: Bool, ground: Role, renames_others: Bool }
 data SectionSketch { blocks: UpToThree<BlockSketch>, is_doubled: Bool }
@@ -175,7 +185,7 @@ fn can_line_up(template: Template) -> Bool {
 
 // Weaves a strip, and checks each block against its place in the template. Returns the colors of
 // each row's picks.
-fn woven(told: Instructions, sections: [List<Placement>]) -> List<List<Text>> {
+fn woven(told: Instructions, sections: [List<Placement>], swap: Swap) -> List<List<Text>> {
   placements = sections.flat_map(blocks => copy blocks)
   expect told.blocks.map(step => (step.motif, step.mirrored))
     == placements.map(block => (Text(block.motif), block.mirrored))
@@ -187,7 +197,10 @@ fn woven(told: Instructions, sections: [List<Placement>]) -> List<List<Text>> {
   for i, step in told.blocks {
     motif = motif_named(step.motif)
     unit = motif.bands.flat_map(band => {
-      List.filled(band.rows, band.weft.map(role => dyed(placements[i].roles.get(role) else role)))
+      List.filled(
+        band.rows,
+        band.weft.map(role => Text(dyed(placements[i].roles.get(role) else role, swap))),
+      )
     })
 
     unit_woven =
@@ -208,7 +221,8 @@ fn seam_rows(told: Instructions) -> List<Int> {
 
 // A pick takes 100 mm, and an end the strip's length and 50 cm. Both get 10% more.
 fn yarn_for(rows: [List<Text>], warp: [WarpStripe]) -> List<Yarn> {
-  estimates = ["black", "blue", "gold", "red", "white"].map(color => {
+  estimates = Dye.all.map(dye => {
+    color = dye.name
     picks = rows.sum(row => row.count(pick => pick == color))
     ends = warp.filter(stripe => stripe.color == color).sum(stripe => stripe.ends)
     (warp_m, weft_m) = ((ends * (rows.size + 50) * 11).ceil_div(1_000), (picks * 11).ceil_div(100))
@@ -222,10 +236,12 @@ test "a cloth is its template, and can be woven and sewn together" (
   sketch: Sketch,
   length_cm: SizeCm,
   count: StripCount,
+  swapped: List<(OpenDye, Dye)>,
 ) {
+  swap = Map.of(swapped, ((from, to)) => (Color(from.name), Color(to.name)))
   colors: Map<Name, Color> = Map.of_pairs([("ground", "blue"), ("figure", "red")])
   (template, width_cm) = (sketch.template(), SizeCm(10 * count))
-  cloth = Cloth(design.resolve(template, motif_named), length_cm, width_cm, colors) catch e {
+  cloth = Cloth(design.resolve(template, motif_named), length_cm, width_cm, colors, swap) catch e {
     expect match e {
       :no_fit(nearest) => nearest > Cm(length_cm + 100) or nearest < Cm(length_cm - 100)
       :border_cannot_line_up(_) | :body_cannot_line_up(_) => not can_line_up(template)
@@ -246,7 +262,7 @@ test "a cloth is its template, and can be woven and sewn together" (
       (if is_reflected { count - number } else { number - 1 }) % template.strips.size
     ]
     told = for_strip(order, number)
-    rows = woven(told, sections_of(template, strip, seams.size - 2 * sketch.border_size))
+    rows = woven(told, sections_of(template, strip, seams.size - 2 * sketch.border_size), swap)
     expect rows.size == first.rows and told.rows == first.rows
     expect seam_rows(told) == seams
 
@@ -255,7 +271,7 @@ test "a cloth is its template, and can be woven and sewn together" (
     expect rows.first_items(border_rows) == rows.last_items(border_rows).reversed()
 
     warp = template.sequences[strip.sequence].warp.map(stripe => WarpStripe {
-      color: dyed(stripe.role),
+      color: dyed(stripe.role, swap),
       ends: stripe.ends,
     })
 

@@ -149,3 +149,50 @@ test "colors that read the same are one color or refused, wherever they're given
 
   expect (chosen["figure"] == chosen["trim"]) == (first.word == second.word)
 }
+
+// There are few of these, so that a generated swap often meets a cloth's colors.
+table Skein  | written: Str  | look: Str {
+  white      | "white"       | "white"
+  cream      | "cream"       | "cream"
+  ecru       | "\u{e9}cru"   | "ecru"
+  ecru_apart | "e\u{301}cru" | "ecru"
+  dotted     | "kir"         | "dotted"
+  dotless    | "kır"         | "dotless"
+}
+
+fn Skein.is_lookalike_in(self, others: [Skein]) -> Bool {
+  others.any(other => other != self and other.look == @look)
+}
+
+fn by_role(skeins: [Skein]) -> Colors {
+  Map.of_pairs(List.filled_by(skeins.size, i => (Name("role {i}"), Color(skeins[i].written))))
+}
+
+test "a swap changes each color once, unless it meets a lookalike or replaces a fixed color" (
+  fixed: Skein,
+  open: [Skein; 3],
+  pairs: List<(Skein, Skein)>,
+) {
+  before: List<Skein> = [fixed] + open
+  palette = Palette {
+    roles: Set.of(by_role(before).keys()),
+    fixed: by_role([fixed]),
+    defaults: Map(),
+  }
+
+  chosen = palette.choose(by_role(before)) catch _ {
+    expect before.any(skein => skein.is_lookalike_in(before))
+    return
+  }
+
+  swap = Map.of(pairs, ((from, to)) => (Color(from.written), Color(to.written)))
+  after = before.map(skein => (pairs.last_where(pair => pair.0 == skein) else (skein, skein)).1)
+  if pairs.any(pair => pair.0.is_lookalike_in(before))
+      or after.any(skein => skein.is_lookalike_in(after)) {
+    expect palette.swapped(chosen, swap) fails :lookalike(_)
+  } else if after[0] != fixed {
+    expect palette.swapped(chosen, swap) fails :fixed_color(_)
+  } else {
+    expect palette.swapped(chosen, swap) == by_role(after)
+  }
+}
