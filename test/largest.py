@@ -57,6 +57,18 @@ def check_plans(path, worksheet):
     assert len(plan["warps"]) == 500
 
 
+def check_swap(wanted, cloth):
+    """Makes all of the colors one, by a swap that unused entries fill to nearly 64 KiB."""
+    swapped = dict(wanted, swap={color: "cream" for color in wanted["colors"].values()})
+    room = 65_536 - len(json.dumps(swapped))
+    swapped["swap"].update({f"{i:04}": "x" for i in range(room // len(',"0000":"x"'))})
+    cream = call("POST", "/orders", swapped)["cloth"]
+    assert cream == call("POST", "/quotes", swapped)
+    assert cream["colors"] == {role: "cream" for role in cloth["colors"]}
+    assert [yarn["color"] for yarn in cream["yarn"]] == ["cream"]
+    assert dict(cream, colors=cloth["colors"], yarn=cloth["yarn"]) == cloth
+
+
 def order_largest(name, border, body, colors):
     """Orders 500 strips of about 60,000 rows, and returns the path of one's instructions."""
     print(name)
@@ -73,6 +85,7 @@ def order_largest(name, border, body, colors):
     cloth, path = order["cloth"], "/orders/" + order["id"]
     assert cloth == call("POST", "/quotes", wanted) == call("GET", path)["cloth"]
     assert cloth["strips"] == 500 and abs(cloth["rows"] - 60_000) <= 6_000
+    check_swap(wanted, cloth)
     worksheet = call("PUT", path + "/weavers/ama", {"strips": list(range(1, 501))})
     assert worksheet["yarn"] == cloth["yarn"]
 
