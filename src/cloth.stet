@@ -3,7 +3,7 @@ import server/store
 import ./design { Design }
 import ./motif { Figure, Motif }
 import ./names { Color, Name }
-import ./palette { Colors, Palette, Swap, all_roles, keeps, keeps_figure }
+import ./palette { Colors, Palette, Swap, all_roles, keeps, keeps_figure, keeps_swapped }
 import ./plan { Piece, Plan }
 import ./refusal { Refusal }
 import ./template { Loom, Stripe, Template }
@@ -34,7 +34,7 @@ pub fn Cloth.new(
   }
 
   claim if succeeds {
-    keeps(result.colors, design.template.fixed_colors) and keeps(result.colors, asked)
+    keeps(result.colors, design.template.fixed_colors) and keeps_swapped(result.colors, asked, swap)
   }
 
   claim if succeeds { all_roles(design, role => result.colors.has(role)) }
@@ -81,12 +81,33 @@ pub fn Cloth.new(
     fail Refusal.no_fit(cm(plan.rows(), loom.rows_per_cm, away_from_order))
   }
 
+  spec unswapped = chosen
+  colors = offered.swapped(chosen, swap)
+  proof palette.swapped_roles_cover(design, unswapped, colors, swap)
   Cloth {
     plan,
-    colors: offered.swapped(chosen, swap),
+    colors,
     loom,
     strip_count: strips_for(width_cm, loom),
     symmetric: template.symmetric,
+  }
+}
+
+// A cloth with a swap is the cloth without it, but for each color's being swapped once.
+pub proof fn swap_changes_only_colors(
+  design: Design,
+  length_cm: SizeCm,
+  width_cm: SizeCm,
+  asked: Colors,
+  swap: Swap,
+) {
+  claim if Cloth(design, length_cm, width_cm, asked, swap) returns swapped
+      and Cloth(design, length_cm, width_cm, asked) returns plain {
+    identical(swapped.plan, plain.plan)
+      and swapped.loom == plain.loom
+      and swapped.strip_count == plain.strip_count
+      and swapped.symmetric == plain.symmetric
+      and keeps_swapped(swapped.colors, plain.colors, swap)
   }
 }
 

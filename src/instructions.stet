@@ -7,7 +7,7 @@ import ./design { Design }
 import ./motif { Figure }
 import ./names { Color, Name }
 import ./order { Order, Status }
-import ./palette { Colors, is_fixed }
+import ./palette { Colors, Swap, after_swap, is_fixed }
 import ./plan { Block, Piece, are_whole, pieces_of, rows_in, run_from }
 import ./template { Loom, Stripe }
 import ./yarn { Yarn, is_yarn_for, picks_shown, warp_listed, weft_listed }

@@ -57,8 +57,26 @@ pub fn find_lookalike(names: [Text]) -> Size? {
 
 // The first of `names` that's a lookalike of one of `others`. Either list may have thousands.
 pub fn find_lookalike_of(names: [Text], others: [Text]) -> Size? {
+  claim if result is some(i) {
+    i < names.size and any other in others { are_lookalikes(names[i], other) }
+  }
+
+  claim if result is none {
+    every name in names {
+      every other in others { not are_lookalikes(name, other) }
+    }
+  }
+
   var by_capitals = Map<Text, Set<Text>>()
-  for other in others {
+  for i, other in others {
+    invariant every _, similar in by_capitals {
+      every earlier in similar { others[..i].has(earlier) }
+    }
+
+    invariant every earlier in others[..i] {
+      by_capitals.get(in_capitals(earlier)) is some(similar) and similar.has(earlier)
+    }
+
     by_capitals.get_or_insert(in_capitals(other), Set()).add(other)
   }
 

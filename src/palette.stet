@@ -16,6 +16,13 @@ pub spec fn keeps(colors: Colors, wanted: Colors) -> Bool {
   every role, color in wanted { colors.get(role) == some(color) }
 }
 
+pub spec fn after_swap(color: Color, swap: Swap) -> Color { swap.get(color) else color }
+
+// Each role in `wanted` has what the swap makes of that color.
+pub spec fn keeps_swapped(colors: Colors, wanted: Colors, swap: Swap) -> Bool {
+  every role, color in wanted { colors.get(role) == some(after_swap(color, swap)) }
+}
+
 // Each role that the figure's motif fixes has that color, under whichever name the template uses.
 pub spec fn keeps_figure(colors: Colors, figure: Figure) -> Bool {
   every role, color in figure.motif.fixed_colors {
@@ -183,6 +190,32 @@ pub fn Palette.choose(self, asked: Colors) -> Colors {
 // Swaps an order's chosen colors, all at once. To swap a fixed color away is refused, and not
 // ignored, so that no weaver is sent for yarn that has run out.
 pub fn Palette.swapped(self, take chosen: Colors, swap: Swap) -> Colors {
+  claim if succeeds {
+    keeps_swapped(result, chosen, swap) and every role, _ in result { chosen.has(role) }
+  }
+
+  claim if succeeds and keeps(chosen, @fixed) { keeps(result, @fixed) }
+
+  // A color that has run out is gone from the cloth, unless the swap itself asks for it.
+  claim if succeeds {
+    every _, color in result {
+      not swap.has(color) or any _, wanted in swap { wanted == color }
+    }
+  }
+
+  // A swap is only refused for a key or a new color that's a lookalike, or for a fixed color.
+  claim if fails :lookalike(_) {
+    any _, color in chosen {
+      (any key, _ in swap { names.are_lookalikes(key, color) }) or any _, other in chosen {
+        names.are_lookalikes(after_swap(color, swap), after_swap(other, swap))
+      }
+    }
+  }
+
+  claim if fails and not fails :lookalike(_) {
+    fails :fixed_color(_) and any _, fixed in @fixed { after_swap(fixed, swap) != fixed }
+  }
+
   if swap.is_empty() { return chosen }  // This only saves time.
 
   keys = swap.keys()
@@ -287,4 +320,10 @@ proof fn distinct_roles_cover(design: Design, roles: Set<Name>) {
   prove every one in roles {
     all_roles(design, other => not names.are_lookalikes(one, other))
   }
+}
+
+// A swap leaves no role of a design without a color.
+pub proof fn swapped_roles_cover(design: Design, chosen: Colors, colors: Colors, swap: Swap) {
+  require all_roles(design, role => chosen.has(role)) and keeps_swapped(colors, chosen, swap)
+  claim all_roles(design, role => colors.has(role))
 }

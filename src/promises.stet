@@ -9,18 +9,21 @@ pub proof fn strips_can_be_sewn_together(order: Order, left: Int, right: Int) {
   }
 }
 
-// From a design to what a weaver is told, a color that was fixed or ordered is never substituted.
+// From a design to what a weaver is told, a fixed color is never substituted, and one that was
+// ordered is only changed as the order's swap says.
 pub proof fn colors_are_never_substituted(
   design: Design,
   asked: Colors,
+  swap: Swap,
   order: Order,
   number: Int,
   role: Name,
   color: Color,
 ) {
   require order.cloth.has_strip(number)
-  require is_fixed(design, role, color) or asked.get(role) == some(color)
-  claim if Cloth(design, order.length_cm, order.width_cm, asked) returns cloth
+  require is_fixed(design, role, color)
+    or (asked.get(role) is some(ordered) and after_swap(ordered, swap) == color)
+  claim if Cloth(design, order.length_cm, order.width_cm, asked, swap) returns cloth
       and identical(cloth, order.cloth)
       and for_strip(order, number) returns told {
     warp_shows(told.warp, cloth.stripes_at(number), role, color)
