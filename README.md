@@ -54,6 +54,26 @@ api PUT /orders/$id/strips/1/woven
 api GET /orders/$id/weavers/kofi/warps  # strip 2 alone, on 253 cm
 ```
 
+## When a yarn runs out
+
+Send a `swap`, from color to color, with each quote and order until the yarn comes in:
+
+```sh
+log_in '{"name": "ama", "password": "a long password"}'
+api POST /quotes '{"template": "chequer", "length_cm": 180, "width_cm": 40,
+  "colors": {"ground": "indigo"}, "swap": {"white": "cream"}}'  # 204 m of cream, and no white
+```
+
+The colors are worked out as usual, and then each one that's a key becomes its value, in the warp
+and the weft. All swaps happen at once, so two colors can trade places. Two that become one count as
+one yarn. Templates and earlier orders don't change.
+
+- A key that the cloth doesn't have is ignored. If it only looks the same as one of the cloth's
+  colors, or if two of the new colors are such a pair, the answer is 422 `lookalike`.
+- **A color that the designer has fixed can't be swapped away.** That gets 422 `fixed_color`, as
+  `{"gold": "yellow"}` would here. Ask the designer to change it, or leave out that key and let the
+  cloth wait for its yarn.
+
 ## Warps and yarn
 
 A weaver's **plan** puts her unwoven strips end to end on long warps. `?max_cm=` is the longest warp
@@ -90,6 +110,9 @@ its strips are woven, whatever its `status`.
 A woven strip stays with its weaver, so a change that would take it back or give it to someone else
 gets 409 `woven`. If she's removed, it stays woven with no weaver. It then isn't `unassigned`, and
 can't be given out until it's unmarked.
+
+In a canceled order, any unwoven strips can be taken back. A change that would give a weaver a strip
+that she doesn't have gets 409 `canceled`.
 
 ## The head
 
@@ -160,7 +183,7 @@ A designer may do all that sales staff may, and they may do all that a weaver ma
 | | `GET /orders/:id/weavers/:name/warps` | The plan for their unwoven strips, with `?max_cm=`. A weaver gets only their own |
 | | `PUT`, `DELETE /orders/:id/strips/:number/woven` | Marks or unmarks a strip that the caller may read |
 | Sales | `GET /motifs`, `/motifs/:name`, `/templates`, `/templates/:name`, `/people` | A template shows its open and fixed roles |
-| | `POST /orders` | `template`, `length_cm`, `width_cm`, and optionally `colors` and `notes` |
+| | `POST /orders` | `template`, `length_cm`, `width_cm`, and optionally `colors`, `swap` and `notes` |
 | | `POST /quotes` | The same, for the real size and the yarn, without ordering |
 | | `GET /orders`, `/orders/:id`, `POST /orders/:id/cancel` | |
 | | `GET /orders/:id/weavers` | Who has which strips, and which are unassigned or woven |
@@ -188,7 +211,8 @@ those lengths isn't proved, so a cloth that failed this check would be an error,
 - The blocks marked `lines_up` are the first to be woven in each section, and start on the same rows
   in every strip. At the foot and in a mirrored strip's body, that's the section's last block.
 - Every pick and warp stripe has its role's color. If the template or any of its motifs fixes that
-  color, or the order chose it, it's never substituted.
+  color, it's never substituted, whatever the swap. If the order chose it, it's only changed as the
+  order's swap says.
 - In each color, the yarn is enough for the blocks and the warp that are shown, with the waste and
   the allowance, and is rounded up by less than a meter each way. The totals of a worksheet, a quote
   and an order are the sums of their strips'.
@@ -200,9 +224,13 @@ those lengths isn't proved, so a cloth that failed this check would be an error,
   found isn't. That refusal gives the fit's length within a millimeter, and outside the tolerance.
 - Its width is the nearest whole number of strips, and at least one.
 - No two of its roles look the same.
-- With a sound template, an order's colors are only refused for a role that the template doesn't
-  use, a color that the designer fixed, a missing one, or because two of that cloth's colors are
+- With a sound template, and before any swap, an order's colors are only refused for a role that the
+  template doesn't use, a color that the designer fixed, a missing one, or because two of them are
   different spellings that look the same. A role with no other color takes its default.
+- A cloth with a swap has the same size, motifs and rows as without it, and each role has what the
+  swap makes of its color. So no key's color is left, unless it's also one of the swap's values.
+- A swap is only refused if a key looks like one of the cloth's colors, two of the new colors look
+  the same, or it would replace a fixed color.
 
 **Proved of a weaver's plan** (src/warps.stet and `warp_plan` in src/work.stet):
 - Each of her unwoven strips is in it as often as in her saved list, and no other strip is there.
@@ -234,8 +262,9 @@ it was placed. The compiler checks that only src/weaving_routes.stet and src/acc
 handlers that take a plain `SignedIn` or `Anyone`.
 
 **Proved of every route:** none changes or removes an order, except to cancel it, or gives out a
-strip that the order doesn't have, or one that's marked as woven. None lets a weaver mark or unmark
-a strip that isn't theirs. An order holds its own copy of its design.
+strip that the order doesn't have, or one that's marked as woven. None lets anyone gain a strip of a
+canceled order, or a weaver mark or unmark a strip that isn't theirs. An order holds its own copy of
+its design.
 
 **Checked on every change:** only a designer changes a design, a weaver can't change an order or who
 weaves it, a template's motifs exist, and no strip has two weavers. A strip needs a weaver to become
@@ -249,17 +278,18 @@ JSON, and rely on Stet's libraries and store.
 - That a sound template is accepted. Generated cloths are woven row by row, and compared with a
   plain reading of their templates.
 - Which spellings look the same, including every letter's capital. The proofs take that as given.
-- That two colors that look the same are always refused, as is a new design that's named like a
-  saved one.
+- That two colors that look the same are always refused, as is a swap's key that looks like one of
+  the cloth's colors, and a new design that's named like a saved one.
 - That the routes use the head whom `DESIGNER_NAME` named, and that a removal or a reset ends the
   sessions, even in a race.
-- That `POST /orders` saves the cloth that was made, and the sizes in centimeters that are shown.
-- That no other code refuses the colors that `Palette.choose` accepts.
+- That `POST /orders` saves the cloth that was made, that a quote shows the same one, and the sizes
+  in centimeters that are shown.
+- That no other code refuses the colors that `Palette.choose` and `Palette.swapped` accept.
 - That strips share a warp whenever the rule says so, the order of warps and strips, that stripes
   are joined, and `same_as`. Generated plans are compared with slow ones that are made from the
   strips' instructions.
-- That a plan or a mark isn't refused without cause, that a mark is saved, and an order's `woven`,
-  `finished` and `unassigned`.
+- That a plan, a mark or a change of strips isn't refused without cause, that a mark is saved, and
+  an order's `woven`, `finished` and `unassigned`.
 - Which roles may call each route, and that `GET /work` leaves nothing out. Three tests run the
   whole server twice, and compare all that a weaver can see when the notes, another's strips or
   their marks differ.
