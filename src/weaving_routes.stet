@@ -5,11 +5,10 @@ import server/http { Request, Response, SignedIn }
 import server/verbs { Verbs }
 import ./access { Seller, Viewer }
 import ./accounts
-import ./instructions { Instructions }
 import ./paging { Listing, Wanted }
 import ./refusal { Refusal }
 import ./state { database }
-import ./warps { MaxCm, WarpPlan }
+import ./warps { MaxCm }
 import ./work { Worksheet }
 
 pub fn add_routes(edit router: http.Router<Text>) {
@@ -85,26 +84,29 @@ fn show_worksheet(caller: SignedIn<Text>, request: Request, id: Str, name: Str) 
 
 data WarpLimit is http.Query { max_cm: MaxCm = 5_000 }
 
+// A plan or a strip can come to tens of megabytes. So this and `show_strip` write their JSON inside
+// the read, which may run past a request's CPU limit.
 fn show_warps(
   caller: SignedIn<Text>,
   request: Request,
   id: Str,
   name: Str,
   limit: WarpLimit,
-) -> WarpPlan {
+) -> Response {
   weaver = accounts.named(database.members(), name).id
-  database.read(
-    request,
-    state => work.warp_plan(state, Viewer.of(caller), id, weaver, limit.max_cm),
-  )
+  database.read(request, state => {
+    http.json_of(200, work.warp_plan(state, Viewer.of(caller), id, weaver, limit.max_cm))
+  })
 }
 
 fn list_own_work(caller: SignedIn<Text>, request: Request, wanted: Wanted) -> Listing<Worksheet> {
   database.read(request, state => work.own_worksheets(state, Viewer.of(caller), wanted))
 }
 
-fn show_strip(caller: SignedIn<Text>, request: Request, id: Str, number: Int) -> Instructions {
-  database.read(request, state => work.strip(state, Viewer.of(caller), id, number))
+fn show_strip(caller: SignedIn<Text>, request: Request, id: Str, number: Int) -> Response {
+  database.read(request, state => {
+    http.json_of(200, work.strip(state, Viewer.of(caller), id, number))
+  })
 }
 
 fn mark(caller: SignedIn<Text>, request: Request, id: Str, number: Int) -> Response {

@@ -8,6 +8,7 @@ import time
 import urllib.error
 import urllib.parse
 import urllib.request
+from concurrent.futures import ThreadPoolExecutor
 
 LOGIN = {"name": "ama", "password": "a long password"}
 token = None
@@ -142,6 +143,12 @@ def order_the_hardest():
     return order_largest("most-blocks", [], [section(name)], {r: longest_name(r) for r in weft})
 
 
+def read_together(path, expected):
+    """Readers of a long reply slow each other, which can take each past a request's CPU limit."""
+    with ThreadPoolExecutor(3) as readers:
+        assert all(readers.map(lambda _: call("GET", path) == expected, range(3)))
+
+
 def edit_a_motif_of_too_many_templates():
     """These templates are quick to save, but would take minutes to check after the edit."""
     motif("free", 1, 1, 2)
@@ -165,6 +172,7 @@ try:
         call("GET", listing + "?limit=200")
 
     told = call("GET", strip)
+    read_together(strip, told)
     server.kill()
     server.wait()
     server = start()
