@@ -214,40 +214,49 @@ those lengths isn't proved, so a cloth that failed this check would be an error,
   color, it's never substituted, whatever the swap. If the order chose it, it's only changed as the
   order's swap says.
 - In each color, the yarn is enough for the blocks and the warp that are shown, with the waste and
-  the allowance, and is rounded up by less than a meter each way. The totals of a worksheet, a quote
-  and an order are the sums of their strips'.
+  the allowance. Its warp and its weft are each rounded up by less than a meter. The totals of a
+  worksheet, a quote and an order are the sums of their strips'.
 
 **Proved of a cloth that's quoted or ordered:**
 - It's made from the saved template and motifs. Each strip has its sequence's warp, and its motifs
-  in order, with their repeats, mirrors, offsets and renamed roles.
-- Its length is within the template's tolerance, and `no_fit` is only given if the fit that was
-  found isn't. That refusal gives the fit's length within a millimeter, and outside the tolerance.
+  in order, with their repeats, offsets and renamed roles.
+- A reversed section is a true mirror. At the foot, all of that is proved. In a mirrored strip, only
+  the order and direction of its blocks are. **Their lengths can differ from the unmirrored
+  strip's,** which is a bug (see REVIEWS.md).
+- Its length is within the template's tolerance. `no_fit` is only given if the best length that the
+  search found is outside it, and the refusal gives that length to within a millimeter.
 - Its width is the nearest whole number of strips, and at least one.
 - No two of its roles look the same.
-- With a sound template, and before any swap, an order's colors are only refused for a role that the
-  template doesn't use, a color that the designer fixed, a missing one, or because two of them are
-  different spellings that look the same. A role with no other color takes its default.
-- A cloth with a swap has the same size, motifs and rows as without it, and each role has what the
-  swap makes of its color. So no key's color is left, unless it's also one of the swap's values.
-- A swap is only refused if a key looks like one of the cloth's colors, two of the new colors look
-  the same, or it would replace a fixed color.
+- With a swap, it has the same size, motifs and rows as without it. Each color that's a key becomes
+  that key's value, and the others stay. So a yarn that has run out is gone from the cloth, unless
+  the swap itself asks for it.
+
+**Proved of the steps that choose and swap colors** (src/palette.stet):
+- An order's colors are only refused if they name a role that the template doesn't use, change a
+  fixed color, leave a role with no color, or have two spellings that look the same.
+- A role with no other color takes its default.
+- A swap is only refused if a key is another spelling of one of the cloth's colors, two of the new
+  colors are spellings that look the same, or it would replace a fixed color.
+
+It's only tested that the finished cloth keeps those defaults, and that no other step refuses a
+color.
 
 **Proved of a weaver's plan** (src/warps.stet and `warp_plan` in src/work.stet):
-- Each of her unwoven strips is in it as often as in her saved list, and no other strip is there.
-  That the list has no number twice is only tested.
+- Each of her unwoven strips is in it, and no other strip is. Each is there just once, provided that
+  her saved strips have no number twice, which is only tested.
 - Each strip is whole, on a warp that has its colors end for end. A warp's strips run from row 1,
   with no gap or overlap.
 - No warp exceeds `max_cm`. Each is the fewest centimeters that hold its strips, the waste and the
   allowance.
 - In each color, a warp's yarn is enough for every end to run that length, and for its strips' weft.
   The plan's yarn is the sum of its warps'.
-- The planner refuses just when one strip alone doesn't fit, and gives the length that it needs.
+- The planner gives `warp_too_short` just when one strip alone doesn't fit, with the length that it
+  needs.
 
 **Proved of removing a member or resetting a password** (src/access.stet and src/accounts.stet):
-both routes get permission for that caller and that member first. If the member is a designer, it's
-given to the head alone, and never over herself. The head is a designer with the name that was
-looked up. The compiler checks that no other route makes those calls, and that only src/main.stet
-looks up a head.
+only the head can do either to a designer, and nobody can do either to the head. Only a designer can
+be chosen as the head. The compiler checks that no other route removes a member or resets a
+password, and that only src/main.stet chooses a head.
 
 **Proved of what a weaver reads** (src/work.stet and src/privacy.stet):
 - They get the strips and worksheets that they've been given, and no others. They get nobody else's
@@ -256,15 +265,16 @@ looks up a head.
 - No strip, worksheet, plan, item of that list or refusal of a read depends on an order's notes, on
   an order that they have no strips in, on who has the other strips, or on those strips' marks.
 
-Those proofs leave out signing in, finding a member by name, the handlers that pass the caller on,
-where a page of `GET /work` ends, and timing. They take ids as given, and an order's id shows when
-it was placed. The compiler checks that only src/weaving_routes.stet and src/accounts.stet have
-handlers that take a plain `SignedIn` or `Anyone`.
+The proofs about members and weavers leave out signing in, finding a member by name, the handlers
+that pass the caller on, where a page of `GET /work` ends, and how long a reply takes. A weaver can
+also tell from an order's id when it was placed. The compiler checks that only
+src/weaving_routes.stet and src/accounts.stet have routes that are open to weavers or strangers.
 
-**Proved of every route:** none changes or removes an order, except to cancel it, or gives out a
-strip that the order doesn't have, or one that's marked as woven. None lets anyone gain a strip of a
-canceled order, or a weaver mark or unmark a strip that isn't theirs. An order holds its own copy of
-its design.
+**Proved of every route:**
+- An order, with its own copy of its design, can be canceled, but never changed or removed.
+- Nobody gains a strip that the order doesn't have, one that's marked as woven, or one of a canceled
+  order.
+- A weaver can only mark or unmark their own strips.
 
 **Checked on every change:** only a designer changes a design, a weaver can't change an order or who
 weaves it, a template's motifs exist, and no strip has two weavers. A strip needs a weaver to become
@@ -275,8 +285,8 @@ JSON, and rely on Stet's libraries and store.
 
 **Only tested:**
 - That the fit is the nearest there is, against trying every one.
-- That a sound template is accepted. Generated cloths are woven row by row, and compared with a
-  plain reading of their templates.
+- That a template that can be woven is accepted. Generated cloths are woven row by row, and compared
+  with a plain reading of their templates.
 - Which spellings look the same, including every letter's capital. The proofs take that as given.
 - That two colors that look the same are always refused, as is a swap's key that looks like one of
   the cloth's colors, and a new design that's named like a saved one.
@@ -284,7 +294,6 @@ JSON, and rely on Stet's libraries and store.
   sessions, even in a race.
 - That `POST /orders` saves the cloth that was made, that a quote shows the same one, and the sizes
   in centimeters that are shown.
-- That no other code refuses the colors that `Palette.choose` and `Palette.swapped` accept.
 - That strips share a warp whenever the rule says so, the order of warps and strips, that stripes
   are joined, and `same_as`. Generated plans are compared with slow ones that are made from the
   strips' instructions.
