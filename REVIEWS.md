@@ -82,3 +82,83 @@ All of it went through the built server.
 - Data files cut short or missing, a linked folder, a second server on the same folder, and data
   saved by 24284cc.
 - Cloths of 1,000 cm each way with up to 200 motifs and 51,200 colors. No request took a second.
+
+## 2027-01-08, a second review, at 94eddf7
+
+### Bug: a capital letter still gets around a fixed color, if the block renames that role
+
+As a designer, with `Royal` as a slip for `royal`:
+
+    PUT /motifs/crown
+    {"bands": [{"rows": 4, "weft": ["royal"]}, {"rows": 4, "weft": ["Royal"]}],
+     "min_rows": 40, "max_rows": 80, "fixed_colors": {"royal": "gold"}}
+
+    PUT /templates/court
+    {"loom": {"strip_width_mm": 100, "rows_per_cm": 10},
+     "sequences": {"main": {"warp": [{"role": "ground", "ends": 200}],
+       "body": [{"blocks": [{"motif": "crown", "roles": {"royal": "king"}}]}]}},
+     "strips": [{"sequence": "main"}]}
+
+    POST /orders
+    {"template": "court", "length_cm": 180, "width_cm": 40,
+     "colors": {"ground": "indigo", "Royal": "pink"}}
+
+**The right answer** is 422 `lookalike`, for the motif or the template. README.md gives that for two
+roles that differ only in capitals, and rule 9 in NOTES.md says that no cloth is ordered with them.
+The same template without `roles` does get it.
+
+**What it did.** All three get 201, and half of the motif's rows are pink. The weft is 396 m of gold
+and 396 m of pink. It's the same with two spellings that nobody could tell apart: `dor\u00e9` and
+`dore\u0301`, or `royal` and `roy\u200dal`. If the slip comes in a later edit of the motif,
+`broken_templates` is empty and the template shows no `problem`.
+
+### Lesser bug: a designer can keep the head from removing her
+
+As the designer efua, save README.md's chequer with a `strip_width_mm` of 20. Order it 3,000 times,
+180 by 1,000 cm, and give efua all 500 strips of each. That took 4 seconds. Then, as the head, send
+`DELETE /people/efua`.
+
+**The right answer** is 204, since README.md says that the head can remove another designer.
+
+**What it did.** It gets 422 `over_cpu`, "ask for less at once", on every try and after a restart,
+and efua can still save motifs. Resetting her password does end her sessions, and she can be removed
+once her strips are taken back, an order at a time. Honest use is unlikely to get there: a member
+with 8,000 orders of 24 strips was removed, and one with 32,000 wasn't.
+
+### For the owner to decide
+
+I saw each of these, and don't count them as new bugs.
+
+- **The first review's false mirror also comes with each block in its own section.** Make its body
+  two sections, `a` and then `b`, and order 240 cm. Strip 1 has 40 rows of gold to 80 of red, and its
+  mirror has 80 to 40. Equal blocks would fill that length, line up and mirror truly, but NOTES.md
+  prefers the middle of the limits. Mending the mirror within a section would leave this case.
+- **The copies of a repeated section can differ.** With those motifs, `a` and `b` in one section with
+  `"repeat": 2` are woven at 180 cm as 40 and 40 rows, and then 40 and 80.
+- **A save silently replaces another designer's edit.** A copy of babadua without its `fixed_colors`
+  gets 200, and `royal` can then be ordered in pink. `If-Match` and `If-None-Match: *` are ignored.
+- **An edit of a motif can recolor a template's warp with no warning.** Give `plain` a pick of
+  `stripe`, fixed as black. Chequer's white warp turns black, and `broken_templates` is empty.
+- **A swap can make a fixed motif vanish.** With `{"indigo": "gold"}`, babadua is gold on gold.
+- **With memory full, a weaver's mark gets 507, and the head's reset of a password gets 503.** That
+  took about 38,500 ordinary orders at `STET_MEMORY=128M`. Signing in and removing a member worked.
+- **A few spellings still pass as different roles:** `fig` and `ﬁg` with a ligature, as pasted from
+  a PDF, and Armenian `և` and its capitalized `Եւ`.
+- **A section of over 2,000 rows gets `cannot_line_up`,** even with one strip, and the message doesn't
+  name that limit.
+
+### What I tried, and found right
+
+All of it went through the built server.
+
+- 20,000 random steps of ordering, giving strips, marking, canceling, removing and adding weavers
+  again, reading and killing the server, against a model of the refusals, plans and `GET /work`.
+- 8,000 random steps of editing and deleting designs, ordering and killing: `in_use`,
+  `broken_templates` against `problem`, and that a strip of each of the 459 orders never changed.
+- Each letter up to U+1EFFF against its other cases and its decomposed form, with only a few of the
+  Korean syllables, and about 3,300 random pairs of awkward names. None panicked. Those that passed
+  as different, as far as I read them, had a ligature, `ß` as `Ss`, or an unusual stack of marks.
+- Misspelled and null fields, and an `idempotency-key` used for another body or by another caller.
+- 388 templates that were made to be slow to fit, of which none took over 0.6 s to order. Lists
+  among 55 orders of 51,200 colors, and chequer at every length from 1 to 1,000 cm.
+- A kill and a restart with memory full, and with a data file that couldn't grow. No order was lost.
