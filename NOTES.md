@@ -1,10 +1,7 @@
 # Notes
 
 ## Open questions
-- What should a swap do when the yarn that has run out is one that the designer fixed? The ticket
-  swaps every color, but SPEC.md never substitutes a fixed one (rule 4). Today that quote or order
-  gets 422 `fixed_color`, even if open roles have the color too. Swapping just the open roles would
-  still send a weaver for yarn that isn't there.
+None.
 
 ## Rules that must always hold
 1. All the strips in a cloth have exactly the same number of woven rows.
@@ -51,6 +48,8 @@
 - A role has one color throughout a template, so a motif that fixes it fixes it for the other
   motifs and the warp too. A fixed color overrides a default, and two fixed colors for one role are
   refused. So is an order that asks for another color there, and a color for an unknown role.
+- A swap that would change a fixed color gets 422 `fixed_color`, even if open roles have that color
+  too, or a narrow cloth takes none of it.
 - A swap's 422s come after all of an order's other refusals, `no_fit` included, and its `lookalike`
   comes before its `fixed_color`. A fixed color may be swapped for itself, and others may become it.
 - A swap's keys are compared with the cloth's colors as they were before the swap. An entry that's

@@ -975,6 +975,19 @@ test "a swap can't replace a color that a motif or the template fixes" with scen
   })
 }
 
+test "a fixed color can't be swapped even if an open role has it, or the cloth takes none"
+    with scenarios {
+  with_server(() => {
+    ama = designer_with_chequer()
+    expect ama.put("/templates/festival", samples.festival).status() == 201
+    narrow = samples.stole.replace("chequer", "festival").replace("40", "9")
+    expect not ama.post("/quotes", narrow).json_at("yarn").contains("gold")
+    for order in [narrow, samples.stole.replace("indigo", "gold")] {
+      expect is_refused(ama.post("/quotes", with_swap(`{"gold":"red"}`, order)), 422, "fixed_color")
+    }
+  })
+}
+
 fn log_in_status(name: Str, password: Str) -> Int {
   anonymous().post("/login", "name={name}&password={password.percent_encode()}", :form).status()
 }
