@@ -5,6 +5,7 @@ import server/access_test { Customer }
 import server/request_search
 import server/scenarios { Reply, TestClient, anonymous, as_user, checkpoint, kill, start, wait }
 import server/two_worlds
+import ./instructions { Instructions }
 import ./motif { Motif }
 import ./samples
 import ./template { Template }
@@ -183,6 +184,55 @@ test "a color that a motif comes to fix is fixed for the next order" with scenar
     fixing = samples.babadua.replace(`"royal": "gold"`, `"royal": "gold", "ground": "black"`)
     expect ama.put("/motifs/babadua", fixing).status() == 200
     expect ama.post("/orders", samples.stole).text_at("error") == "fixed_color"
+  })
+}
+
+// Orders two strips of a template like `samples.pair`. Returns the quote, and each strip.
+fn order_pair(template: Str, length_cm: Int) -> (Reply, Reply, Reply) {
+  ama = designer_with_chequer()
+  expect ama.put("/motifs/a", samples.a).status() == 201
+  expect ama.put("/motifs/b", samples.b).status() == 201
+  expect ama.put("/templates/pair", template).status() == 201
+  order = samples.stole.replace("chequer", "pair").replace("40", "20").replace("180", "{length_cm}")
+  id = ama.post("/orders", order).text_at("id")
+  (quote_and_order(ama, order), ama.get("/orders/{id}/strips/1"), ama.get("/orders/{id}/strips/2"))
+}
+
+// Each block's motif and rows.
+fn blocks_in(strip: Reply) -> Text {
+  json.decode<Instructions>(strip.body).blocks
+    .map(step => "{step.motif} {step.last_row - step.first_row + 1}, ")
+    .join("")
+}
+
+test "a mirrored strip has its blocks in reverse, each with its own length" with scenarios {
+  with_server(() => {
+    (quoted, first, second) = order_pair(samples.pair, 180)
+    expect quoted.int_at("rows") == 1_800 and quoted.int_at("repeats") == 15
+    expect blocks_in(first) == "a 40, b 80, ".repeat(15)
+    expect blocks_in(second) == "b 80, a 40, ".repeat(15)
+    for strip in [first, second] {
+      expect yarn_in(strip) == ["gold 0/66", "indigo 506/0", "red 0/132"]
+    }
+
+    expect yarn_in(quoted) == ["gold 0/132", "indigo 1012/0", "red 0/264"]
+  })
+}
+
+test "motifs with different units keep their lengths in a mirrored strip" with scenarios {
+  with_server(() => {
+    template = samples.pair.replace(`"a"`, `"ground"`).replace(`"b"`, `"babadua"`)
+    (_, first, second) = order_pair(template, 114)
+    expect blocks_in(first) == "ground 108, babadua 120, ".repeat(5)
+    expect blocks_in(second) == "babadua 120, ground 108, ".repeat(5)
+  })
+}
+
+test "a section that a mirror moves takes the rows of its new place" with scenarios {
+  with_server(() => {
+    (_, first, second) = order_pair(samples.pair.replace(`"a"}, `, `"a"}]}, {"blocks": [`), 240)
+    expect blocks_in(first) == "a 40, b 80, ".repeat(20)
+    expect blocks_in(second) == "b 40, a 80, ".repeat(20)
   })
 }
 

@@ -73,6 +73,28 @@ pub const chequer = `
 pub const stole =
   `{"template":"chequer","length_cm":180,"width_cm":40,"colors":{"ground":"indigo"}}`
 
+// A strip beside its mirror, with the motifs a and b in one section.
+pub const pair = `
+  {
+    "loom": {"strip_width_mm": 100, "rows_per_cm": 10},
+    "sequences": {"main": {
+      "warp": [{"role": "ground", "ends": 200}],
+      "body": [{"blocks": [{"motif": "a"}, {"motif": "b"}]}]
+    }},
+    "strips": [{"sequence": "main"}, {"sequence": "main", "mirrored": true}]
+  }
+  `
+
+pub const a = `
+  {"bands": [{"rows": 40, "weft": ["a"]}], "min_rows": 40, "max_rows": 80,
+   "fixed_colors": {"a": "gold"}}
+  `
+
+pub const b = `
+  {"bands": [{"rows": 40, "weft": ["b"]}], "min_rows": 40, "max_rows": 80,
+   "fixed_colors": {"b": "red"}}
+  `
+
 // This has every field that a template can.
 pub const festival = `
   {
