@@ -33,6 +33,7 @@ pub fn Cloth.new(
     identical(result.plan.figures, design.figures) and result.plan.follows(design)
   }
 
+  claim if succeeds { result.plan.fills_sections_alike(design.template.strips) }
   claim if succeeds {
     keeps(result.colors, design.template.fixed_colors) and keeps_swapped(result.colors, asked, swap)
   }

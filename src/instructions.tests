@@ -219,6 +219,22 @@ fn seam_rows(told: Instructions) -> List<Int> {
   told.blocks.filter(block => block.lines_up).map(block => block.first_row)
 }
 
+// The motif and the rows of each block, by section, in the order that the designer wrote them.
+fn unmirrored(told: Instructions, strip: Strip, border_size: Int) -> List<List<(Text, Int)>> {
+  var sections = List<List<(Text, Int)>>()
+  for step in told.blocks {
+    if step.lines_up { sections.push([]) }
+    sections[sections.size - 1].push((step.motif, step.last_row - step.first_row + 1))
+  }
+
+  foot = sections.size - border_size
+  for k in (if strip.mirrored { border_size } else { foot })..sections.size {
+    sections[k].reverse()
+  }
+
+  sections
+}
+
 // A pick takes 100 mm, and an end the strip's length and 50 cm. Both get 10% more.
 fn yarn_for(rows: [List<Text>], warp: [WarpStripe]) -> List<Yarn> {
   estimates = Dye.all.map(dye => {
@@ -255,7 +271,7 @@ test "a cloth is its template, and can be woven and sewn together" (
   first = for_strip(order, 1)
   seams = seam_rows(first)
   expect cloth.strip_count == count and (first.rows - length_cm).abs() <= 100
-  var fetched = List<Yarn>()
+  var fetched = List<Yarn>(), first_seen = Map<(List<Text>, Int), List<(Text, Int)>>()
   for number in 1..=count {
     is_reflected = template.symmetric and 2 * number > count + 1
     strip = template.strips[
@@ -269,6 +285,12 @@ test "a cloth is its template, and can be woven and sewn together" (
     // The foot mirrors the head.
     border_rows = seams[sketch.border_size] - 1
     expect rows.first_items(border_rows) == rows.last_items(border_rows).reversed()
+
+    // Wherever a section has the same rows, so does each of its blocks.
+    for blocks in unmirrored(told, strip, sketch.border_size) {
+      section = (blocks.map(block => block.0), blocks.sum(block => block.1))
+      expect first_seen.get_or_insert(section, blocks) == blocks
+    }
 
     warp = template.sequences[strip.sequence].warp.map(stripe => WarpStripe {
       color: dyed(stripe.role, swap),

@@ -6,7 +6,7 @@ import ./design { Design, Slot }
 import ./fit
 import ./lengths
 import ./motif { Figure, Rows }
-import ./template { Warp }
+import ./template { Strip, Warp }
 
 // One block, wherever it falls. `figure` is an index into the plan's figures.
 pub data Piece { figure: Size, mirrored: Bool, rows: Rows }
@@ -41,6 +41,7 @@ fn is_whole(pattern: Pattern, figures: [Figure]) -> Bool {
 pub fn Plan.nearest(design: Design, wanted_rows: Size) -> Plan {
   claim identical(result.figures, design.figures)
   claim result.follows(design)
+  claim result.fills_sections_alike(design.template.strips)
 
   Design { figures, border_size, section_lengths, .. } = design
   found = fit.nearest(section_lengths[..border_size], section_lengths[border_size..], wanted_rows)
@@ -64,6 +65,32 @@ pub spec fn Plan.follows(self, design: Design) -> Bool {
       @patterns[i].warp == strip.warp
         and @patterns[i].sections.map(pieces => slots_of(pieces)) == strip.sections
     }
+}
+
+// Wherever a section has the same number of rows, mirrored or not, each of its blocks has the same
+// length. This isn't a rule of the type, since some saved orders break it.
+pub spec fn Plan.fills_sections_alike(self, strips: [Strip]) -> Bool {
+  every one in 0..@patterns.size {
+    every other in 0..@patterns.size {
+      every here in 0..@section_rows.size {
+        every there in 0..@section_rows.size {
+          if @section_rows[here] == @section_rows[there]
+              and slots_of(@unmirrored(strips, one, here))
+                == slots_of(@unmirrored(strips, other, there)) {
+            @unmirrored(strips, one, here) == @unmirrored(strips, other, there)
+          }
+        }
+      }
+    }
+  }
+}
+
+// The pieces of one section of a strip, in the direction that the designer wrote them.
+spec fn Plan.unmirrored(self, strips: [Strip], strip: Int, section: Int) -> [Piece] {
+  pattern = @patterns.get(strip) else return []
+  pieces = pattern.sections.get(section) else return []
+  is_mirrored = strips.get(strip) is some(written) and written.mirrored
+  if is_mirrored and section >= @border_size { mirrored(pieces) } else { pieces }
 }
 
 spec fn slots_of(pieces: [Piece]) -> [Slot] {

@@ -1,4 +1,4 @@
-import ./samples { find_motif, sequence, side_by_side }
+import ./samples { find_motif, plain, sequence, side_by_side }
 import ./template { Sequence }
 
 fn plan_of(sequences: [Sequence], rows: Size) -> Plan {
@@ -32,4 +32,27 @@ test "a plan with a short section or a cut motif can't be made" {
 
   pattern.sections[0][0].rows = each(2, 7, 14)
   expect not fills(pattern, section_rows) and not is_whole(pattern, figures)
+}
+
+type Few = Int where 1 <= it <= 4
+data Limits { unit: Few, fewest: Few, choices: Few }
+type SectionLimits = List<Limits> where 2 <= it.size <= 8
+
+test "a mirrored strip of one section is its neighbor, woven from the foot" (
+  blocks: SectionLimits,
+  has_border: Bool,
+  rows: u8,
+) {
+  section = List.filled_by(blocks.size, i => "{i}").join(" ")
+  var template = side_by_side([sequence(if has_border { section } else { "" }, section)])
+  template.strips.push(Strip { sequence: "s0", mirrored: true })
+  resolved = design.resolve(template, name => {
+    Limits { unit, fewest, choices } = blocks[try name.to_int()]
+    plain(unit, unit * fewest, unit * (fewest + choices - 1))
+  })
+
+  plan = Plan.nearest(resolved, rows)
+  strips = List.filled_by(2, i => plan.weave(i).flat_map(woven => woven.map(block => block.piece)))
+  expect strips[1]
+    == strips[0].reversed().map(piece => Piece { ..piece, mirrored: not piece.mirrored })
 }
