@@ -24,13 +24,16 @@ None.
     without it.
 15. A quote and an order with the same swap have the same colors and yarn.
 16. Nobody gains a strip of a canceled order.
+17. In a new cloth, wherever a section has the same number of rows, mirrored or not, each of its
+    blocks has the same length.
 
 ## Other rules
 - The designer says which blocks line up by grouping them into sections. Every section starts on the
   same row in every strip, so the block that's woven first lines up, and the others needn't. An
   offset counts sections.
-- A reversed section, at the foot or in a mirrored strip, is a true mirror, so its first block is
-  woven last. Only a block that's alone in its section always lines up.
+- A reversed section, at the foot or in a mirrored strip, is a true mirror of that section with the
+  same rows, so its first block is woven last. Only a block that's alone in its section always lines
+  up.
 - Motifs and strips stay whole, so a cloth may differ from the ordered size. Its length is the
   nearest that fits, within the template's tolerance, and its width the nearest number of strips.
 - Lengths are ordered in whole centimeters. So with a tolerance of 0, a refusal can give a nearest

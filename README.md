@@ -155,6 +155,10 @@ A reversed section, at the foot or in a mirrored strip, is a true mirror, so its
 woven last. If a block must always start on the same row as its neighbor, put it in a section of its
 own.
 
+Wherever a section has the same number of rows, mirrored or not, each of its blocks has the same
+length. But **a section's rows can differ** where a mirror or an offset moves it, or between its
+repeated copies. Motifs with only one allowed length avoid that.
+
 A narrow cloth is fitted and colored for all of its template's strips, even those that it doesn't
 have, so that a stole matches the wide cloth of the same length.
 
@@ -220,9 +224,8 @@ those lengths isn't proved, so a cloth that failed this check would be an error,
 **Proved of a cloth that's quoted or ordered:**
 - It's made from the saved template and motifs. Each strip has its sequence's warp, and its motifs
   in order, with their repeats, offsets and renamed roles.
-- A reversed section is a true mirror. At the foot, all of that is proved. In a mirrored strip, only
-  the order and direction of its blocks are. **Their lengths can differ from the unmirrored
-  strip's,** which is a bug (see REVIEWS.md).
+- A reversed section has its blocks in the opposite order and direction. Wherever a section has the
+  same number of rows, mirrored or not, each of its blocks has the same length.
 - Its length is within the template's tolerance. `no_fit` is only given if the best length that the
   search found is outside it, and the refusal gives that length to within a millimeter.
 - Its width is the nearest whole number of strips, and at least one.

@@ -182,9 +182,11 @@ fn common_sizes(sequences: Map<Name, SequenceDesign>) -> (Size, Size) {
 }
 
 fn mirror(sections: [List<Slot>]) -> List<List<Slot>> {
-  sections.reversed().map(slots => {
-    slots.reversed().map(slot => Slot { ..slot, mirrored: not slot.mirrored })
-  })
+  sections.reversed().map(slots => mirror_slots(slots))
+}
+
+pub fn mirror_slots(slots: [Slot]) -> List<Slot> {
+  slots.reversed().map(slot => Slot { ..slot, mirrored: not slot.mirrored })
 }
 
 fn common_lengths(strips: [StripDesign], section: Size, figure_lengths: [BitSet]) -> BitSet {

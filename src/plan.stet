@@ -2,7 +2,7 @@
 // plan, and Plan's `where` decides whether it's sound. The claims here follow from that alone.
 part proofs/plan
 
-import ./design { Design, Slot }
+import ./design { Design, Slot, mirror_slots }
 import ./fit
 import ./lengths
 import ./motif { Figure, Rows }
@@ -46,12 +46,12 @@ pub fn Plan.nearest(design: Design, wanted_rows: Size) -> Plan {
   Design { figures, border_size, section_lengths, .. } = design
   found = fit.nearest(section_lengths[..border_size], section_lengths[border_size..], wanted_rows)
   section_rows = found.section_rows.map(rows => Rows(rows))
-  patterns = design.strips.map(strip => Pattern {
-    warp: strip.warp,
-    sections: List.filled_by(
-      strip.sections.size,
-      i => fill(design, strip.sections[i], section_rows[i]),
-    ),
+  patterns = List.filled_by(design.strips.size, strip => Pattern {
+    warp: design.strips[strip].warp,
+    sections: List.filled_by(design.strips[strip].sections.size, i => {
+      is_mirrored = design.template.strips[strip].mirrored and i >= border_size
+      fill_section(design, design.strips[strip].sections[i], section_rows[i], is_mirrored)
+    }),
   })
 
   Plan { figures, patterns, section_rows, border_size, repeats: found.repeats }
@@ -95,6 +95,23 @@ spec fn Plan.unmirrored(self, strips: [Strip], strip: Int, section: Int) -> [Pie
 
 spec fn slots_of(pieces: [Piece]) -> [Slot] {
   pieces.map(piece => Slot { figure: piece.figure, mirrored: piece.mirrored })
+}
+
+// How blocks share their rows depends on their order. So a section of a mirrored body is filled as
+// the designer wrote it, and then mirrored.
+fn fill_section(design: Design, slots: [Slot], rows: Rows, is_mirrored: Bool) -> List<Piece> {
+  claim slots_of(result) == slots
+  claim if is_mirrored {
+    mirrored(result) == fill(design, slots_of(mirrored(result)), rows)
+  } else {
+    result == fill(design, slots_of(result), rows)
+  }
+
+  if is_mirrored {
+    mirror(fill(design, mirror_slots(slots), rows))
+  } else {
+    fill(design, slots, rows)
+  }
 }
 
 fn fill(design: Design, slots: [Slot], rows: Rows) -> List<Piece> {
