@@ -321,7 +321,30 @@ test "a saved name in other capitals is neither found nor free" with scenarios {
   })
 }
 
-// Runs the server on designs that could be saved when capitals still made another name.
+test "a motif can't have two roles that look the same" with scenarios {
+  slipped = samples.crown.replace("Royal", each("Royal", `roy\u200dal`))
+  with_server(() => {
+    ama = log_in("ama")
+    expect is_refused(ama.put("/motifs/crown", slipped), 422, "lookalike")
+    expect ama.get("/motifs/crown").status() == 404
+    expect ama.put("/motifs/crown", samples.crown.replace("Royal", "royal")).status() == 201
+    saved = ama.get("/motifs/crown").body
+    expect is_refused(ama.put("/motifs/crown", slipped), 422, "lookalike")
+    expect ama.get("/motifs/crown").body == saved
+
+    // A motif's other refusals come first.
+    expect is_refused(ama.put("/motifs/crown", slipped.replace("80", "39")), 422, "no_whole_unit")
+    misspelled = slipped.replace(`"royal":`, `"regal":`)
+    expect is_refused(ama.put("/motifs/crown", misspelled), 422, "unknown_role")
+    expect is_refused(ama.put("/motifs/Crown", slipped), 409, "lookalike")
+
+    expect ama.put("/templates/court", samples.court).status() == 201
+    expect yarn_in(quote_and_order(ama, samples.stole.replace("chequer", "court")))
+      == ["gold 0/792", "indigo 2024/0"]
+  })
+}
+
+// Runs the server on designs that could be saved before today's rules on lookalikes.
 fn with_old_designs(scenario: fn()) {
   scenarios.run(save_old_designs_and_serve, settings: first_designer, scenario)
 }
@@ -335,6 +358,7 @@ fn save_old_designs() {
   (babadua, ground) = (json.decode<Motif>(samples.babadua), json.decode<Motif>(samples.ground))
   chequer = json.decode<Template>(samples.chequer)
   pink = json.decode<Template>(striped("Royal"))
+  (crown, court) = (json.decode<Motif>(samples.crown), json.decode<Template>(samples.court))
   with saved_state.Store = database.open() {
     members.add_admin_from_env_with(
       "DESIGNER_NAME",
@@ -346,6 +370,8 @@ fn save_old_designs() {
         for name in ["ground", "Ground"] { draft.state.motifs.put(name, ground) }
         for name in ["chequer", "Chequer"] { draft.state.templates.put(name, chequer) }
         draft.state.templates.put("pink", pink)
+        for name in ["crown", "unused"] { draft.state.motifs.put(name, crown) }
+        draft.state.templates.put("court", court)
       },
     )
   }
@@ -363,6 +389,24 @@ test "a template that was saved with lookalike roles can't be ordered until it's
     }
 
     expect ama.put("/templates/pink", striped("royal")).status() == 200
+    expect ama.post("/orders", order).status() == 201
+  })
+}
+
+test "a motif that was saved with lookalike roles can't be used until it's mended" with scenarios {
+  with_old_designs(() => {
+    ama = log_in("ama")
+    expect ama.get("/motifs/crown").json_at("roles") == `["royal","Royal"]`
+    order = samples.stole.replace("chequer", "court")
+    for path in ["/quotes", "/orders"] {
+      refused = ama.post(path, order.replace(`"indigo"`, `"indigo","Royal":"pink"`))
+      expect is_refused(refused, 409, "broken_template")
+    }
+
+    expect ama.get("/templates/court").text_at("problem").contains("look the same")
+    expect is_refused(ama.put("/templates/copy", samples.court), 422, "lookalike")
+    expect ama.delete("/motifs/unused").status() == 204
+    expect ama.put("/motifs/crown", samples.crown.replace("Royal", "royal")).status() == 200
     expect ama.post("/orders", order).status() == 201
   })
 }

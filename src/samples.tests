@@ -95,6 +95,23 @@ pub const b = `
    "fixed_colors": {"b": "red"}}
   `
 
+// Its second band's role is a slip for the fixed one.
+pub const crown = `
+  {"bands": [{"rows": 4, "weft": ["royal"]}, {"rows": 4, "weft": ["Royal"]}],
+   "min_rows": 40, "max_rows": 80, "fixed_colors": {"royal": "gold"}}
+  `
+
+pub const court = `
+  {
+    "loom": {"strip_width_mm": 100, "rows_per_cm": 10},
+    "sequences": {"main": {
+      "warp": [{"role": "ground", "ends": 200}],
+      "body": [{"blocks": [{"motif": "crown", "roles": {"royal": "king"}}]}]
+    }},
+    "strips": [{"sequence": "main"}]
+  }
+  `
+
 // This has every field that a template can.
 pub const festival = `
   {
