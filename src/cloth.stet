@@ -40,6 +40,10 @@ pub fn Cloth.new(
 
   claim if succeeds { all_roles(design, role => result.colors.has(role)) }
   claim if succeeds { palette.has_distinct_roles(design) }
+  claim if succeeds {
+    every figure in result.plan.figures { figure.motif.has_distinct_roles() }
+  }
+
   claim if succeeds { result.symmetric == design.template.symmetric }
 
   // A cloth is within the tolerance, and a length is only refused if the plan that was found isn't.

@@ -51,6 +51,17 @@ pub fn Motif.roles(self) -> Set<Name> {
   Set.of(@bands.flat_map(band => copy band.weft))
 }
 
+// No two of the roles in its bands look the same.
+pub spec fn Motif.has_distinct_roles(self) -> Bool {
+  every band in @bands {
+    every other_band in @bands {
+      every one in band.weft {
+        every other in other_band.weft { not names.are_lookalikes(one, other) }
+      }
+    }
+  }
+}
+
 // Refuses a motif that can't be woven. It also refuses a fixed color for a role that isn't there,
 // since a misspelling would leave the real role open.
 pub fn Motif.validate(self) {

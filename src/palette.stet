@@ -68,6 +68,9 @@ pub fn Palette.of(design: Design) -> Palette {
 
   claim if succeeds { all_roles(design, role => result.roles.has(role)) }
   claim if succeeds { has_distinct_roles(design) }
+  claim if succeeds {
+    every figure in design.figures { figure.motif.has_distinct_roles() }
+  }
 
   // It has no other roles or fixed colors than those, and keeps the designer's defaults.
   claim if succeeds {

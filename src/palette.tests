@@ -118,6 +118,25 @@ test "a capital doesn't get around a fixed color" (fixed: Spelling, other: Spell
   expect palette_with(fixed.written(), typed, each(RolePlace.all)) fails :lookalike(_)
 }
 
+test "a motif's lookalike roles are refused whatever is renamed, and its other roles aren't" (
+  fixed: Spelling,
+  other: Spelling,
+) {
+  var strip = sequence("", "m"), motif = plain(1, 1, 9)
+  motif.bands.push(Band { rows: 1, weft: [fixed.written(), other.written()] })
+  motif.fixed_colors[fixed.written()] = "gold"
+  for role in motif.roles() {
+    if each(false, true) { strip.body[0].blocks[0].roles[role] = each("king", "queen") }
+  }
+
+  resolved = design.resolve(side_by_side([strip]), _ => motif)
+  if other.is_lookalike_of(fixed) {
+    expect Palette.of(resolved) fails :lookalike(_)
+  } else {
+    expect Palette.of(resolved) succeeds
+  }
+}
+
 type ColorPlace = motif | template | default | order
 
 test "colors that read the same are one color or refused, wherever they're given" (
