@@ -26,6 +26,7 @@ None.
 16. Nobody gains a strip of a canceled order.
 17. In a new cloth, wherever a section has the same number of rows, mirrored or not, each of its
     blocks has the same length.
+18. No cloth is newly quoted or ordered with a motif that has two roles that look the same.
 
 ## Other rules
 - The designer says which blocks line up by grouping them into sections. Every section starts on the
@@ -84,6 +85,8 @@ None.
 - Two names look the same if they differ only in capitals, in how their accents or spaces were
   typed, or in invisible characters. Two such roles or colors in a template or a cloth are refused
   as a `lookalike`, and so is a new motif or template whose name looks the same as a saved one's.
+- A motif with two such roles gets 422 `lookalike` after its other refusals, even the 409 for its
+  name. Two motifs may each have one of them, if the template renames them apart.
 - A capital matches every small letter that it can stand for, but those stay different letters. So
   "MASSE" looks like "maße" and like "masse", which don't look like each other. The same goes for
   "KIR", "kır" and "kir". Turkish İ counts as i.

@@ -170,7 +170,8 @@ accents or spaces were typed, or in invisible characters look the same, and are 
 `lookalike`. That's 422 for two roles or colors, and 409 for a new motif or template that's named
 like a saved one. Letters of different scripts, such as Greek ε and Twi ɛ, are different letters.
 A saved template with such a pair of roles shows it as its `problem`, and can't be quoted or ordered
-until it's mended.
+until it's mended. The same goes for one that uses a saved motif with such a pair, whatever it
+renames, and saving that template gets 422. The motif can be read, mended, or deleted if it's unused.
 
 ## Routes
 
@@ -229,7 +230,7 @@ those lengths isn't proved, so a cloth that failed this check would be an error,
 - Its length is within the template's tolerance. `no_fit` is only given if the best length that the
   search found is outside it, and the refusal gives that length to within a millimeter.
 - Its width is the nearest whole number of strips, and at least one.
-- No two of its roles look the same.
+- No two of its roles look the same, and nor do two of any one motif's, whatever is renamed.
 - With a swap, it has the same size, motifs and rows as without it. Each color that's a key becomes
   that key's value, and the others stay. So a yarn that has run out is gone from the cloth, unless
   the swap itself asks for it.

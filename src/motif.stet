@@ -72,6 +72,25 @@ pub fn Motif.validate(self) {
   }
 }
 
+pub fn Motif.check_spellings(self) {
+  claim if fails { fails :lookalike(_) }
+  claim if succeeds { @has_distinct_roles() }
+
+  check_role_spellings(@roles().keys())
+}
+
+// A second spelling of a fixed role would be left open.
+pub fn check_role_spellings(roles: [Name]) {
+  claim if fails { fails :lookalike(_) }
+  claim if succeeds {
+    every one in roles {
+      every other in roles { not names.are_lookalikes(one, other) }
+    }
+  }
+
+  if names.find_lookalike(roles) is some(i) { fail Refusal.lookalike("roles.{roles[i]}") }
+}
+
 // A motif as a template uses it. `renamed` has the template's names for some of its roles.
 pub data Figure { name: Name, motif: Motif, renamed: Map<Name, Name> }
 

@@ -67,6 +67,7 @@ fn save(caller: Designer, request: Request, name: Name, motif: Motif) -> Respons
   database.write(request, caller, (state, _) => {
     is_new = not state.motifs.has(name)
     if is_new { refusal.check_new_name(name, state.motifs.all().keys()) }
+    motif.check_spellings() catch e { fail e.error() }
     status: u16 = if is_new { 201 } else { 200 }
     state.motifs.put(name, motif)
     http.json_of(status, MotifView { ..view(name, motif), broken_templates })

@@ -1,6 +1,6 @@
 // Which color each role takes. Within a template, a role has one color wherever it appears.
 import ./design { Design }
-import ./motif { Figure }
+import ./motif { Figure, check_role_spellings }
 import ./names { Color, Name }
 import ./refusal { Refusal }
 
@@ -90,6 +90,7 @@ pub fn Palette.of(design: Design) -> Palette {
   roles = roles_in(design)
   check_role_spellings(roles.keys())
   proof distinct_roles_cover(design, roles)  // Without this, the search only sometimes succeeds.
+  check_renamed_motifs(design)
   check_known(roles, design.template.fixed_colors, "fixed_colors")
   check_known(roles, design.template.default_colors, "default_colors")
 
@@ -284,16 +285,27 @@ fn check_known(roles: Set<Name>, colors: Colors, field: Str) {
   }
 }
 
-// A second spelling of a fixed role would be left open.
-fn check_role_spellings(roles: [Name]) {
+// A renaming would hide a motif's lookalikes from the check of the template's roles.
+fn check_renamed_motifs(design: Design) {
   claim if fails { fails :lookalike(_) }
-  claim if succeeds {
-    every one in roles {
-      every other in roles { not names.are_lookalikes(one, other) }
-    }
+  claim if succeeds and has_distinct_roles(design) {
+    every figure in design.figures { figure.motif.has_distinct_roles() }
   }
 
-  if names.find_lookalike(roles) is some(i) { fail Refusal.lookalike("roles.{roles[i]}") }
+  var own_roles = Set<Name>()
+  for done, figure in design.figures {
+    invariant every earlier in design.figures[..done] {
+      earlier.renamed.is_empty() or every band in earlier.motif.bands {
+        every role in band.weft { own_roles.has(role) }
+      }
+    }
+
+    if not figure.renamed.is_empty() { own_roles.add_all(figure.motif.roles()) }
+  }
+
+  // This only saves time, since motifs tend to share their roles.
+  if names.find_lookalike(own_roles.keys()) is none { return }
+  for figure in design.figures { figure.motif.check_spellings() }
 }
 
 // A second spelling of a color would get a yarn total of its own.

@@ -137,6 +137,17 @@ test "a motif's lookalike roles are refused whatever is renamed, and its other r
   }
 }
 
+test "two motifs may have lookalike roles, if those are renamed apart" {
+  var both = sequence("", "royal Royal")
+  both.body[0].blocks[0].roles["royal"] = "king"
+  both.body[0].blocks[1].roles["Royal"] = "queen"
+  resolved = design.resolve(side_by_side([both]), name => {
+    Motif { ..plain(1, 1, 9), bands: [Band { rows: 1, weft: [name] }] }
+  })
+
+  expect Palette.of(resolved).open_roles() == ["ground", "king", "queen"]
+}
+
 type ColorPlace = motif | template | default | order
 
 test "colors that read the same are one color or refused, wherever they're given" (
