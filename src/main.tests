@@ -430,6 +430,59 @@ test "two saved designs with lookalike names can each be used, edited and delete
   })
 }
 
+test "a save that's only for a new design doesn't replace one" with scenarios {
+  with_server(() => {
+    ama = designer_with_chequer()
+    only_new = ama.with_header("if-none-match", "*")
+    open = samples.babadua.replace(`"royal": "gold"`, "")
+    expect is_refused(only_new.put("/motifs/babadua", open), 412, "precondition_failed")
+    expect ama.get("/motifs/babadua").text_at("motif.fixed_colors.royal") == "gold"
+    expect only_new.put("/motifs/new", open).status() == 201
+  })
+}
+
+test "a stale tag neither saves nor deletes a template" with scenarios {
+  with_server(() => {
+    ama = designer_with_chequer()
+    for (caller, status) in [(ama, 412), (hire(ama, "esi", "sales"), 403)] {
+      stale = caller.with_header("if-match", `"stale"`)
+      expect stale.put("/templates/chequer", samples.chequer).status() == status
+      expect stale.delete("/templates/chequer").status() == status
+      expect stale.put("/templates/new", samples.chequer).status() == status
+    }
+  })
+}
+
+fn tag_of(reader: TestClient, path: Str) -> Text { reader.get(path).header("etag") }
+
+test "of two edits of the motif that both designers read, only one is saved" with scenarios {
+  with_server(() => {
+    ama = designer_with_chequer()
+    chequer_tag = tag_of(ama, "/templates/chequer")
+    editors = [ama, hire(ama, "efua", "designer")].map(
+      designer => designer.with_header("if-match", tag_of(designer, "/motifs/babadua"))
+    )
+
+    kill()
+    start([])
+    replies = simulate(only: [], () => tasks.map_index(2, i => {
+      editors[i].put("/motifs/babadua", samples.babadua.replace("strength", "meaning {i}"))
+    }))
+
+    expect replies.map(reply => reply.status()).sorted() == [200, 412]
+    winner = if replies[0].status() == 200 { 0 } else { 1 }
+    saved = ama.get("/motifs/babadua")
+    expect saved.contains("meaning {winner}")
+    expect saved.header("etag") == replies[winner].header("etag")
+
+    expect tag_of(ama, "/templates/chequer") == chequer_tag
+    expect ama.with_header("if-match", chequer_tag)
+        .put("/templates/chequer", samples.chequer)
+        .status()
+      == 200
+  })
+}
+
 fn order_once(client: TestClient, key: Int) -> Reply {
   client.with_header("idempotency-key", "key-{key}").post("/orders", samples.stole)
 }
