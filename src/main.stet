@@ -9,18 +9,43 @@ import server/config
 import server/http
 import server/members
 import server/saved_state
+import server/store
 import ./access { Head, Role }
 import ./accounts
+import ./conditions
+import ./motif { Motif }
 import ./motif_routes
 import ./order_routes
 import ./privacy
-import ./state { database }
+import ./state { database, TemplateIndexes }
+import ./template { Template }
 import ./template_routes
 import ./weaving_routes
 
 // Only these two handlers remove a member or set their password, and each claims to ask first.
 claim never uses members.remove_account except [accounts.remove]
 claim never uses members.set_password except [accounts.reset_password]
+
+// A design is only saved or deleted once the request's conditions have held for it as it is now.
+claim before store.Table<Text, Motif>.put(table, name, _) inside motif_routes.save {
+  any conditions.check<Motif>(_, saved) returned _ { identical(saved, table.row(name)) }
+}
+
+claim before store.Table<Text, Motif>.remove(table, name) inside motif_routes.delete {
+  any conditions.check<Motif>(_, saved) returned _ { identical(saved, table.row(name)) }
+}
+
+claim before store.Table<Text, Template, store.InMemory, TemplateIndexes>.put(
+  table, name, _,
+) inside template_routes.save {
+  any conditions.check<Template>(_, saved) returned _ { identical(saved, table.row(name)) }
+}
+
+claim before store.Table<Text, Template, store.InMemory, TemplateIndexes>.remove(
+  table, name,
+) inside template_routes.delete {
+  any conditions.check<Template>(_, saved) returned _ { identical(saved, table.row(name)) }
+}
 
 fn add_routes(edit router: http.Router<Text>) {
   accounts.add_routes(edit router)

@@ -483,6 +483,97 @@ test "of two edits of the motif that both designers read, only one is saved" wit
   })
 }
 
+// What either header may say, and whether that has the design's tag, which is TAG here.
+table Tags      | sent: Str            | matches_strongly: Bool | matches_weakly: Bool {
+  star          | "*"                  | true                   | true
+  current       | "TAG"                | true                   | true
+  weak          | "W/TAG"              | false                  | true
+  stale         | `"stale"`            | false                  | false
+  listed        | `"a,b" ,TAG,, W/"c"` | true                   | true
+  unlisted      | `"a,*,b", W/"c"`     | false                  | false
+  long_listed   | "MANY TAG"           | true                   | true
+  long_unlisted | "MANY"               | false                  | false
+  empty         | ","                  | false                  | false
+}
+
+fn with_tags(client: TestClient, header: Str, tags: Tags?, tag: Str) -> TestClient {
+  sent = tags?.sent else return client
+  client.with_header(header, sent.replace("TAG", tag).replace("MANY", `"another",`.repeat(300)))
+}
+
+const tagged_designs: [(Str, Str); 2] = [
+  ("/motifs/mine", samples.babadua),
+  ("/templates/mine", samples.chequer),
+]
+
+test "a write changes a design just when both of its conditions hold" with scenarios {
+  (path, body) = each(tagged_designs)
+  (method, exists) = (each("PUT", "DELETE"), each(false, true))
+  choices: List<Tags?> = [none] + Tags.all.map(tags => some(tags))
+  with_server(() => {
+    ama = designer_with_chequer()
+    for wanted in choices {
+      for unwanted in choices {
+        tag = ama.put(path, body).header("etag")
+        if not exists { expect ama.delete(path).status() == 204 }
+        before = ama.get(path).body
+        caller = with_tags(with_tags(ama, "if-match", wanted, tag), "if-none-match", unwanted, tag)
+        reply =
+          caller.call(method, path, if method == "PUT" { body.replace("80", "88") } else { "" })
+
+        holds = (wanted is none or (exists and wanted?.matches_strongly == true))
+          and not (exists and unwanted?.matches_weakly == true)
+        expect reply.status() == match (method, exists, holds) {
+          ("DELETE", false, _) => 404
+          (_, _, false) => 412
+          ("DELETE", _, _) => 204
+          (_, true, _) => 200
+          else => 201
+        }
+
+        expect (ama.get(path).body != before) == (reply.status() < 300)
+      }
+    }
+  })
+}
+
+test "a design's tag follows its own content, and nothing else" with scenarios {
+  (path, body) = each(tagged_designs)
+  with_server(() => {
+    ama = designer_with_chequer()
+    tag = ama.put(path, body).header("etag")
+    expect tag.starts_with(`"`) and tag.ends_with(`"`)
+    expect ama.put(path, body).header("etag") == tag
+    expect ama.put("/motifs/ground", samples.ground.replace("200", "79")).status() == 200
+    kill()
+    start([])
+    expect tag_of(ama, path) == tag
+    expect ama.put("/motifs/ground", samples.ground).status() == 200
+    edited = ama.put(path, body.replace("80", "88")).header("etag")
+    expect edited != tag and tag_of(ama, path) == edited
+  })
+}
+
+test "when two conditional writes of a design race, one of them is refused" with scenarios {
+  (path, body) = each(tagged_designs)
+  (method, exists) = each(("PUT", false), ("PUT", true), ("DELETE", true))
+  with_server(() => {
+    ama = designer_with_chequer()
+    caller = if exists {
+      ama.with_header("if-match", ama.put(path, body).header("etag"))
+    } else {
+      ama.with_header("if-none-match", "*")
+    }
+
+    statuses = simulate(only: [], () => tasks.map_index(2, i => {
+      if i == 0 and method == "DELETE" { return caller.delete(path).status() }
+      caller.put(path, body.replace("80", "7{i}")).status()
+    })).sorted()
+
+    expect statuses[0] < 300 and statuses[1] == 412
+  })
+}
+
 fn order_once(client: TestClient, key: Int) -> Reply {
   client.with_header("idempotency-key", "key-{key}").post("/orders", samples.stole)
 }
