@@ -54,6 +54,29 @@ api PUT /orders/$id/strips/1/woven
 api GET /orders/$id/weavers/kofi/warps  # strip 2 alone, on 253 cm
 ```
 
+## Editing a design safely
+
+Reading or saving one motif or template gives its `ETag`. Send that back in `If-Match`, and the edit
+is only saved if nobody has changed the design since:
+
+```sh
+log_in '{"name": "ama", "password": "a long password"}'
+plain() { curl -s 127.0.0.1:8080/motifs/plain -H "Authorization: Bearer $token" "$@"; echo; }
+tag=$(plain -i | grep -i '^etag:' | grep -o '".*"')
+
+edit='{"meaning": "Calm.", "bands": [{"rows": 1, "weft": ["ground"]}], "min_rows": 40, "max_rows": 200}'
+plain -X PUT -H "If-Match: $tag" --json "$edit"    # 200, with a new tag
+plain -X PUT -H "If-Match: $tag" --json "$edit"    # 412, since that tag is now stale
+plain -X PUT -H 'If-None-Match: *' --json "$edit"  # 412, since this means "only if it's new"
+```
+
+`PUT` and `DELETE` of a design obey both headers. A failed condition gets 412 `precondition_failed`
+and changes nothing, so read the design again and make your edit to that. **A save with neither
+header replaces whatever is there.**
+
+A tag follows the design's own saved content. So a template keeps its tag when an edit of a motif
+changes its `colors` or its `problem`, and reads ignore both headers.
+
 ## When a yarn runs out
 
 Send a `swap`, from color to color, with each quote and order until the yarn comes in:
@@ -193,7 +216,7 @@ A designer may do all that sales staff may, and they may do all that a weaver ma
 | | `GET /orders`, `/orders/:id`, `POST /orders/:id/cancel` | |
 | | `GET /orders/:id/weavers` | Who has which strips, and which are unassigned or woven |
 | | `PUT /orders/:id/weavers/:name` | `strips` replaces that weaver's. `[]` takes them back, if none is woven |
-| Designer | `PUT`, `DELETE /motifs/:name` and `/templates/:name` | |
+| Designer | `PUT`, `DELETE /motifs/:name` and `/templates/:name` | These obey `If-Match` and `If-None-Match` |
 | | `POST /people` | `name`, `password` and `role` (`weaver`, `sales` or `designer`) |
 | | `PUT /people/:name/password`, `DELETE /people/:name` | Only the head may do these to a designer |
 
@@ -279,6 +302,8 @@ src/weaving_routes.stet and src/accounts.stet have routes that are open to weave
 - Nobody gains a strip that the order doesn't have, one that's marked as woven, or one of a canceled
   order.
 - A weaver can only mark or unmark their own strips.
+- A design is only saved or deleted after a check of the conditions has passed for it, as it is at
+  that moment. What that check accepts is only tested.
 
 **Checked on every change:** only a designer changes a design, a weaver can't change an order or who
 weaves it, a template's motifs exist, and no strip has two weavers. A strip needs a weaver to become
@@ -294,6 +319,8 @@ JSON, and rely on Stet's libraries and store.
 - Which spellings look the same, including every letter's capital. The proofs take that as given.
 - That two colors that look the same are always refused, as is a swap's key that looks like one of
   the cloth's colors, and a new design that's named like a saved one.
+- Which `If-Match` and `If-None-Match` headers pass, against a table of what HTTP says, and that a
+  design's tag follows its content.
 - That the routes use the head whom `DESIGNER_NAME` named, and that a removal or a reset ends the
   sessions, even in a race.
 - That `POST /orders` saves the cloth that was made, that a quote shows the same one, and the sizes

@@ -574,6 +574,53 @@ test "when two conditional writes of a design race, one of them is refused" with
   })
 }
 
+test "a failed condition comes before a design's faults, and after a refusal to delete it"
+    with scenarios {
+  with_server(() => {
+    stale = designer_with_chequer().with_header("if-match", `"stale"`)
+    expect stale.put("/motifs/babadua", samples.babadua.replace("160", "79")).status() == 412
+    expect stale.put("/motifs/babadua", samples.crown).status() == 412
+    expect stale.put("/templates/chequer", samples.court).status() == 412
+    expect is_refused(stale.delete("/motifs/babadua"), 409, "in_use")
+  })
+}
+
+test "reads ignore conditions, and writes ignore dates" with scenarios {
+  (path, body) = each(tagged_designs)
+  with_server(() => {
+    ama = designer_with_chequer()
+    saved = ama.with_header("if-unmodified-since", "Mon, 01 Mar 2027 08:00:00 GMT").put(path, body)
+    expect saved.status() == 201
+    expect ama.with_header("if-none-match", saved.header("etag")).get(path).status() == 200
+    expect ama.with_header("if-match", `"stale"`).get(path).status() == 200
+  })
+}
+
+test "a retry of a conditional save gets the first reply, with its tag" with scenarios {
+  (path, body) = each(tagged_designs)
+  with_server(() => {
+    ama = designer_with_chequer()
+    retrying = ama.with_header("if-none-match", "*").with_header("idempotency-key", "key-1")
+    for _ in 0..2 {
+      reply = retrying.put(path, body)
+      expect reply.status() == 201 and reply.header("etag") == tag_of(ama, path)
+    }
+  })
+}
+
+test "a tag outlasts a restart, even after a save that only reorders its colors" with scenarios {
+  with_server(() => {
+    ama = log_in("ama")
+    tags = [`"royal": "gold", "ground": "red"`, `"ground": "red", "royal": "gold"`].map(colors => {
+      ama.put("/motifs/babadua", samples.babadua.replace(`"royal": "gold"`, colors)).header("etag")
+    })
+
+    kill()
+    start([])
+    expect tag_of(ama, "/motifs/babadua") == tags[1]
+  })
+}
+
 fn order_once(client: TestClient, key: Int) -> Reply {
   client.with_header("idempotency-key", "key-{key}").post("/orders", samples.stole)
 }

@@ -6,6 +6,7 @@ import server/http { Request, Response }
 import server/saved_state
 import server/verbs { Verbs }
 import ./access { Designer, Seller }
+import ./conditions
 import ./design
 import ./motif { Motif }
 import ./names { Name }
@@ -40,6 +41,10 @@ fn view(name: Str, motif: Motif) -> MotifView {
   MotifView { name, unit_rows: motif.unit_rows(), roles: motif.roles().keys(), motif }
 }
 
+fn MotifView.tagged(self, status: u16) -> Response {
+  http.json_of(status, self).header("etag", conditions.etag(@motif))
+}
+
 fn list(_: Seller, request: Request, wanted: Wanted) -> Listing<MotifView> {
   database.read(request, state => {
     page = state.motifs.all().page(wanted.from, wanted.limit, (name, motif) => view(name, motif))
@@ -47,8 +52,8 @@ fn list(_: Seller, request: Request, wanted: Wanted) -> Listing<MotifView> {
   })
 }
 
-fn show(_: Seller, request: Request, name: Name) -> MotifView {
-  database.read(request, state => view(name, error.found(state.motifs.get(name))))
+fn show(_: Seller, request: Request, name: Name) -> Response {
+  database.read(request, state => view(name, error.found(state.motifs.get(name)))).tagged(200)
 }
 
 // An edit is saved even if it breaks a template, since two motifs that line up may both have to
@@ -57,7 +62,12 @@ fn save(caller: Designer, request: Request, name: Name, motif: Motif) -> Respons
   // No failure keeps a sound motif from its write.
   claim after Motif.validate(_) returned _ { saved_state.Database.write called }
 
-  motif.validate() catch e { fail e.error() }
+  motif.validate() catch e {
+    // HTTP puts a failed condition before a fault in the content.
+    conditions.check(request, database.state().motifs.get(name))
+    fail e.error()
+  }
+
   broken_templates: List<BrokenTemplate>? = tasks.limit_waits(max_warning_time, () => {
     database.read(request, state => templates_broken_by(state, name, motif))
   }) catch _ {
@@ -65,12 +75,13 @@ fn save(caller: Designer, request: Request, name: Name, motif: Motif) -> Respons
   }
 
   database.write(request, caller, (state, _) => {
+    conditions.check(request, state.motifs.get(name))
     is_new = not state.motifs.has(name)
     if is_new { refusal.check_new_name(name, state.motifs.all().keys()) }
     motif.check_spellings() catch e { fail e.error() }
     status: u16 = if is_new { 201 } else { 200 }
     state.motifs.put(name, motif)
-    http.json_of(status, MotifView { ..view(name, motif), broken_templates })
+    MotifView { ..view(name, motif), broken_templates }.tagged(status)
   })
 }
 
@@ -93,6 +104,7 @@ fn delete(caller: Designer, request: Request, name: Name) -> Response {
   database.write(request, caller, (state, _) => {
     if not state.motifs.has(name) { fail error.not_found() }
     if state.is_motif_used(name) { fail error.conflict("a template uses it", code: "in_use") }
+    conditions.check(request, state.motifs.get(name))
     state.motifs.remove(name)
     http.empty(204)
   })

@@ -4,6 +4,7 @@ import json { Json }
 import server/http { Request, Response }
 import server/verbs { Verbs }
 import ./access { Designer, Seller }
+import ./conditions
 import ./names { Name }
 import ./paging { Listing, Wanted }
 import ./palette { Colors, Palette }
@@ -24,6 +25,10 @@ pub fn add_routes(edit router: http.Router<Text>) {
 data TemplateView is Json { name: Text, colors: ColorsView?, problem: Text?, template: Template }
 data ColorsView { open: List<Name>, fixed: Colors }
 
+fn TemplateView.tagged(self, status: u16) -> Response {
+  http.json_of(status, self).header("etag", conditions.etag(@template))
+}
+
 fn colors_of(state: State, template: Template) -> ColorsView {
   palette = Palette.of(state.design_of(template))
   ColorsView { open: palette.open_roles(), fixed: palette.fixed }
@@ -41,8 +46,8 @@ fn list(_: Seller, request: Request, wanted: Wanted) -> Listing<TemplateSummary>
   })
 }
 
-fn show(_: Seller, request: Request, name: Name) -> TemplateView {
-  database.read(request, state => {
+fn show(_: Seller, request: Request, name: Name) -> Response {
+  view = database.read(request, state => {
     template = error.found(state.templates.get(name))
     colors = colors_of(state, template) catch e {
       return TemplateView { name, colors: none, problem: e.error().public_message(), template }
@@ -50,22 +55,26 @@ fn show(_: Seller, request: Request, name: Name) -> TemplateView {
 
     TemplateView { name, colors, problem: none, template }
   })
+
+  view.tagged(200)
 }
 
 fn save(caller: Designer, request: Request, name: Name, template: Template) -> Response {
   database.write(request, caller, (state, _) => {
+    conditions.check(request, state.templates.get(name))
     colors = colors_of(state, template) catch e { fail e.error() }
     is_new = not state.templates.has(name)
     if is_new { refusal.check_new_name(name, state.templates.all().keys()) }
     status: u16 = if is_new { 201 } else { 200 }
     state.templates.put(name, template)
-    http.json_of(status, TemplateView { name, colors, problem: none, template })
+    TemplateView { name, colors, problem: none, template }.tagged(status)
   })
 }
 
 fn delete(caller: Designer, request: Request, name: Name) -> Response {
   database.write(request, caller, (state, _) => {
     if not state.templates.has(name) { fail error.not_found() }
+    conditions.check(request, state.templates.get(name))
     state.templates.remove(name)
     http.empty(204)
   })
