@@ -1245,6 +1245,32 @@ test "a bad swap is refused after an order's other faults, and nothing is saved"
   })
 }
 
+test "a swap's key with another apostrophe, hyphen or ligature isn't ignored" with scenarios {
+  with_server(() => {
+    ama = designer_with_chequer()
+    for (ground, lookalike, different) in [
+      ("king's blue", `king\u2019s blue`, "kings blue"),
+      ("off-white", `off\u2011white`, "off white"),
+      ("fig", `\ufb01g`, "fog"),
+    ] {
+      order = with_swap(`{"KEY":"navy"}`, samples.stole.replace("indigo", ground))
+      expect is_refused(ama.post("/orders", order.replace("KEY", lookalike)), 422, "lookalike")
+      expect quote_and_order(ama, order.replace("KEY", ground)).text_at("colors.ground") == "navy"
+      expect quote_and_order(ama, order.replace("KEY", different)).text_at("colors.ground")
+        == ground
+    }
+  })
+}
+
+test "another apostrophe doesn't make a second motif" with scenarios {
+  with_server(() => {
+    ama = log_in("ama")
+    expect ama.put("/motifs/King's%20stool", samples.ground).status() == 201
+    typed = "king\u{2019}s stool".percent_encode()
+    expect is_refused(ama.put("/motifs/{typed}", samples.ground), 409, "lookalike")
+  })
+}
+
 test "a swap can't replace a color that a motif or the template fixes" with scenarios {
   path = each("/quotes", "/orders")
   with_server(() => {
