@@ -87,18 +87,18 @@ None.
   orders stay. A member's name can't have an @.
 - Other names have 1 to 60 characters and no slash. They keep their spelling, and are looked up
   exactly. Colors are in lower case.
-- Two names look the same if they differ only in capitals, in how their accents or spaces were
-  typed, or in invisible characters. Two such roles or colors in a template or a cloth are refused
-  as a `lookalike`, and so is a new motif or template whose name looks the same as a saved one's.
+- Two names look the same if they differ only in the ways that README.md lists. Two such roles or
+  colors in a template or a cloth are refused as a `lookalike`, and so is a new motif or template
+  whose name looks the same as a saved one's.
 - A motif with two such roles gets 422 `lookalike` after its other refusals, even the 409 for its
   name. Two motifs may each have one of them, if the template renames them apart.
 - A capital matches every small letter that it can stand for, but those stay different letters. So
   "MASSE" looks like "maße" and like "masse", which don't look like each other. The same goes for
   "KIR", "kır" and "kir". Turkish İ counts as i.
 - Letters of different scripts, such as Greek ε and Twi ɛ, are different letters.
-- A saved template with two roles that look the same shows that as its `problem`, and its quotes and
-  orders get 409 until it's mended. Two saved designs whose names look the same can each still be
-  used, edited and deleted.
+- A saved template with two roles or colors that look the same shows that as its `problem`, and its
+  quotes and orders get 409 until it's mended. Two saved designs whose names look the same can each
+  still be used, edited and deleted.
 - A cloth can be ordered up to 1,000 cm each way. A block or a section has up to 2,000 rows, a
   section 8 blocks, and a border or a repeat 64 sections. A template has up to 32 strips and 200
   motifs, a motif 64 bands, and a band 4 roles. A request has up to 64 KiB.

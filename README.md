@@ -188,13 +188,22 @@ have, so that a stole matches the wide cloth of the same length.
 Lengths are ordered in whole centimeters, so a tolerance of 0 can rule out a length that whole
 motifs would fill, such as 181.1 cm.
 
-**Names** keep their spelling, and are looked up exactly. Two that differ only in capitals, in how
-accents or spaces were typed, or in invisible characters look the same, and are refused as a
-`lookalike`. That's 422 for two roles or colors, and 409 for a new motif or template that's named
-like a saved one. Letters of different scripts, such as Greek ε and Twi ɛ, are different letters.
-A saved template with such a pair of roles shows it as its `problem`, and can't be quoted or ordered
-until it's mended. The same goes for one that uses a saved motif with such a pair, whatever it
-renames, and saving that template gets 422. The motif can be read, mended, or deleted if it's unused.
+**Names** keep their spelling, and are looked up exactly. Two look the same if they differ only in
+these ways, alone or together:
+- Capitals.
+- How accents or spaces were typed, and invisible characters.
+- The apostrophe `'`, and `‘` and `’` (U+2018 and U+2019).
+- The hyphen `-`, and the hyphens and dashes from U+2010 to U+2014.
+- The letters `ff`, `fi`, `fl`, `ffi` and `ffl`, and their ligatures (U+FB00 to U+FB04).
+
+**Any other difference makes another name.** So `kings blue` isn't `king's blue`, `off white` isn't
+`off-white`, and Greek ε isn't Twi ɛ.
+
+Two that look the same are refused as a `lookalike`. That's 422 for two roles or colors, and 409 for
+a new motif or template that's named like a saved one. A saved template with such a pair shows it as
+its `problem`, and can't be quoted or ordered until it's mended. The same goes for one that uses a
+saved motif with such a pair of roles, whatever it renames, and saving that template gets 422. The
+motif can still be read, mended, or deleted if it's unused.
 
 ## Routes
 

@@ -127,11 +127,21 @@ fn small_letters(name: Str) -> List<Char?> {
   letters
 }
 
-// A name without what a reader can't see: how its accents and spaces were typed, and any invisible
-// characters. Turkish İ becomes i, and so does the i with a separate dot that Unicode lowers it to.
+// A name without what a reader can't see: how its accents, spaces, apostrophes, hyphens and
+// ligatures were typed, and any invisible characters. Turkish İ becomes i, and so does the i with a
+// separate dot that Unicode lowers it to.
 fn look(name: Str) -> Text {
   if name.is_ascii() and not name.contains("  ") { return name }  // This only saves time.
-  visible = unicode.split_where(name, c => unicode.is_default_ignorable(c)).join("")
+  var visible = ""
+  for c in name.chars {
+    match c {
+      '\u{2018}' | '\u{2019}' => visible.add("'")
+      '\u{2010}'..='\u{2014}' => visible.add("-")
+      '\u{fb00}'..='\u{fb04}' => visible.add(unicode.nfkd("{c}"))  // ff, fi, fl, ffi and ffl
+      else => if not unicode.is_default_ignorable(c) { visible.push_char(c) }
+    }
+  }
+
   unicode.nfd(unicode.words(visible).join(" ")).replace("i\u{307}", "i").replace("I\u{307}", "i")
 }
 
