@@ -1,6 +1,7 @@
 #!/usr/bin/env python3
 """Sends the built server the hardest designs and the largest cloths that its limits allow, checks
-what weavers are told, and kills it to see that an order and its marks are really on the disk."""
+what weavers are told, and kills it to see that an order and its marks are really on the disk.
+It also removes a member who has a great many strips."""
 import json
 import os
 import subprocess
@@ -22,20 +23,38 @@ def start():
     return server
 
 
-def call(method, path, body=None):
+def restart(server):
+    server.kill()
+    server.wait()
+    return start()
+
+
+class Refused(Exception):
+    """Its arguments are the request, the status and the body."""
+
+
+def call(method, path, body=None, bearer=None):
     data = None if body is None else json.dumps(body, separators=(",", ":")).encode()
     request = urllib.request.Request(os.environ["URL"] + path, data, method=method)
     request.add_header("content-type", "application/json")
     if token:
-        request.add_header("authorization", "Bearer " + token)
+        request.add_header("authorization", "Bearer " + (bearer or token))
     began = time.monotonic()
     try:
         reply = urllib.request.urlopen(request, timeout=60).read()
     except urllib.error.HTTPError as error:
-        raise SystemExit(f"{method} {path}: {error.code} {error.read()}")
+        raise Refused(f"{method} {path}", error.code, error.read()) from None
     if (took := time.monotonic() - began) > 0.05:
         print(f"{method} {path}: {took:.2f} s, {len(reply):,} bytes")
     return json.loads(reply) if reply else None
+
+
+def refusal(*request, **options):
+    try:
+        call(*request, **options)
+    except Refused as refused:
+        _, status, body = refused.args
+        return status, json.loads(body)["error"]
 
 
 def motif(name, unit, least, most, weft=("ground",)):
@@ -160,6 +179,42 @@ def edit_a_motif_of_too_many_templates():
     assert "broken_templates" not in reply
 
 
+def hire(name, role):
+    login = {"name": name, "password": "another password"}
+    call("POST", "/people", dict(login, role=role))
+    return call("POST", "/login", login)["token"]
+
+
+def remove_the_busiest_designer():
+    """She has all 500 strips of 3,000 orders, and has woven one. Returns the first and the last."""
+    efua = hire("efua", "designer")
+    motif("plain", 1, 40, 200)
+    call("PUT", "/templates/narrow", {
+        "loom": {"strip_width_mm": 20, "rows_per_cm": 10},
+        "sequences": {"main": {"warp": [{"role": "ground", "ends": 200}],
+                               "body": [section("plain")]}},
+        "strips": [{"sequence": "main"}],
+    }, efua)
+    wanted = {"template": "narrow", "length_cm": 180, "width_cm": 1000, "colors": {"ground": "red"}}
+    orders = ["/orders/" + call("POST", "/orders", wanted, efua)["id"] for _ in range(3000)]
+    for order in orders:
+        call("PUT", order + "/weavers/efua", {"strips": list(range(1, 501))}, efua)
+    call("PUT", orders[-1] + "/strips/1/woven", bearer=efua)
+    call("DELETE", "/people/efua")
+    assert refusal("GET", "/motifs", bearer=efua)[0] == 401
+    return orders[0], orders[-1]
+
+
+def check_freed(first, last):
+    strips = list(range(1, 501))
+    assert call("GET", first + "/weavers") == {"weavers": [], "unassigned": strips, "woven": []}
+    assert call("GET", last + "/weavers") == {"weavers": [], "unassigned": strips[1:], "woven": [1]}
+    assert refusal("PUT", last + "/strips/2/woven") == (409, "unassigned")
+    hire("kofi", "weaver")
+    call("PUT", last + "/weavers/kofi", {"strips": [2]})
+    assert refusal("PUT", last + "/weavers/kofi", {"strips": [1, 2]}) == (409, "woven")
+
+
 server = start()
 try:
     token = call("POST", "/login", LOGIN)["token"]
@@ -173,9 +228,9 @@ try:
 
     told = call("GET", strip)
     read_together(strip, told)
-    server.kill()
-    server.wait()
-    server = start()
+    first, last = remove_the_busiest_designer()
+    server = restart(server)
+    check_freed(first, last)
     assert call("GET", strip) == told
     assert call("GET", order)["woven"] == list(range(1, 501)) and call("GET", order)["finished"]
     assert call("GET", order + "/weavers/ama/warps") == {"warps": [], "yarn": []}
