@@ -101,6 +101,9 @@ fn remove(caller: Designer, request: Request, name: Str) -> Response {
   }
 
   database.write(request, caller, (state, tx) => {
+    // It edits none of our tables, so no number of rows can make it too slow.
+    claim identical(state, old state)
+
     member = named(tx.members, name)
     permission = access.permission_over(member, caller, settings.Given<Head>.get())
     members.remove_account(edit tx, member.id, permission, database)

@@ -3,7 +3,9 @@ import json
 import tasks
 import server/access_test { Customer }
 import server/request_search
-import server/scenarios { Reply, TestClient, anonymous, as_user, checkpoint, kill, start, wait }
+import server/scenarios {
+  Reply, TestClient, anonymous, as_user, becomes_true, checkpoint, kill, start, stored_rows, wait,
+}
 import server/two_worlds
 import ./instructions { Instructions }
 import ./motif { Motif }
@@ -1361,6 +1363,59 @@ test "a designer who's removed frees her strips, and leaves her designs and orde
     expect ama.get("/motifs/hers").status() == 200
     expect ama.get("/orders/{id}/weavers").json_at("unassigned") == "[3,4]"
     expect give(ama, id, "kofi", [1, 2, 3]).status() == 200
+  })
+}
+
+// Kofi has strips 1 and 2 of each of these orders, and has woven strip 1.
+fn kofis_orders(count: Size) -> (TestClient, TestClient, List<Text>) {
+  ama = designer_with_chequer()
+  kofi = hire(ama, "kofi", "weaver")
+  ids = List.filled_by(count, _ => ama.post("/orders", swatch).text_at("id"))
+  for id in ids {
+    expect give(ama, id, "kofi", [1, 2]).status() == 200 and mark(kofi, id, 1).status() == 204
+  }
+
+  (ama, kofi, ids)
+}
+
+const freed = `{"weavers":[],"unassigned":[2,3,4],"woven":[1]}`
+
+type Sequel = list | mark | give_unwoven | give_woven | hire_again
+
+test "however many strips someone had, the request after their removal finds them free"
+    with scenarios {
+  (count, sequel) = (each(1, 100), each(Sequel.all))
+  with_server(() => {
+    (ama, _, ids) = kofis_orders(count)
+    id = ids[count - 1]
+    expect ama.delete("/people/kofi").status() == 204
+    expect match sequel {
+      :list => ama.get("/orders/{id}/weavers").body == freed
+      :mark => is_refused(mark(ama, id, 2), 409, "unassigned")
+      :give_unwoven => give(ama, id, "ama", [2]).status() == 200
+      :give_woven => is_refused(give(ama, id, "ama", [1, 2]), 409, "woven")
+      :hire_again => hire(ama, "kofi", "weaver").get("/work").int_at("items.size") == 0
+    }
+  })
+}
+
+test "whatever fails, a removal frees all of the unwoven strips or changes nothing" with scenarios {
+  with_server(() => {
+    (ama, kofi, ids) = kofis_orders(25)
+    reply = simulate(() => {
+      sent = ama.delete("/people/kofi")
+      wait(1s)
+      sent
+    })
+
+    if kofi.get("/work").status() == 200 {
+      expect reply.end is not :status(204) and kofi.get("/work").int_at("items.size") == ids.size
+      return
+    }
+
+    for id in ids { expect ama.get("/orders/{id}/weavers").body == freed }
+    expect give(ama, ids[ids.size - 1], "ama", [2]).status() == 200
+    expect becomes_true(1h, () => stored_rows("assignments").size == 1)
   })
 }
 
