@@ -28,6 +28,7 @@ None.
     blocks has the same length.
 18. No cloth is newly quoted or ordered with a motif that has two roles that look the same.
 19. A write whose `If-Match` or `If-None-Match` fails never changes a design.
+20. No number of strips stops a member's removal, and no unwoven strip stays with someone who's gone.
 
 ## Other rules
 - The designer says which blocks line up by grouping them into sections. Every section starts on the

@@ -141,8 +141,8 @@ that she doesn't have gets 409 `canceled`.
 
 The designer whom `DESIGNER_NAME` names when the service starts is the **head** for that run. Only
 she can remove another designer or reset her password, and either ends that designer's sessions at
-once. A removal frees her unwoven strips, and leaves every design and order. Any designer can add
-people, so look through `GET /people` after a password is stolen.
+once. A removal also frees her unwoven strips at once, however many she has, and leaves every design
+and order. Any designer can add people, so look through `GET /people` after a password is stolen.
 
 Nobody can remove the head or reset her password. She changes it herself, by `PUT /password`.
 
@@ -332,6 +332,7 @@ JSON, and rely on Stet's libraries and store.
   design's tag follows its content.
 - That the routes use the head whom `DESIGNER_NAME` named, and that a removal or a reset ends the
   sessions, even in a race.
+- That a removed member's unwoven strips are free, even after a kill, and with 1,500,000 of them.
 - That `POST /orders` saves the cloth that was made, that a quote shows the same one, and the sizes
   in centimeters that are shown.
 - That strips share a warp whenever the rule says so, the order of warps and strips, that stripes

@@ -5,10 +5,11 @@ import settings
 import server/account { Password }
 import server/http { Anyone, NoLimit, Request, Response, SignedIn }
 import server/members { Member, Members }
+import server/saved_state { Tx }
 import server/verbs { Verbs }
 import ./access { Designer, Head, Role, Seller }
 import ./paging { Listing, Wanted }
-import ./state { database }
+import ./state { database, State }
 
 pub fn add_routes(edit router: http.Router<Text>) {
   router.write("POST /logout", log_out)
@@ -21,6 +22,10 @@ pub fn add_routes(edit router: http.Router<Text>) {
     group.write("PUT /password", change_password)
     group.write("POST /people", add)
     group.write("PUT /people/:name/password", reset_password)
+  })
+
+  database.background(edit router, operator => {
+    members.clean_up_removed(operator, database, clear_some_strips)
   })
 }
 
@@ -107,7 +112,13 @@ fn remove(caller: Designer, request: Request, name: Str) -> Response {
     member = named(tx.members, name)
     permission = access.permission_over(member, caller, settings.Given<Head>.get())
     members.remove_account(edit tx, member.id, permission, database)
-    _ = state.assignments.remove_range(:under(member.id))
     http.empty(204)
   })
+}
+
+const orders_per_change = 20  // With 500 strips in each, that's 10,000 strips.
+
+// Deletes some of a removed member's assignments. Returns whether there may be more.
+fn clear_some_strips(edit state: State, edit _tx: Tx, id: Str) -> Bool {
+  state.assignments.remove_range(:under(id), orders_per_change).size == orders_per_change
 }

@@ -1,4 +1,5 @@
 // The stored data, and the rules that every change has to pass.
+import server/members { Members }
 import server/saved_state { Tx }
 import server/store
 import ./access { Role }
@@ -12,7 +13,8 @@ pub type State {
   pub templates: store.Table<Text, Template, store.InMemory, TemplateIndexes> = store.Table(),
   pub orders: store.Table<Text, Order> = store.Table(),
 
-  // The numbers of the strips that a weaver has, by the weaver's id and the order's.
+  // The numbers of the strips that a weaver has, by the weaver's id and the order's. A removed
+  // member's rows stay until a background task deletes them, and count for nothing meanwhile.
   pub assignments: store.Table<(Text, Text), List<Int>, store.InMemory, AssignmentIndexes> =
     store.Table(),
 
@@ -69,8 +71,17 @@ pub fn State.is_given(self, weaver: Str, order_id: Str, number: Int) -> Bool {
   @assignments.get((weaver, order_id)) is some(strips) and strips.has(number)
 }
 
-pub fn State.has_weaver(self, order_id: Str, number: Int) -> Bool {
-  @assignments.count_by(it => it.strip, (order_id, number)) > 0
+pub fn State.has_weaver(self, people: Members, order_id: Str, number: Int) -> Bool {
+  holders = @assignments.all_with_key(it => it.strip, (order_id, number)).keys()
+  holders.any(((weaver, _)) => people.get(weaver) is not none)
+}
+
+// Deletes the rows that removed members still have in this order, so that others can take the
+// strips.
+pub fn State.clear_removed_weavers(edit self, people: Members, order_id: Str) {
+  for key in @assignments.all_with_key(it => it.order, order_id).keys() {
+    if people.get(key.0) is none { @assignments.remove(key) }
+  }
 }
 
 pub fn State.is_woven(self, order_id: Str, number: Int) -> Bool {
@@ -129,7 +140,10 @@ pub State is saved_state.Stored {
 
     is_seller = tx.role >= Role.sales.rank
     by_seller = orders.all_changes(before.orders, (_, _, _) => is_seller)
-      and assignments.all_changes(before.assignments, (_, _, _) => is_seller)
+      and assignments.all_changes(before.assignments, ((weaver, _), _, strips) => {
+        is_seller or (strips is none and tx.members.get(weaver) is none)
+      })
+
     tx.guard_rule("a weaver can't change an order, or who weaves it", by_seller)
 
     is_unchanged = orders.all_changes(
@@ -189,7 +203,8 @@ pub State is saved_state.Stored {
 
     had_weaver = marks.all_changes(
       before.marks,
-      ((id, number), old_mark, _) => old_mark is not none or before.has_weaver(id, number),
+      ((id, number), old_mark, _) => old_mark is not none
+        or before.has_weaver(tx.members, id, number),
     )
 
     tx.guard_rule("a strip needs a weaver to become woven", had_weaver)

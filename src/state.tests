@@ -4,16 +4,16 @@ import server/members
 import ./cloth { Cloth, SizeCm }
 import ./samples { plain, sequence, side_by_side }
 
-fn starting_state() -> State {
+fn starting_state(someone: Str = "someone", another: Str = "another") -> State {
   var state = State {}
   for name in ["used", "spare"] { state.motifs.put(name, plain(1, 1, 9)) }
   state.templates.put("first", template_of("used"))
   state.orders.put("placed", order_of(20))
   state.orders.put("canceled", Order { ..order_of(20), status: :canceled })
-  state.assignments.put(("someone", "canceled"), [1, 2])
+  state.assignments.put((someone, "canceled"), [1, 2])
   state.orders.put("begun", order_of(20))
-  state.assignments.put(("someone", "begun"), [1])
-  state.assignments.put(("another", "begun"), [2, 3])
+  state.assignments.put((someone, "begun"), [1])
+  state.assignments.put((another, "begun"), [2, 3])
   state.marks.put(("begun", 2), Mark {})
   state
 }
@@ -26,8 +26,25 @@ fn order_of(length_cm: SizeCm) -> Order {
 fn template_of(body: Str) -> Template { side_by_side([sequence("", body)]) }
 
 fn is_allowed(role: Role, make_edit: fn(edit State)) -> Bool {
-  before = starting_state()
-  var after = copy before, tx = saved_state.fake_tx("someone", Moment.epoch(), role.rank)
+  passes_rules(
+    starting_state(),
+    saved_state.fake_tx("someone", Moment.epoch(), role.rank),
+    make_edit,
+  )
+}
+
+// The same, but both of the weavers are members.
+fn is_allowed_with_members(role: Role, make_edit: fn(edit State)) -> Bool {
+  var hiring = saved_state.fake_tx("", Moment.epoch())
+  someone = members.add_account(edit hiring, "someone", members.no_password(), database).id
+  another = members.add_account(edit hiring, "another", members.no_password(), database).id
+  var tx = saved_state.fake_tx(someone, Moment.epoch(), role.rank)
+  tx.members = hiring.members
+  passes_rules(starting_state(someone, another), tx, make_edit)
+}
+
+fn passes_rules(before: State, take tx: Tx, make_edit: fn(edit State)) -> Bool {
+  var after = copy before
   make_edit(edit after)
   saved_state.run_rules(before, after, edit tx)
   tx.broken_rule is none
@@ -89,14 +106,26 @@ test "nobody gains a strip of a canceled order" {
 
 test "a weaver only marks or unmarks their own strips" {
   role = each(Role.all)
-  expect is_allowed(role, state => state.marks.put(("begun", 1), Mark {}))
-  expect is_allowed(role, state => state.marks.put(("begun", 3), Mark {})) == (role is not :weaver)
-  expect is_allowed(role, state => state.marks.remove(("begun", 2))) == (role is not :weaver)
+  expect is_allowed_with_members(role, state => state.marks.put(("begun", 1), Mark {}))
+  expect is_allowed_with_members(role, state => state.marks.put(("begun", 3), Mark {}))
+    == (role is not :weaver)
+  expect is_allowed_with_members(role, state => state.marks.remove(("begun", 2)))
+    == (role is not :weaver)
 }
 
 test "a strip needs a weaver to become woven" {
-  expect not is_allowed(:sales, state => state.marks.put(("placed", 1), Mark {}))
-  expect not is_allowed(:sales, state => state.marks.put(("begun", 4), Mark {}))
+  expect not is_allowed_with_members(:sales, state => state.marks.put(("placed", 1), Mark {}))
+  expect not is_allowed_with_members(:sales, state => state.marks.put(("begun", 4), Mark {}))
+
+  // This strip's row is that of someone who's no longer a member.
+  expect not is_allowed(:sales, state => state.marks.put(("begun", 1), Mark {}))
+}
+
+test "a change with no role can only delete the rows of someone who's been removed" {
+  expect is_allowed(:weaver, state => state.assignments.remove(("another", "begun")))
+  expect not is_allowed_with_members(:weaver, state => {
+    state.assignments.remove(state.assignments.all_with_key(it => it.order, "canceled").keys()[0])
+  })
 }
 
 test "a woven strip is never given out again" {

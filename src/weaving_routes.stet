@@ -32,7 +32,7 @@ fn list_weavers(_: Seller, request: Request, id: Str) -> Weavers {
     (order.cloth.strip_count, given, state.woven_strips(id))
   })
 
-  // A member may have been removed since that read, and their unwoven strips are then free.
+  // A removed member may still have a row, but their unwoven strips are free.
   people = database.members()
   weavers = assignments.filter_map((((weaver, _), strips)) => {
     WeaverStrips { name: (try people.get(weaver)).name, strips }
@@ -61,6 +61,7 @@ fn assign(seller: Seller, request: Request, id: Str, name: Str, new: NewStrips) 
       fail Refusal.unknown_strip(order.cloth.strip_count).error()
     }
 
+    state.clear_removed_weavers(tx.members, id)
     if order.status is :canceled and state.gains_strip(weaver, id, strips) {
       fail error.conflict("the order is canceled", code: "canceled")
     } else if state.assignments.has_conflict(key, strips) {
@@ -111,7 +112,7 @@ fn show_strip(caller: SignedIn<Text>, request: Request, id: Str, number: Int) ->
 
 fn mark(caller: SignedIn<Text>, request: Request, id: Str, number: Int) -> Response {
   database.write(request, caller, (state, tx) => {
-    work.mark(edit state, Viewer.of_change(tx), id, number)
+    work.mark(edit state, tx.members, Viewer.of_change(tx), id, number)
     http.empty(204)
   })
 }

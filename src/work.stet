@@ -2,6 +2,7 @@
 // out, so put any new logic here and not in a handler.
 import error
 import json { Json }
+import server/members { Members }
 import ./access { Viewer }
 import ./instructions { Instructions }
 import ./order { Order, Status }
@@ -131,10 +132,10 @@ pub fn strip(state: State, viewer: Viewer, id: Str, number: Int) -> Instructions
   instructions.for_strip(order_with_strip(state, viewer, id, number), number)
 }
 
-pub fn mark(edit state: State, viewer: Viewer, id: Str, number: Int) {
+pub fn mark(edit state: State, people: Members, viewer: Viewer, id: Str, number: Int) {
   _ = order_with_strip(state, viewer, id, number)
   if state.is_woven(id, number) { return }
-  if not state.has_weaver(id, number) {
+  if not state.has_weaver(people, id, number) {
     fail error.conflict("the strip has no weaver", code: "unassigned")
   }
 
