@@ -116,7 +116,8 @@ fn remove(caller: Designer, request: Request, name: Str) -> Response {
   })
 }
 
-const orders_per_change = 20  // With 500 strips in each, that's 10,000 strips.
+// Each has up to 500 strips, and a change should stay under 10,000 rows.
+const orders_per_change = 10
 
 // Deletes some of a removed member's assignments. Returns whether there may be more.
 fn clear_some_strips(edit state: State, edit _tx: Tx, id: Str) -> Bool {
