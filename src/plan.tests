@@ -34,6 +34,18 @@ test "a plan with a short section or a cut motif can't be made" {
   expect not fills(pattern, section_rows) and not is_whole(pattern, figures)
 }
 
+test "an old order's plan is woven as it was saved, even with a false mirror and lookalike roles" {
+  var template = side_by_side([sequence("", "c c")])
+  template.strips.push(Strip { sequence: "s0", mirrored: true })
+  plan = Plan.nearest(design.resolve(template, name => find_motif(name)), 3)
+  expect plan.shown(1) == "c'1-1 c'2-3"
+
+  var patterns = copy plan.patterns, figures = copy plan.figures
+  patterns[1].sections[0].reverse()
+  figures[0].motif.bands[0].weft = ["royal", "Royal"]
+  expect Plan { ..plan, patterns, figures }.shown(1) == "c'1-2 c'3-3"
+}
+
 type Few = Int where 1 <= it <= 4
 data Limits { unit: Few, fewest: Few, choices: Few }
 type SectionLimits = List<Limits> where 2 <= it.size <= 8
