@@ -11,3 +11,5 @@ limits src/main.stet
   // Only a start chooses the head, and only her permission reaches another designer's account.
   only src/main may use src/access.Head.among
   only src/access may use members.allowed_by_app
+  // A background task can act as any member. The only one deletes a removed member's assignments.
+  only src/accounts may use saved_state.Database.background
