@@ -28,7 +28,8 @@ None.
     blocks has the same length.
 18. No cloth is newly quoted or ordered with a motif that has two roles that look the same.
 19. A write whose `If-Match` or `If-None-Match` fails never changes a design.
-20. No number of strips stops a member's removal, and no unwoven strip stays with someone who's gone.
+20. No number of strips stops a member's removal, and no unwoven strip stays with someone who's
+    gone.
 
 ## Other rules
 - The designer says which blocks line up by grouping them into sections. Every section starts on the
@@ -67,8 +68,8 @@ None.
   mended. If finding them takes over 10 seconds, the reply has no `broken_templates` at all. A motif
   that a template uses can't be deleted.
 - A save's 412 comes after any 400, and before its 422s and its 409. A delete's comes after its 404
-  and its 409 `in_use`. A repeat of an `idempotency-key` gets the first reply, whatever its
-  conditions.
+  and its 409 `in_use`. A saved write that's repeated with its `idempotency-key` gets the first
+  reply, whatever its conditions.
 - A design's `ETag` depends only on its content, so undoing an edit brings the old tag back.
 - Yarn is rounded up to whole meters for each strip, color and direction, and totals add those up.
   Only a plan of warps counts otherwise: it rounds the warp yarn up for each warp and color.

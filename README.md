@@ -64,7 +64,8 @@ log_in '{"name": "ama", "password": "a long password"}'
 plain() { curl -s 127.0.0.1:8080/motifs/plain -H "Authorization: Bearer $token" "$@"; echo; }
 tag=$(plain -i | grep -i '^etag:' | grep -o '".*"')
 
-edit='{"meaning": "Calm.", "bands": [{"rows": 1, "weft": ["ground"]}], "min_rows": 40, "max_rows": 200}'
+edit='{"meaning": "Calm.", "bands": [{"rows": 1, "weft": ["ground"]}],
+  "min_rows": 40, "max_rows": 200}'
 plain -X PUT -H "If-Match: $tag" --json "$edit"    # 200, with a new tag
 plain -X PUT -H "If-Match: $tag" --json "$edit"    # 412, since that tag is now stale
 plain -X PUT -H 'If-None-Match: *' --json "$edit"  # 412, since this means "only if it's new"
@@ -306,17 +307,18 @@ that pass the caller on, where a page of `GET /work` ends, and how long a reply 
 also tell from an order's id when it was placed. The compiler checks that only
 src/weaving_routes.stet and src/accounts.stet have routes that are open to weavers or strangers.
 
+**Proved of the four routes that save or delete a design** (src/main.stet): each does so only after
+its check of `If-Match` and `If-None-Match` has passed for that design, as it is at that moment.
+
 **Proved of every route:**
 - An order, with its own copy of its design, can be canceled, but never changed or removed.
 - Nobody gains a strip that the order doesn't have, one that's marked as woven, or one of a canceled
   order.
 - A weaver can only mark or unmark their own strips.
-- A design is only saved or deleted after a check of the conditions has passed for it, as it is at
-  that moment. What that check accepts is only tested.
 
-**Checked on every change:** only a designer changes a design, a weaver can't change an order or who
-weaves it, a template's motifs exist, and no strip has two weavers. A strip needs a weaver to become
-woven, and then stays with her unless she's removed.
+**Checked on every change:** only a designer changes a design, a weaver can't change an order or
+which members weave it, a template's motifs exist, and no strip has two weavers. A strip needs a
+weaver to become woven, and then stays with her unless she's removed.
 
 The proofs are about calls that finish without a panic. They stop at the values that are written as
 JSON, and rely on Stet's libraries and store.
