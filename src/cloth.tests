@@ -26,7 +26,7 @@ test "a refusal doesn't give the ordered length as the nearest" {
 }
 
 test "a width is the nearest whole number of strips, and at least one" {
-  template = side_by_side([sequence("", "c")])
+  template = side_by_side([sequence("", "ones")])
   counts = [1, 14, 15, 204, 205].map(width => cloth_of(template, 10, width).strip_count)
   expect counts == [1, 1, 2, 20, 21]
   expect cloth_of(template, 10, 204).width_cm() == 200
@@ -37,7 +37,7 @@ fn Cloth.patterns_across(self) -> List<Size> {
 }
 
 test "the strips repeat across the cloth, or mirror about its middle" {
-  var template = side_by_side([sequence("", "a"), sequence("", "b"), sequence("", "c")])
+  var template = side_by_side([sequence("", "twos"), sequence("", "threes"), sequence("", "ones")])
   expect cloth_of(template, 12, 70).patterns_across() == [0, 1, 2, 0, 1, 2, 0]
   template.symmetric = true
   expect cloth_of(template, 12, 70).patterns_across() == [0, 1, 2, 0, 2, 1, 0]
@@ -45,7 +45,7 @@ test "the strips repeat across the cloth, or mirror about its middle" {
 }
 
 test "the right half of a symmetric cloth has its warp stripes reversed" {
-  var striped = sequence("", "c")
+  var striped = sequence("", "ones")
   striped.warp.push(Stripe { role: "edge", ends: 4 })
   var template = side_by_side([striped])
   template.symmetric = true

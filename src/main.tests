@@ -90,7 +90,7 @@ test "people change their own passwords, and a designer resets a forgotten one" 
 fn designer_with_chequer() -> TestClient {
   ama = log_in("ama")
   expect ama.put("/motifs/babadua", samples.babadua).status() < 300
-  expect ama.put("/motifs/ground", samples.ground).status() < 300
+  expect ama.put("/motifs/plain", samples.plain).status() < 300
   expect ama.put("/templates/chequer", samples.chequer).status() < 300
   ama
 }
@@ -104,9 +104,9 @@ test "sales staff can read designs, and only a designer can change them" with sc
       == `{"open":["ground","stripe"],"fixed":{"royal":"gold"}}`
     expect esi.get("/motifs/babadua").text_at("motif.meaning").contains("strength")
     next = esi.get("/motifs?limit=1").text_at("next")
-    expect esi.get("/motifs?from={next}").text_at("items.0.name") == "ground"
+    expect esi.get("/motifs?from={next}").text_at("items.0.name") == "plain"
 
-    expect esi.put("/motifs/ground", samples.ground).status() == 403
+    expect esi.put("/motifs/plain", samples.plain).status() == 403
     expect esi.put("/templates/chequer", samples.chequer).status() == 403
     expect esi.delete("/templates/chequer").status() == 403
     expect kofi.get("/templates/chequer").status() == 403
@@ -120,20 +120,20 @@ test "a template's motifs have to exist for as long as it does" with scenarios {
     expect early.text_at("field") == "sequences.main.border[0].blocks[0].motif"
 
     ama = designer_with_chequer()
-    expect ama.delete("/motifs/ground").text_at("error") == "in_use"
+    expect ama.delete("/motifs/plain").text_at("error") == "in_use"
     expect ama.delete("/templates/chequer").status() == 204
-    expect ama.delete("/motifs/ground").status() == 204
-    expect ama.get("/motifs/ground").status() == 404
+    expect ama.delete("/motifs/plain").status() == 204
+    expect ama.get("/motifs/plain").status() == 404
   })
 }
 
 test "the designer is told when an edit of a motif breaks a template" with scenarios {
   with_server(() => {
     ama = designer_with_chequer()
-    edited = ama.put("/motifs/ground", samples.ground.replace("200", "79"))
+    edited = ama.put("/motifs/plain", samples.plain.replace("200", "79"))
     expect edited.text_at("broken_templates.0.name") == "chequer"
     expect ama.get("/templates/chequer").text_at("problem").contains("section 1 of the body")
-    expect ama.put("/motifs/ground", samples.ground).int_at("broken_templates.size") == 0
+    expect ama.put("/motifs/plain", samples.plain).int_at("broken_templates.size") == 0
   })
 }
 
@@ -174,7 +174,7 @@ test "an order that can't be woven is refused, and nothing is saved" with scenar
 
     expect ama.post("/quotes", samples.stole.replace("180", "20")).contains("is 32.0 cm")
     expect ama.post("/orders", samples.stole.replace("180", "0")).status() == 400
-    _ = ama.put("/motifs/ground", samples.ground.replace("200", "79"))
+    _ = ama.put("/motifs/plain", samples.plain.replace("200", "79"))
     expect ama.post("/orders", samples.stole).text_at("error") == "broken_template"
     expect ama.get("/orders").int_at("items.size") == 0
   })
@@ -223,10 +223,10 @@ test "a mirrored strip has its blocks in reverse, each with its own length" with
 
 test "motifs with different units keep their lengths in a mirrored strip" with scenarios {
   with_server(() => {
-    template = samples.pair.replace(`"a"`, `"ground"`).replace(`"b"`, `"babadua"`)
+    template = samples.pair.replace(`"a"`, `"plain"`).replace(`"b"`, `"babadua"`)
     (_, first, second) = order_pair(template, 114)
-    expect blocks_in(first) == "ground 108, babadua 120, ".repeat(5)
-    expect blocks_in(second) == "babadua 120, ground 108, ".repeat(5)
+    expect blocks_in(first) == "plain 108, babadua 120, ".repeat(5)
+    expect blocks_in(second) == "babadua 120, plain 108, ".repeat(5)
   })
 }
 
@@ -357,7 +357,7 @@ fn save_old_designs_and_serve() -> u8 {
 }
 
 fn save_old_designs() {
-  (babadua, ground) = (json.decode<Motif>(samples.babadua), json.decode<Motif>(samples.ground))
+  (babadua, plain) = (json.decode<Motif>(samples.babadua), json.decode<Motif>(samples.plain))
   chequer = json.decode<Template>(samples.chequer)
   pink = json.decode<Template>(striped("Royal"))
   (crown, court) = (json.decode<Motif>(samples.crown), json.decode<Template>(samples.court))
@@ -369,7 +369,7 @@ fn save_old_designs() {
       Role.designer.rank,
       (draft, _) => {
         draft.state.motifs.put("babadua", babadua)
-        for name in ["ground", "Ground"] { draft.state.motifs.put(name, ground) }
+        for name in ["plain", "Plain"] { draft.state.motifs.put(name, plain) }
         for name in ["chequer", "Chequer"] { draft.state.templates.put(name, chequer) }
         draft.state.templates.put("pink", pink)
         for name in ["crown", "unused"] { draft.state.motifs.put(name, crown) }
@@ -416,10 +416,10 @@ test "a motif that was saved with lookalike roles can't be used until it's mende
 test "two saved designs with lookalike names can each be used, edited and deleted" with scenarios {
   with_old_designs(() => {
     ama = log_in("ama")
-    pairs = [("chequer", "ground"), ("Chequer", "Ground")]
+    pairs = [("chequer", "plain"), ("Chequer", "Plain")]
     for (name, plain) in pairs {
-      edited = samples.chequer.replace(`"motif": "ground"`, `"motif": ` + json.quote(plain))
-      expect ama.put("/motifs/{plain}", samples.ground).status() == 200
+      edited = samples.chequer.replace(`"motif": "plain"`, `"motif": ` + json.quote(plain))
+      expect ama.put("/motifs/{plain}", samples.plain).status() == 200
       expect ama.put("/templates/{name}", edited).status() == 200
       expect ama.post("/orders", samples.stole.replace("chequer", name)).status() == 201
     }
@@ -546,11 +546,11 @@ test "a design's tag follows its own content, and nothing else" with scenarios {
     tag = ama.put(path, body).header("etag")
     expect tag.starts_with(`"`) and tag.ends_with(`"`)
     expect ama.put(path, body).header("etag") == tag
-    expect ama.put("/motifs/ground", samples.ground.replace("200", "79")).status() == 200
+    expect ama.put("/motifs/plain", samples.plain.replace("200", "79")).status() == 200
     kill()
     start([])
     expect tag_of(ama, path) == tag
-    expect ama.put("/motifs/ground", samples.ground).status() == 200
+    expect ama.put("/motifs/plain", samples.plain).status() == 200
     edited = ama.put(path, body.replace("80", "88")).header("etag")
     expect edited != tag and tag_of(ama, path) == edited
   })
@@ -653,14 +653,14 @@ test "a strip's instructions outlast its design, and a crash" with scenarios {
     expect second.json_at("blocks.1.bands")
       == `[{"rows":6,"colors":["indigo"]},{"rows":2,"colors":["indigo","gold"]}]`
     expect second.text_at("meanings.babadua").contains("strength")
-    expect ama.get("/orders/{id}/strips/1").text_at("blocks.1.motif") == "ground"
+    expect ama.get("/orders/{id}/strips/1").text_at("blocks.1.motif") == "plain"
     for number in [0, 5] {
       expect ama.get("/orders/{id}/strips/{number}").status() == 404
     }
 
     expect ama.put("/motifs/babadua", samples.babadua.replace("gold", "green")).status() == 200
     expect ama.delete("/templates/chequer").status() == 204
-    expect ama.delete("/motifs/ground").status() == 204
+    expect ama.delete("/motifs/plain").status() == 204
     kill()
     start([])
     expect ama.get("/orders/{id}/strips/2").body == second.body
@@ -1267,9 +1267,9 @@ test "a swap's key with another apostrophe, hyphen or ligature isn't ignored" wi
 test "another apostrophe doesn't make a second motif" with scenarios {
   with_server(() => {
     ama = log_in("ama")
-    expect ama.put("/motifs/King's%20stool", samples.ground).status() == 201
+    expect ama.put("/motifs/King's%20stool", samples.plain).status() == 201
     typed = "king\u{2019}s stool".percent_encode()
-    expect is_refused(ama.put("/motifs/{typed}", samples.ground), 409, "lookalike")
+    expect is_refused(ama.put("/motifs/{typed}", samples.plain), 409, "lookalike")
   })
 }
 
@@ -1353,7 +1353,7 @@ test "a designer who's removed frees her strips, and leaves her designs and orde
   with_server(() => {
     ama = designer_with_chequer()
     (abena, _) = (hire(ama, "abena", "designer"), hire(ama, "kofi", "weaver"))
-    expect abena.put("/motifs/hers", samples.ground).status() == 201
+    expect abena.put("/motifs/hers", samples.plain).status() == 201
     id = abena.post("/orders", samples.stole).text_at("id")
     expect give(ama, id, "kofi", [1, 2]).status() == 200
     expect give(ama, id, "abena", [3]).status() == 200
@@ -1498,7 +1498,7 @@ test "an edit that a designer is still sending when she's locked out isn't saved
     efua = hire(ama, "efua", "designer")
     statuses = tasks.map_index(2, i => {
       if i == 0 {
-        return efua.with_slow_body(sending).put("/motifs/late", samples.ground).status()
+        return efua.with_slow_body(sending).put("/motifs/late", samples.plain).status()
       }
 
       wait(sending / 5)

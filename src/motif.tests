@@ -1,23 +1,23 @@
-import ./samples { plain }
+import ./samples { one_band }
 
 test "a block is whole units, within the limits" {
-  expect plain(8, 20, 50).lengths() == [24, 32, 40, 48]
-  expect plain(8, 24, 24).lengths() == [24]
+  expect one_band(8, 20, 50).lengths() == [24, 32, 40, 48]
+  expect one_band(8, 24, 24).lengths() == [24]
 }
 
 test "the listed lengths are just those that are allowed" (unit: Rows, least: Rows, most: Rows) {
-  motif = plain(unit, least, most)
+  motif = one_band(unit, least, most)
   lengths = Set.of(motif.lengths())
   for rows in 0..=max_block_rows + 1 { expect lengths.has(rows) == motif.allows(rows) }
 }
 
 test "limits that hold no whole unit are refused" {
-  expect plain(8, 9, 15).validate() fails :no_whole_unit(8)
-  expect plain(8, 16, 8).validate() fails :no_whole_unit(8)
-  expect plain(8, 9, 16).validate() succeeds
+  expect one_band(8, 9, 15).validate() fails :no_whole_unit(8)
+  expect one_band(8, 16, 8).validate() fails :no_whole_unit(8)
+  expect one_band(8, 9, 16).validate() succeeds
 }
 
 test "a misspelled fixed role is refused" {
-  motif = Motif { ..plain(1, 1, 1), fixed_colors: Map.of_pairs([("gruond", "gold")]) }
+  motif = Motif { ..one_band(1, 1, 1), fixed_colors: Map.of_pairs([("gruond", "gold")]) }
   expect motif.validate() fails :unknown_role("fixed_colors.gruond")
 }

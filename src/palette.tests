@@ -1,13 +1,13 @@
 import unicode
 import ./design
 import ./motif { Band, Motif }
-import ./samples { plain, sequence, side_by_side }
+import ./samples { one_band, sequence, side_by_side }
 import ./template { Stripe, Template }
 
 // Each of these motifs is named after the color that it fixes for its role "trim".
 fn trimmed(name: Str) -> Motif {
   Motif {
-    ..plain(1, 1, 9),
+    ..one_band(1, 1, 9),
     bands: [Band { rows: 1, weft: ["figure", "trim"] }],
     fixed_colors: Map.of_pairs([("trim", name)]),
   }
@@ -87,7 +87,7 @@ fn Spelling.is_lookalike_of(self, other: Spelling) -> Bool {
 type RolePlace = warp | weft | renamed
 
 fn palette_with(fixed: Name, other: Name, place: RolePlace) -> Palette {
-  var strip = sequence("", "m"), motif = plain(1, 1, 9)
+  var strip = sequence("", "m"), motif = one_band(1, 1, 9)
   motif.bands.push(Band { rows: 1, weft: [fixed] })
   motif.fixed_colors[fixed] = "gold"
   match place {
@@ -122,7 +122,7 @@ test "a motif's lookalike roles are refused whatever is renamed, and its other r
   fixed: Spelling,
   other: Spelling,
 ) {
-  var strip = sequence("", "m"), motif = plain(1, 1, 9)
+  var strip = sequence("", "m"), motif = one_band(1, 1, 9)
   motif.bands.push(Band { rows: 1, weft: [fixed.written(), other.written()] })
   motif.fixed_colors[fixed.written()] = "gold"
   for role in motif.roles() {
@@ -142,7 +142,7 @@ test "two motifs may have lookalike roles, if those are renamed apart" {
   both.body[0].blocks[0].roles["royal"] = "king"
   both.body[0].blocks[1].roles["Royal"] = "queen"
   resolved = design.resolve(side_by_side([both]), name => {
-    Motif { ..plain(1, 1, 9), bands: [Band { rows: 1, weft: [name] }] }
+    Motif { ..one_band(1, 1, 9), bands: [Band { rows: 1, weft: [name] }] }
   })
 
   expect Palette.of(resolved).open_roles() == ["ground", "king", "queen"]
@@ -154,7 +154,7 @@ test "colors that read the same are one color or refused, wherever they're given
   given: [(Spelling, ColorPlace); 2],
 ) {
   roles: List<Name> = ["figure", "trim"]
-  var motif = Motif { ..plain(1, 1, 9), bands: [Band { rows: 1, weft: roles }] }
+  var motif = Motif { ..one_band(1, 1, 9), bands: [Band { rows: 1, weft: roles }] }
   var template = side_by_side([sequence("", "m")]), asked = Colors()
   for i, (color, place) in given {
     match place {

@@ -1,4 +1,4 @@
-import ./samples { find_motif, plain, sequence, side_by_side }
+import ./samples { find_motif, one_band, sequence, side_by_side }
 import ./template { Sequence }
 
 fn plan_of(sequences: [Sequence], rows: Size) -> Plan {
@@ -17,15 +17,15 @@ fn Plan.block_shown(self, block: Block) -> Text {
 }
 
 test "a strip is its border, the repeats of its body, and the border in reverse" {
-  plan = plan_of([sequence("five c, five", "five"), sequence("b, five", "c")], 32)
+  plan = plan_of([sequence("five ones, five", "five"), sequence("threes, five", "ones")], 32)
   expect plan.rows() == 32
   expect plan.shown(0)
-    == "five1-5 c6-6, five7-11, five12-16, five17-21, five'22-26, c'27-27 five'28-32"
-  expect plan.shown(1) == "b1-6, five7-11, c12-16, c17-21, five'22-26, b'27-32"
+    == "five1-5 ones6-6, five7-11, five12-16, five17-21, five'22-26, ones'27-27 five'28-32"
+  expect plan.shown(1) == "threes1-6, five7-11, ones12-16, ones17-21, five'22-26, threes'27-32"
 }
 
 test "a plan with a short section or a cut motif can't be made" {
-  Plan { figures, patterns, section_rows, .. } = plan_of([sequence("", "a")], 8)
+  Plan { figures, patterns, section_rows, .. } = plan_of([sequence("", "twos")], 8)
   var pattern = copy patterns[0]
   expect fills(pattern, section_rows) and is_whole(pattern, figures)
   expect not fills(pattern, section_rows + section_rows)
@@ -35,15 +35,15 @@ test "a plan with a short section or a cut motif can't be made" {
 }
 
 test "an old order's plan is woven as it was saved, even with a false mirror and lookalike roles" {
-  var template = side_by_side([sequence("", "c c")])
+  var template = side_by_side([sequence("", "ones ones")])
   template.strips.push(Strip { sequence: "s0", mirrored: true })
   plan = Plan.nearest(design.resolve(template, name => find_motif(name)), 3)
-  expect plan.shown(1) == "c'1-1 c'2-3"
+  expect plan.shown(1) == "ones'1-1 ones'2-3"
 
   var patterns = copy plan.patterns, figures = copy plan.figures
   patterns[1].sections[0].reverse()
   figures[0].motif.bands[0].weft = ["royal", "Royal"]
-  expect Plan { ..plan, patterns, figures }.shown(1) == "c'1-2 c'3-3"
+  expect Plan { ..plan, patterns, figures }.shown(1) == "ones'1-2 ones'3-3"
 }
 
 type Few = Int where 1 <= it <= 4
@@ -60,7 +60,7 @@ test "a mirrored strip of one section is its neighbor, woven from the foot" (
   template.strips.push(Strip { sequence: "s0", mirrored: true })
   resolved = design.resolve(template, name => {
     Limits { unit, fewest, choices } = blocks[try name.to_int()]
-    plain(unit, unit * fewest, unit * (fewest + choices - 1))
+    one_band(unit, unit * fewest, unit * (fewest + choices - 1))
   })
 
   plan = Plan.nearest(resolved, rows)

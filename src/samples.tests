@@ -4,11 +4,11 @@ import ./names { Name }
 import ./template { Loom, Placement, Section, Sequence, Strip, Stripe, Template }
 
 // A motif of one band, in the role "ground".
-pub fn plain(unit: Rows, min_rows: Rows, max_rows: Rows) -> Motif {
+pub fn one_band(unit: Rows, min_rows: Rows, max_rows: Rows) -> Motif {
   Motif { bands: [Band { rows: unit, weft: ["ground"] }], min_rows, max_rows }
 }
 
-// Reads sections such as "a b, c": one of the motifs a and b, and then one of c.
+// Commas separate the sections, and spaces their motifs, as in "twos threes, five".
 pub fn sections(text: Str) -> List<Section> {
   if text.is_empty() { return [] }
   text.split(',')
@@ -33,17 +33,19 @@ pub fn side_by_side(sequences: [Sequence]) -> Template {
   }
 }
 
+// Small motifs, each named for the rows that it can have.
 pub fn find_motif(name: Str) -> Motif? {
   match name {
-    "a" => plain(2, 4, 12)
-    "b" => plain(3, 6, 18)
-    "c" => plain(1, 1, 12)
-    "five" => plain(5, 5, 5)
-    "long" => plain(1, 1_001, 2_000)
+    "ones" => one_band(1, 1, 12)
+    "twos" => one_band(2, 4, 12)
+    "threes" => one_band(3, 6, 18)
+    "five" => one_band(5, 5, 5)
+    "long" => one_band(1, 1_001, 2_000)
     else => none
   }
 }
 
+// README.md's two motifs.
 pub const babadua = `
   {
     "meaning": "A cane that grows in segments. It stands for strength.",
@@ -53,16 +55,16 @@ pub const babadua = `
   }
   `
 
-pub const ground = `{"bands": [{"rows": 1, "weft": ["ground"]}], "min_rows": 40, "max_rows": 200}`
+pub const plain = `{"bands": [{"rows": 1, "weft": ["ground"]}], "min_rows": 40, "max_rows": 200}`
 
-// A checkerboard of babadua and plain ground.
+// README.md's template, a checkerboard of those two.
 pub const chequer = `
   {
     "loom": {"strip_width_mm": 100, "rows_per_cm": 10},
     "sequences": {"main": {
       "warp": [{"role": "ground", "ends": 180}, {"role": "stripe", "ends": 20}],
       "border": [{"blocks": [{"motif": "babadua"}]}],
-      "body": [{"blocks": [{"motif": "ground"}]}, {"blocks": [{"motif": "babadua"}]}]
+      "body": [{"blocks": [{"motif": "plain"}]}, {"blocks": [{"motif": "babadua"}]}]
     }},
     "strips": [{"sequence": "main"}, {"sequence": "main", "offset": 1}],
     "default_colors": {"stripe": "white"}
@@ -121,12 +123,12 @@ pub const festival = `
     "sequences": {
       "edge": {
         "warp": [{"role": "stripe", "ends": 20}, {"role": "ground", "ends": 160}],
-        "body": [{"blocks": [{"motif": "ground"}]}]
+        "body": [{"blocks": [{"motif": "plain"}]}]
       },
       "main": {
         "warp": [{"role": "ground", "ends": 180}],
         "body": [
-          {"blocks": [{"motif": "babadua", "mirrored": true}, {"motif": "ground"}], "repeat": 2},
+          {"blocks": [{"motif": "babadua", "mirrored": true}, {"motif": "plain"}], "repeat": 2},
           {"blocks": [{"motif": "babadua", "roles": {"ground": "accent", "royal": "crown"}}]}
         ]
       }

@@ -2,11 +2,11 @@
 // would notice if a rule were weakened or removed.
 import server/members
 import ./cloth { Cloth, SizeCm }
-import ./samples { plain, sequence, side_by_side }
+import ./samples { one_band, sequence, side_by_side }
 
 fn starting_state(someone: Str = "someone", another: Str = "another") -> State {
   var state = State {}
-  for name in ["used", "spare"] { state.motifs.put(name, plain(1, 1, 9)) }
+  for name in ["used", "spare"] { state.motifs.put(name, one_band(1, 1, 9)) }
   state.templates.put("first", template_of("used"))
   state.orders.put("placed", order_of(20))
   state.orders.put("canceled", Order { ..order_of(20), status: :canceled })
@@ -19,7 +19,7 @@ fn starting_state(someone: Str = "someone", another: Str = "another") -> State {
 }
 
 fn order_of(length_cm: SizeCm) -> Order {
-  cloth = Cloth(design.resolve(template_of("used"), _ => plain(1, 1, 9)), length_cm, 30, Map())
+  cloth = Cloth(design.resolve(template_of("used"), _ => one_band(1, 1, 9)), length_cm, 30, Map())
   Order { template: "first", notes: "", length_cm, width_cm: 30, placed_at: Moment.epoch(), cloth }
 }
 
@@ -53,7 +53,7 @@ fn passes_rules(before: State, take tx: Tx, make_edit: fn(edit State)) -> Bool {
 test "only a designer changes a design" {
   role = each(Role.all)
   may = role is :designer
-  expect is_allowed(role, state => state.motifs.put("used", plain(2, 2, 8))) == may
+  expect is_allowed(role, state => state.motifs.put("used", one_band(2, 2, 8))) == may
   expect is_allowed(role, state => state.motifs.remove("spare")) == may
   expect is_allowed(role, state => state.templates.put("second", template_of("spare"))) == may
   expect is_allowed(role, state => state.templates.remove("first")) == may

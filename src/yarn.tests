@@ -1,14 +1,14 @@
 import ./cloth { SizeCm }
 import ./design
 import ./motif { Band, Motif }
-import ./samples { plain, sequence, side_by_side }
+import ./samples { one_band, sequence, side_by_side }
 import ./template { Stripe, Template }
 
 // "inlay" has 3 rows of ground, and then 1 of ground and figure together.
 fn find_motif(name: Str) -> Motif {
-  if name != "inlay" { return plain(1, 1, 40) }
+  if name != "inlay" { return one_band(1, 1, 40) }
   Motif {
-    ..plain(1, 8, 40),
+    ..one_band(1, 8, 40),
     bands: [Band { rows: 3, weft: ["ground"] }, Band { rows: 1, weft: ["ground", "figure"] }],
     fixed_colors: Map.of_pairs([("figure", "gold")]),
   }
@@ -38,7 +38,7 @@ test "the weft agrees with counting each block's picks" (
   length_cm: SizeCm,
   symmetric: Bool,
 ) {
-  sequences = [sequence("inlay", "plain inlay, inlay"), sequence("plain", "plain")]
+  sequences = [sequence("inlay", "filler inlay, inlay"), sequence("filler", "filler")]
   template = Template { ..side_by_side(sequences), loom, symmetric, tolerance_cm: 100 }
   cloth = cloth_of(template, length_cm, 3 * loom.strip_width_mm / 10)
   var counted = Map<Text, Int>()
