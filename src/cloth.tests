@@ -1,9 +1,5 @@
-import ./samples { find_motif, sequence, side_by_side }
-import ./template { Strip, Stripe, Template }
-
-fn cloth_of(template: Template, length_cm: SizeCm, width_cm: SizeCm) -> Cloth {
-  Cloth(design.resolve(template, name => find_motif(name)), length_cm, width_cm, Map())
-}
+import ./samples { cloth_of, sequence, side_by_side }
+import ./template { Stripe }
 
 test "a length is fitted only within the template's tolerance" {
   var template = side_by_side([sequence("", "five")])

@@ -1,3 +1,5 @@
+import ./samples { between }
+
 type Length = Int where 1 <= it <= 30
 type Choices = List<Length> where 1 <= it.size <= 3
 type Border = List<Choices> where it.size <= 2
@@ -32,12 +34,6 @@ test "the fit is the nearest of all, and the longer on a tie" (
   for i, choices in border + body { expect choices.any(length => length == section_rows[i]) }
   rows = 2 * section_rows[..border.size].sum() + repeats * section_rows[border.size..].sum()
   expect some(rows) == possible.keys().min_by(other => ((other - wanted).abs(), -other))
-}
-
-fn between(least: Size, most: Size) -> BitSet {
-  var rows = BitSet()
-  _ = rows.add_range(least, most + 1)
-  rows
 }
 
 test "of the exact fits, it takes the one nearest the middle of the limits" {

@@ -5,6 +5,7 @@ import ./design
 import ./motif { Band, Motif }
 import ./names { Color, Name }
 import ./palette { Swap }
+import ./samples { order_of }
 import ./template { Loom, Placement, Section, Sequence, Strip, Stripe, Template }
 
 type MotifName = filler | pair | triple | royal
@@ -267,7 +268,7 @@ test "a cloth is its template, and can be woven and sewn together" (
     return
   }
 
-  order = Order { template: "t", notes: "", length_cm, width_cm, placed_at: Moment.epoch(), cloth }
+  order = order_of(cloth, length_cm, width_cm)
   first = for_strip(order, 1)
   seams = seam_rows(first)
   expect cloth.strip_count == count and (first.rows - length_cm).abs() <= 100

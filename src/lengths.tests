@@ -1,3 +1,5 @@
+import ./samples { between }
+
 // An evenly spaced run, with some other lengths. These reach across several 64-bit words.
 type Count = Int where 1 <= it <= 12
 data Part { from: u8, step: Count, count: Count, others: List<u8> } where others.size <= 4
@@ -28,12 +30,6 @@ test "any total can be shared out" (parts: Parts, pick: u16) {
   chosen = share(parts.map(part => BitSet.of(part.lengths())), total)
   expect chosen.size == parts.size and chosen.sum() == total
   for i, part in parts { expect part.lengths().has(chosen[i]) }
-}
-
-fn between(least: Size, most: Size) -> BitSet {
-  var lengths = BitSet()
-  _ = lengths.add_range(least, most + 1)
-  lengths
 }
 
 test "parts stretch in proportion to their ranges" {

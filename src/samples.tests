@@ -1,7 +1,18 @@
-// Designs that several test files use.
+// The designs and helpers that several test files use.
+import bitset { BitSet }
+import ./cloth { Cloth, SizeCm }
+import ./design
 import ./motif { Band, Motif, Rows }
 import ./names { Name }
+import ./order { Order }
 import ./template { Loom, Placement, Section, Sequence, Strip, Stripe, Template }
+
+// Every length from `least` to `most`.
+pub fn between(least: Size, most: Size) -> BitSet {
+  var lengths = BitSet()
+  _ = lengths.add_range(least, most + 1)
+  lengths
+}
 
 // A motif of one band, in the role "ground".
 pub fn one_band(unit: Rows, min_rows: Rows, max_rows: Rows) -> Motif {
@@ -33,7 +44,6 @@ pub fn side_by_side(sequences: [Sequence]) -> Template {
   }
 }
 
-// Small motifs, each named for the rows that it can have.
 pub fn find_motif(name: Str) -> Motif? {
   match name {
     "ones" => one_band(1, 1, 12)
@@ -41,8 +51,25 @@ pub fn find_motif(name: Str) -> Motif? {
     "threes" => one_band(3, 6, 18)
     "five" => one_band(5, 5, 5)
     "long" => one_band(1, 1_001, 2_000)
+    "filler" => one_band(1, 1, 40)
+    "inlay" => Motif {
+      bands: [Band { rows: 3, weft: ["ground"] }, Band { rows: 1, weft: ["ground", "figure"] }],
+      min_rows: 8,
+      max_rows: 40,
+      fixed_colors: Map.of_pairs([("figure", "gold")]),
+    }
     else => none
   }
+}
+
+// A cloth of those motifs, in the template's own colors.
+pub fn cloth_of(template: Template, length_cm: SizeCm, width_cm: SizeCm) -> Cloth {
+  Cloth(design.resolve(template, name => find_motif(name)), length_cm, width_cm, Map())
+}
+
+// An open order that asked for this size, and got this cloth.
+pub fn order_of(take cloth: Cloth, length_cm: SizeCm, width_cm: SizeCm) -> Order {
+  Order { template: "sample", notes: "", length_cm, width_cm, placed_at: Moment.epoch(), cloth }
 }
 
 // README.md's two motifs.

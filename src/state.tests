@@ -1,26 +1,26 @@
 // These tests break each rule in `State.rules` on purpose. The routes never do, so nothing else
 // would notice if a rule were weakened or removed.
 import server/members
-import ./cloth { Cloth, SizeCm }
-import ./samples { one_band, sequence, side_by_side }
+import ./cloth { SizeCm }
+import ./samples { cloth_of, one_band, order_of, sequence, side_by_side }
 
 fn starting_state(someone: Str = "someone", another: Str = "another") -> State {
   var state = State {}
   for name in ["used", "spare"] { state.motifs.put(name, one_band(1, 1, 9)) }
   state.templates.put("first", template_of("used"))
-  state.orders.put("placed", order_of(20))
-  state.orders.put("canceled", Order { ..order_of(20), status: :canceled })
+  state.orders.put("placed", order_of_length(20))
+  state.orders.put("canceled", Order { ..order_of_length(20), status: :canceled })
   state.assignments.put((someone, "canceled"), [1, 2])
-  state.orders.put("begun", order_of(20))
+  state.orders.put("begun", order_of_length(20))
   state.assignments.put((someone, "begun"), [1])
   state.assignments.put((another, "begun"), [2, 3])
   state.marks.put(("begun", 2), Mark {})
   state
 }
 
-fn order_of(length_cm: SizeCm) -> Order {
-  cloth = Cloth(design.resolve(template_of("used"), _ => one_band(1, 1, 9)), length_cm, 30, Map())
-  Order { template: "first", notes: "", length_cm, width_cm: 30, placed_at: Moment.epoch(), cloth }
+// It has three strips.
+fn order_of_length(length_cm: SizeCm) -> Order {
+  order_of(cloth_of(template_of("ones"), length_cm, width_cm: 30), length_cm, width_cm: 30)
 }
 
 fn template_of(body: Str) -> Template { side_by_side([sequence("", body)]) }
@@ -65,14 +65,14 @@ test "a template's motifs exist" {
 }
 
 test "a weaver can't change an order, or who weaves it" {
-  (role, order) = (each(Role.all), order_of(20))
+  (role, order) = (each(Role.all), order_of_length(20))
   expect is_allowed(role, state => state.orders.put("new", order)) == (role is not :weaver)
   expect is_allowed(role, state => state.assignments.put(("someone", "placed"), [1]))
     == (role is not :weaver)
 }
 
 test "an order can be canceled, but not changed or removed" {
-  (placed, longer) = (order_of(20), order_of(21).cloth)
+  (placed, longer) = (order_of_length(20), order_of_length(21).cloth)
   expect is_allowed(:sales, state => state.orders.put("placed", Order {
     ..placed,
     status: :canceled,

@@ -5,6 +5,7 @@ import ./instructions { Instructions }
 import ./motif { Band, Motif }
 import ./names { Color, Name }
 import ./order { Order }
+import ./samples { order_of }
 import ./template { Placement, Section, Sequence, Strip, Stripe, Template }
 
 // There are few of everything, and two roles share a color, so that strips are often alike although
@@ -83,14 +84,7 @@ fn Sketch.order(self) -> Order {
   colors = Map.of(Role.all, role => (Name(role.name), Color(role.color)))
   width_cm = min(@count * @loom.strip_width_mm / 10, 1_000)
   cloth = Cloth(design.resolve(template, motif_named), @length_cm, width_cm, colors)
-  Order {
-    template: "t",
-    notes: "",
-    length_cm: @length_cm,
-    width_cm,
-    placed_at: Moment.epoch(),
-    cloth,
-  }
+  order_of(cloth, @length_cm, width_cm)
 }
 
 fn each_end(warp: [WarpStripe]) -> List<Color> {

@@ -1,22 +1,6 @@
 import ./cloth { SizeCm }
-import ./design
-import ./motif { Band, Motif }
-import ./samples { one_band, sequence, side_by_side }
+import ./samples { cloth_of, sequence, side_by_side }
 import ./template { Stripe, Template }
-
-// "inlay" has 3 rows of ground, and then 1 of ground and figure together.
-fn find_motif(name: Str) -> Motif {
-  if name != "inlay" { return one_band(1, 1, 40) }
-  Motif {
-    ..one_band(1, 8, 40),
-    bands: [Band { rows: 3, weft: ["ground"] }, Band { rows: 1, weft: ["ground", "figure"] }],
-    fixed_colors: Map.of_pairs([("figure", "gold")]),
-  }
-}
-
-fn cloth_of(template: Template, length_cm: SizeCm, width_cm: SizeCm) -> Cloth {
-  Cloth(design.resolve(template, name => find_motif(name)), length_cm, width_cm, Map())
-}
 
 test "an estimate that was worked by hand" {
   var striped = sequence("", "inlay")
