@@ -10,18 +10,16 @@ import server/two_worlds
 import ./instructions { Instructions }
 import ./motif { Motif }
 import ./samples
+import ./scenes/steps {
+  designer_with_chequer, give, hire, hire_yaw_for_strip_3, is_refused, kofis_order, log_in, mark,
+  order_for_kofi, plan_of, quote_and_order, unmark, yarn_in,
+}
 import ./template { Template }
 import ./warps { WarpPlan }
-import ./yarn { Yarn }
 
 const first_designer = ["DESIGNER_NAME=ama", "DESIGNER_PASSWORD=ama password"]
 
 fn with_server(scenario: fn()) { scenarios.run(main, settings: first_designer, scenario) }
-
-fn log_in(name: Str) -> TestClient {
-  as_user(name)
-    .with_login(anonymous().post("/login", "name={name}&password={name}+password", :form))
-}
 
 test "a motif is saved, and survives a crash" with scenarios {
   with_server(() => {
@@ -41,16 +39,10 @@ test "a bad motif is refused, with the field at fault" with scenarios {
   with_server(() => {
     ama = log_in("ama")
     too_tight = ama.put("/motifs/babadua", samples.babadua.replace("160", "79"))
-    expect too_tight.status() == 422 and too_tight.text_at("error") == "no_whole_unit"
+    expect is_refused(too_tight, 422, "no_whole_unit")
     capital = ama.put("/motifs/babadua", samples.babadua.replace("gold", "Gold"))
     expect capital.status() == 400 and capital.text_at("field") == "fixed_colors.royal"
   })
-}
-
-fn hire(designer: TestClient, name: Str, role: Str) -> TestClient {
-  person = json.object().put("name", name).put("password", "{name} password").put("role", role)
-  expect designer.post("/people", person.finish()).status() == 201
-  log_in(name)
 }
 
 test "only a designer adds and removes people" with scenarios {
@@ -86,15 +78,6 @@ test "people change their own passwords, and a designer resets a forgotten one" 
   })
 }
 
-// Saves the template "chequer" and its motifs, and returns the designer.
-fn designer_with_chequer() -> TestClient {
-  ama = log_in("ama")
-  expect ama.put("/motifs/babadua", samples.babadua).status() < 300
-  expect ama.put("/motifs/plain", samples.plain).status() < 300
-  expect ama.put("/templates/chequer", samples.chequer).status() < 300
-  ama
-}
-
 test "sales staff can read designs, and only a designer can change them" with scenarios {
   with_server(() => {
     ama = designer_with_chequer()
@@ -116,11 +99,11 @@ test "sales staff can read designs, and only a designer can change them" with sc
 test "a template's motifs have to exist for as long as it does" with scenarios {
   with_server(() => {
     early = log_in("ama").put("/templates/chequer", samples.chequer)
-    expect early.status() == 422
+    expect is_refused(early, 422, "unknown_motif")
     expect early.text_at("field") == "sequences.main.border[0].blocks[0].motif"
 
     ama = designer_with_chequer()
-    expect ama.delete("/motifs/plain").text_at("error") == "in_use"
+    expect is_refused(ama.delete("/motifs/plain"), 409, "in_use")
     expect ama.delete("/templates/chequer").status() == 204
     expect ama.delete("/motifs/plain").status() == 204
     expect ama.get("/motifs/plain").status() == 404
@@ -169,13 +152,13 @@ test "an order that can't be woven is refused, and nothing is saved" with scenar
       ("180", "20", "no_fit"),
     ] {
       refused = ama.post("/orders", samples.stole.replace(sent, instead))
-      expect refused.status() == 422 and refused.text_at("error") == code
+      expect is_refused(refused, 422, code)
     }
 
     expect ama.post("/quotes", samples.stole.replace("180", "20")).contains("is 32.0 cm")
     expect ama.post("/orders", samples.stole.replace("180", "0")).status() == 400
     _ = ama.put("/motifs/plain", samples.plain.replace("200", "79"))
-    expect ama.post("/orders", samples.stole).text_at("error") == "broken_template"
+    expect is_refused(ama.post("/orders", samples.stole), 409, "broken_template")
     expect ama.get("/orders").int_at("items.size") == 0
   })
 }
@@ -185,7 +168,7 @@ test "a color that a motif comes to fix is fixed for the next order" with scenar
     ama = designer_with_chequer()
     fixing = samples.babadua.replace(`"royal": "gold"`, `"royal": "gold", "ground": "black"`)
     expect ama.put("/motifs/babadua", fixing).status() == 200
-    expect ama.post("/orders", samples.stole).text_at("error") == "fixed_color"
+    expect is_refused(ama.post("/orders", samples.stole), 422, "fixed_color")
   })
 }
 
@@ -247,7 +230,7 @@ test "another spelling of a fixed role isn't left open" with scenarios {
     ama = designer_with_chequer()
     expect ama.put("/motifs/babadua", samples.babadua.replace("royal", sika)).status() == 200
     refused = ama.put("/templates/chequer", samples.chequer.replace("stripe", sika_typed_apart))
-    expect refused.status() == 422 and refused.text_at("error") == "lookalike"
+    expect is_refused(refused, 422, "lookalike")
     expect ama.put("/templates/chequer", samples.chequer.replace("stripe", sika))
         .json_at("colors.open")
       == `["ground"]`
@@ -259,7 +242,7 @@ test "another spelling of a color doesn't split its yarn total" with scenarios {
     ama = designer_with_chequer()
     expect ama.put("/motifs/babadua", samples.babadua.replace("gold", sika)).status() == 200
     refused = ama.post("/orders", samples.stole.replace("indigo", sika_typed_apart))
-    expect refused.status() == 422 and refused.text_at("field") == "colors.ground"
+    expect is_refused(refused, 422, "lookalike") and refused.text_at("field") == "colors.ground"
     expect ama.post("/quotes", samples.stole.replace("indigo", sika)).int_at("yarn.size") == 2
   })
 }
@@ -290,10 +273,6 @@ test "an edit under another spelling doesn't make a second design" with scenario
 // The chequer with no default colors, and this role for its narrow warp stripe.
 fn striped(role: Str) -> Text {
   samples.chequer.replace(`"stripe": "white"`, "").replace("stripe", role)
-}
-
-fn is_refused(reply: Reply, status: Int, code: Str) -> Bool {
-  reply.status() == status and reply.text_at("error") == code
 }
 
 test "a template can't have two roles that differ only in capitals" with scenarios {
@@ -667,10 +646,6 @@ test "a strip's instructions outlast its design, and a crash" with scenarios {
   })
 }
 
-fn give(seller: TestClient, id: Str, name: Str, strips: List<Int>) -> Reply {
-  seller.put("/orders/{id}/weavers/{name}", json.object().put("strips", strips).finish())
-}
-
 test "each weaver gets their own strips and yarn, and nobody else's" with scenarios {
   with_server(() => {
     ama = designer_with_chequer()
@@ -789,10 +764,10 @@ test "a strip is free again once it's taken back, or its weaver leaves" with sce
     ama = designer_with_chequer()
     (kofi, yaw) = (hire(ama, "kofi", "weaver"), hire(ama, "yaw", "weaver"))
     id = ama.post("/orders", samples.stole).text_at("id")
-    expect give(ama, id, "kofi", [5]).text_at("error") == "unknown_strip"
+    expect is_refused(give(ama, id, "kofi", [5]), 422, "unknown_strip")
     expect give(ama, id, "nobody", [1]).status() == 404
     expect give(ama, id, "kofi", [1, 2]).status() == 200
-    expect give(ama, id, "yaw", [2]).text_at("error") == "strip_taken"
+    expect is_refused(give(ama, id, "yaw", [2]), 409, "strip_taken")
     expect give(ama, id, "kofi", [1]).status() == 200 and give(ama, id, "yaw", [2]).status() == 200
     expect kofi.get("/orders/{id}/strips/2").status() == 404
 
@@ -802,32 +777,9 @@ test "a strip is free again once it's taken back, or its weaver leaves" with sce
     expect ama.post("/orders/{id}/cancel", "").status() == 204
     expect yaw.get("/work").text_at("items.0.status") == "canceled"
     expect yaw.get("/orders/{id}/strips/1").text_at("status") == "canceled"
-    expect give(ama, id, "yaw", [3]).text_at("error") == "canceled"
+    expect is_refused(give(ama, id, "yaw", [3]), 409, "canceled")
     expect give(ama, id, "yaw", []).status() == 200 and yaw.get("/work").int_at("items.size") == 0
   })
-}
-
-// README.md's example, in which kofi has strips 1 and 2 of four. Returns ama, kofi and the order.
-fn kofis_order(order: Str = samples.stole) -> (TestClient, TestClient, Text) {
-  ama = designer_with_chequer()
-  kofi = hire(ama, "kofi", "weaver")
-  id = ama.post("/orders", order).text_at("id")
-  expect give(ama, id, "kofi", [1, 2]).status() == 200
-  (ama, kofi, id)
-}
-
-fn hire_yaw_for_strip_3(ama: TestClient, id: Str) -> TestClient {
-  yaw = hire(ama, "yaw", "weaver")
-  expect give(ama, id, "yaw", [3]).status() == 200
-  yaw
-}
-
-fn mark(caller: TestClient, id: Str, number: Int) -> Reply {
-  caller.put("/orders/{id}/strips/{number}/woven", "")
-}
-
-fn unmark(caller: TestClient, id: Str, number: Int) -> Reply {
-  caller.delete("/orders/{id}/strips/{number}/woven")
 }
 
 test "a strip is marked by those who may read it, once it has a weaver" with scenarios {
@@ -978,10 +930,6 @@ test "when a strip is marked and taken back at once, only one of those happens" 
   })
 }
 
-fn plan_of(caller: TestClient, id: Str, name: Str, query: Str = "") -> Reply {
-  caller.get("/orders/{id}/weavers/{name}/warps{query}")
-}
-
 // Each warp's length and strips.
 fn warps_in(plan: Reply) -> List<(Int, List<Int>)> {
   json.decode<WarpPlan>(plan.body).warps
@@ -990,11 +938,6 @@ fn warps_in(plan: Reply) -> List<(Int, List<Int>)> {
 
 fn same_as_in(plan: Reply) -> List<Int> {
   json.decode<WarpPlan>(plan.body).warps.flat_map(warp => warp.strips.map(placed => placed.same_as))
-}
-
-// Each color's warp_m and weft_m.
-fn yarn_in(reply: Reply) -> List<Text> {
-  json.decode<List<Yarn>>(reply.json_at("yarn")).map(one => "{one.color} {one.warp_m}/{one.weft_m}")
 }
 
 test "strips that share a warp count its waste once" with scenarios {
@@ -1131,14 +1074,6 @@ fn with_swap(swap: Str, order: Str = samples.stole) -> Text {
   order.replace(`"length_cm"`, `"swap":` + swap + `,"length_cm"`)
 }
 
-// Returns the quote, after checking that an order gets the same cloth.
-fn quote_and_order(seller: TestClient, order: Str) -> Reply {
-  (quoted, placed) = (seller.post("/quotes", order), seller.post("/orders", order))
-  expect quoted.status() == 200 and placed.status() == 201
-  expect placed.json_at("cloth") == quoted.body
-  quoted
-}
-
 test "a swap shows wherever its order's colors do, and nowhere else" with scenarios {
   with_server(() => {
     (ama, kofi, earlier) = kofis_order()
@@ -1149,8 +1084,7 @@ test "a swap shows wherever its order's colors do, and nowhere else" with scenar
     quoted = quote_and_order(ama, order)
     expect quoted.json_at("colors") == `{"royal":"gold","ground":"indigo","stripe":"cream"}`
     expect yarn_in(quoted) == ["cream 204/0", "gold 0/116", "indigo 1824/792"]
-    id = ama.post("/orders", order).text_at("id")
-    expect give(ama, id, "kofi", [1, 2]).status() == 200
+    id = order_for_kofi(ama, order)
 
     if each(false, true) {
       kill()
@@ -1367,15 +1301,10 @@ test "a designer who's removed frees her strips, and leaves her designs and orde
 }
 
 // Kofi has strips 1 and 2 of each of these orders, and has woven strip 1.
-fn kofis_orders(count: Size) -> (TestClient, TestClient, List<Text>) {
-  ama = designer_with_chequer()
-  kofi = hire(ama, "kofi", "weaver")
-  ids = List.filled_by(count, _ => ama.post("/orders", swatch).text_at("id"))
-  for id in ids {
-    expect give(ama, id, "kofi", [1, 2]).status() == 200 and mark(kofi, id, 1).status() == 204
-  }
-
-  (ama, kofi, ids)
+fn half_woven_orders(ama: TestClient, kofi: TestClient, count: Size) -> List<Text> {
+  ids = List.filled_by(count, _ => order_for_kofi(ama, swatch))
+  for id in ids { expect mark(kofi, id, 1).status() == 204 }
+  ids
 }
 
 const freed = `{"weavers":[],"unassigned":[2,3,4],"woven":[1]}`
@@ -1386,7 +1315,8 @@ test "however many strips someone had, the request after their removal finds the
     with scenarios {
   (count, sequel) = (each(1, 100), each(Sequel.all))
   with_server(() => {
-    (ama, _, ids) = kofis_orders(count)
+    ama = designer_with_chequer()
+    ids = half_woven_orders(ama, hire(ama, "kofi", "weaver"), count)
     id = ids[count - 1]
     expect ama.delete("/people/kofi").status() == 204
     expect match sequel {
@@ -1401,7 +1331,9 @@ test "however many strips someone had, the request after their removal finds the
 
 test "whatever fails, a removal frees all of the unwoven strips or changes nothing" with scenarios {
   with_server(() => {
-    (ama, kofi, ids) = kofis_orders(25)
+    ama = designer_with_chequer()
+    kofi = hire(ama, "kofi", "weaver")
+    ids = half_woven_orders(ama, kofi, 25)
     reply = simulate(() => {
       sent = ama.delete("/people/kofi")
       wait(1s)
