@@ -9,7 +9,7 @@ import server/scenarios {
 import server/two_worlds
 import ./instructions { Instructions }
 import ./motif { Motif }
-import ./samples
+import ./scenes/bodies
 import ./scenes/steps {
   designer_with_chequer, give, hire, hire_yaw_for_strip_3, is_refused, kofis_order, log_in, mark,
   order_for_kofi, plan_of, quote_and_order, unmark, yarn_in,
@@ -24,23 +24,23 @@ fn with_server(scenario: fn()) { scenarios.run(main, settings: first_designer, s
 test "a motif is saved, and survives a crash" with scenarios {
   with_server(() => {
     ama = log_in("ama")
-    expect anonymous().put("/motifs/babadua", samples.babadua).status() == 401
-    saved = ama.put("/motifs/babadua", samples.babadua)
+    expect anonymous().put("/motifs/babadua", bodies.babadua).status() == 401
+    saved = ama.put("/motifs/babadua", bodies.babadua)
     expect saved.status() == 201 and saved.int_at("unit_rows") == 8
     expect saved.json_at("roles") == `["ground","royal"]`
 
     kill()
     start([])
-    expect ama.put("/motifs/babadua", samples.babadua).status() == 200
+    expect ama.put("/motifs/babadua", bodies.babadua).status() == 200
   })
 }
 
 test "a bad motif is refused, with the field at fault" with scenarios {
   with_server(() => {
     ama = log_in("ama")
-    too_tight = ama.put("/motifs/babadua", samples.babadua.replace("160", "79"))
+    too_tight = ama.put("/motifs/babadua", bodies.babadua.replace("160", "79"))
     expect is_refused(too_tight, 422, "no_whole_unit")
-    capital = ama.put("/motifs/babadua", samples.babadua.replace("gold", "Gold"))
+    capital = ama.put("/motifs/babadua", bodies.babadua.replace("gold", "Gold"))
     expect capital.status() == 400 and capital.text_at("field") == "fixed_colors.royal"
   })
 }
@@ -89,8 +89,8 @@ test "sales staff can read designs, and only a designer can change them" with sc
     next = esi.get("/motifs?limit=1").text_at("next")
     expect esi.get("/motifs?from={next}").text_at("items.0.name") == "plain"
 
-    expect esi.put("/motifs/plain", samples.plain).status() == 403
-    expect esi.put("/templates/chequer", samples.chequer).status() == 403
+    expect esi.put("/motifs/plain", bodies.plain).status() == 403
+    expect esi.put("/templates/chequer", bodies.chequer).status() == 403
     expect esi.delete("/templates/chequer").status() == 403
     expect kofi.get("/templates/chequer").status() == 403
   })
@@ -98,7 +98,7 @@ test "sales staff can read designs, and only a designer can change them" with sc
 
 test "a template's motifs have to exist for as long as it does" with scenarios {
   with_server(() => {
-    early = log_in("ama").put("/templates/chequer", samples.chequer)
+    early = log_in("ama").put("/templates/chequer", bodies.chequer)
     expect is_refused(early, 422, "unknown_motif")
     expect early.text_at("field") == "sequences.main.border[0].blocks[0].motif"
 
@@ -113,27 +113,27 @@ test "a template's motifs have to exist for as long as it does" with scenarios {
 test "the designer is told when an edit of a motif breaks a template" with scenarios {
   with_server(() => {
     ama = designer_with_chequer()
-    edited = ama.put("/motifs/plain", samples.plain.replace("200", "79"))
+    edited = ama.put("/motifs/plain", bodies.plain.replace("200", "79"))
     expect edited.text_at("broken_templates.0.name") == "chequer"
     expect ama.get("/templates/chequer").text_at("problem").contains("section 1 of the body")
-    expect ama.put("/motifs/plain", samples.plain).int_at("broken_templates.size") == 0
+    expect ama.put("/motifs/plain", bodies.plain).int_at("broken_templates.size") == 0
   })
 }
 
 test "an order gets the cloth that was quoted, and can be canceled" with scenarios {
   with_server(() => {
     esi = hire(designer_with_chequer(), "esi", "sales")
-    quoted = esi.post("/quotes", samples.stole)
+    quoted = esi.post("/quotes", bodies.stole)
     expect quoted.int_at("rows") == 1_800 and quoted.int_at("strips") == 4
     expect quoted.json_at("colors") == `{"royal":"gold","ground":"indigo","stripe":"white"}`
     expect quoted.json_at("yarn.1")
       == `{"color":"indigo","warp_m":1824,"weft_m":792,"total_m":2616}`
     expect esi.get("/orders").int_at("items.size") == 0
 
-    placed = esi.post("/orders", samples.stole)
+    placed = esi.post("/orders", bodies.stole)
     expect placed.status() == 201 and placed.json_at("cloth") == quoted.body
     id = placed.text_at("id")
-    newer = esi.post("/orders", samples.stole).text_at("id")
+    newer = esi.post("/orders", bodies.stole).text_at("id")
     expect esi.post("/orders/{id}/cancel", "").status() == 204
     listed = esi.get("/orders")
     expect listed.text_at("items.0.id") == newer and listed.text_at("items.0.status") == "open"
@@ -151,14 +151,14 @@ test "an order that can't be woven is refused, and nothing is saved" with scenar
       ("chequer", "checker", "unknown_template"),
       ("180", "20", "no_fit"),
     ] {
-      refused = ama.post("/orders", samples.stole.replace(sent, instead))
+      refused = ama.post("/orders", bodies.stole.replace(sent, instead))
       expect is_refused(refused, 422, code)
     }
 
-    expect ama.post("/quotes", samples.stole.replace("180", "20")).contains("is 32.0 cm")
-    expect ama.post("/orders", samples.stole.replace("180", "0")).status() == 400
-    _ = ama.put("/motifs/plain", samples.plain.replace("200", "79"))
-    expect is_refused(ama.post("/orders", samples.stole), 409, "broken_template")
+    expect ama.post("/quotes", bodies.stole.replace("180", "20")).contains("is 32.0 cm")
+    expect ama.post("/orders", bodies.stole.replace("180", "0")).status() == 400
+    _ = ama.put("/motifs/plain", bodies.plain.replace("200", "79"))
+    expect is_refused(ama.post("/orders", bodies.stole), 409, "broken_template")
     expect ama.get("/orders").int_at("items.size") == 0
   })
 }
@@ -166,19 +166,19 @@ test "an order that can't be woven is refused, and nothing is saved" with scenar
 test "a color that a motif comes to fix is fixed for the next order" with scenarios {
   with_server(() => {
     ama = designer_with_chequer()
-    fixing = samples.babadua.replace(`"royal": "gold"`, `"royal": "gold", "ground": "black"`)
+    fixing = bodies.babadua.replace(`"royal": "gold"`, `"royal": "gold", "ground": "black"`)
     expect ama.put("/motifs/babadua", fixing).status() == 200
-    expect is_refused(ama.post("/orders", samples.stole), 422, "fixed_color")
+    expect is_refused(ama.post("/orders", bodies.stole), 422, "fixed_color")
   })
 }
 
-// Orders two strips of a template like `samples.pair`. Returns the quote, and each strip.
+// Orders two strips of a template like `bodies.pair`. Returns the quote, and each strip.
 fn order_pair(template: Str, length_cm: Int) -> (Reply, Reply, Reply) {
   ama = designer_with_chequer()
-  expect ama.put("/motifs/a", samples.a).status() == 201
-  expect ama.put("/motifs/b", samples.b).status() == 201
+  expect ama.put("/motifs/a", bodies.a).status() == 201
+  expect ama.put("/motifs/b", bodies.b).status() == 201
   expect ama.put("/templates/pair", template).status() == 201
-  order = samples.stole.replace("chequer", "pair").replace("40", "20").replace("180", "{length_cm}")
+  order = bodies.stole.replace("chequer", "pair").replace("40", "20").replace("180", "{length_cm}")
   id = ama.post("/orders", order).text_at("id")
   (quote_and_order(ama, order), ama.get("/orders/{id}/strips/1"), ama.get("/orders/{id}/strips/2"))
 }
@@ -192,7 +192,7 @@ fn blocks_in(strip: Reply) -> Text {
 
 test "a mirrored strip has its blocks in reverse, each with its own length" with scenarios {
   with_server(() => {
-    (quoted, first, second) = order_pair(samples.pair, 180)
+    (quoted, first, second) = order_pair(bodies.pair, 180)
     expect quoted.int_at("rows") == 1_800 and quoted.int_at("repeats") == 15
     expect blocks_in(first) == "a 40, b 80, ".repeat(15)
     expect blocks_in(second) == "b 80, a 40, ".repeat(15)
@@ -206,7 +206,7 @@ test "a mirrored strip has its blocks in reverse, each with its own length" with
 
 test "motifs with different units keep their lengths in a mirrored strip" with scenarios {
   with_server(() => {
-    template = samples.pair.replace(`"a"`, `"plain"`).replace(`"b"`, `"babadua"`)
+    template = bodies.pair.replace(`"a"`, `"plain"`).replace(`"b"`, `"babadua"`)
     (_, first, second) = order_pair(template, 114)
     expect blocks_in(first) == "plain 108, babadua 120, ".repeat(5)
     expect blocks_in(second) == "babadua 120, plain 108, ".repeat(5)
@@ -215,7 +215,7 @@ test "motifs with different units keep their lengths in a mirrored strip" with s
 
 test "a section that a mirror moves takes the rows of its new place" with scenarios {
   with_server(() => {
-    (_, first, second) = order_pair(samples.pair.replace(`"a"}, `, `"a"}]}, {"blocks": [`), 240)
+    (_, first, second) = order_pair(bodies.pair.replace(`"a"}, `, `"a"}]}, {"blocks": [`), 240)
     expect blocks_in(first) == "a 40, b 80, ".repeat(20)
     expect blocks_in(second) == "b 40, a 80, ".repeat(20)
   })
@@ -228,10 +228,10 @@ const sika_typed_apart = "sika\u{301}"
 test "another spelling of a fixed role isn't left open" with scenarios {
   with_server(() => {
     ama = designer_with_chequer()
-    expect ama.put("/motifs/babadua", samples.babadua.replace("royal", sika)).status() == 200
-    refused = ama.put("/templates/chequer", samples.chequer.replace("stripe", sika_typed_apart))
+    expect ama.put("/motifs/babadua", bodies.babadua.replace("royal", sika)).status() == 200
+    refused = ama.put("/templates/chequer", bodies.chequer.replace("stripe", sika_typed_apart))
     expect is_refused(refused, 422, "lookalike")
-    expect ama.put("/templates/chequer", samples.chequer.replace("stripe", sika))
+    expect ama.put("/templates/chequer", bodies.chequer.replace("stripe", sika))
         .json_at("colors.open")
       == `["ground"]`
   })
@@ -240,28 +240,28 @@ test "another spelling of a fixed role isn't left open" with scenarios {
 test "another spelling of a color doesn't split its yarn total" with scenarios {
   with_server(() => {
     ama = designer_with_chequer()
-    expect ama.put("/motifs/babadua", samples.babadua.replace("gold", sika)).status() == 200
-    refused = ama.post("/orders", samples.stole.replace("indigo", sika_typed_apart))
+    expect ama.put("/motifs/babadua", bodies.babadua.replace("gold", sika)).status() == 200
+    refused = ama.post("/orders", bodies.stole.replace("indigo", sika_typed_apart))
     expect is_refused(refused, 422, "lookalike") and refused.text_at("field") == "colors.ground"
-    expect ama.post("/quotes", samples.stole.replace("indigo", sika)).int_at("yarn.size") == 2
+    expect ama.post("/quotes", bodies.stole.replace("indigo", sika)).int_at("yarn.size") == 2
   })
 }
 
 test "colors that really differ each get a yarn total" with scenarios {
   with_server(() => {
     ama = designer_with_chequer()
-    placed = ama.post("/orders", samples.stole.replace("indigo", "gold thread"))
+    placed = ama.post("/orders", bodies.stole.replace("indigo", "gold thread"))
     expect placed.status() == 201 and placed.int_at("cloth.yarn.size") == 3
     expect List.filled_by(3, i => placed.text_at("cloth.yarn.{i}.color"))
       == ["gold", "gold thread", "white"]
 
-    same_in_capitals = samples.stole.replace(`"indigo"`, `"kır","stripe":"kir"`)
+    same_in_capitals = bodies.stole.replace(`"indigo"`, `"kır","stripe":"kir"`)
     expect ama.post("/quotes", same_in_capitals).int_at("yarn.size") == 3
   })
 }
 
 test "an edit under another spelling doesn't make a second design" with scenarios {
-  (path, body) = each(("/motifs", samples.babadua), ("/templates", samples.chequer))
+  (path, body) = each(("/motifs", bodies.babadua), ("/templates", bodies.chequer))
   with_server(() => {
     ama = designer_with_chequer()
     expect ama.put("{path}/{sika.percent_encode()}", body).status() == 201
@@ -272,7 +272,7 @@ test "an edit under another spelling doesn't make a second design" with scenario
 
 // The chequer with no default colors, and this role for its narrow warp stripe.
 fn striped(role: Str) -> Text {
-  samples.chequer.replace(`"stripe": "white"`, "").replace("stripe", role)
+  bodies.chequer.replace(`"stripe": "white"`, "").replace("stripe", role)
 }
 
 test "a template can't have two roles that differ only in capitals" with scenarios {
@@ -281,7 +281,7 @@ test "a template can't have two roles that differ only in capitals" with scenari
     expect is_refused(ama.put("/templates/new", striped("Royal")), 422, "lookalike")
     expect ama.get("/templates/new").status() == 404
     expect ama.put("/templates/new", striped("royal")).status() == 201
-    id = ama.post("/orders", samples.stole.replace("chequer", "new")).text_at("id")
+    id = ama.post("/orders", bodies.stole.replace("chequer", "new")).text_at("id")
     expect ama.get("/orders/{id}/strips/1").json_at("warp.1") == `{"color":"gold","ends":20}`
 
     both = striped("Ɔhene").replace(`"role": "ground"`, `"role": "ɔhene"`)
@@ -294,21 +294,21 @@ test "a template can't have two roles that differ only in capitals" with scenari
 test "a saved name in other capitals is neither found nor free" with scenarios {
   with_server(() => {
     ama = designer_with_chequer()
-    expect is_refused(ama.put("/motifs/Babadua", samples.babadua), 409, "lookalike")
-    expect is_refused(ama.put("/templates/CHEQUER", samples.chequer), 409, "lookalike")
+    expect is_refused(ama.put("/motifs/Babadua", bodies.babadua), 409, "lookalike")
+    expect is_refused(ama.put("/templates/CHEQUER", bodies.chequer), 409, "lookalike")
     expect ama.get("/motifs/Babadua").status() == 404
-    order = samples.stole.replace(`"indigo"`, `"indigo","Stripe":"red"`)
+    order = bodies.stole.replace(`"indigo"`, `"indigo","Stripe":"red"`)
     expect is_refused(ama.post("/orders", order), 422, "unknown_role")
   })
 }
 
 test "a motif can't have two roles that look the same" with scenarios {
-  slipped = samples.crown.replace("Royal", each("Royal", `roy\u200dal`))
+  slipped = bodies.crown.replace("Royal", each("Royal", `roy\u200dal`))
   with_server(() => {
     ama = log_in("ama")
     expect is_refused(ama.put("/motifs/crown", slipped), 422, "lookalike")
     expect ama.get("/motifs/crown").status() == 404
-    expect ama.put("/motifs/crown", samples.crown.replace("Royal", "royal")).status() == 201
+    expect ama.put("/motifs/crown", bodies.crown.replace("Royal", "royal")).status() == 201
     saved = ama.get("/motifs/crown").body
     expect is_refused(ama.put("/motifs/crown", slipped), 422, "lookalike")
     expect ama.get("/motifs/crown").body == saved
@@ -319,8 +319,8 @@ test "a motif can't have two roles that look the same" with scenarios {
     expect is_refused(ama.put("/motifs/crown", misspelled), 422, "unknown_role")
     expect is_refused(ama.put("/motifs/Crown", slipped), 409, "lookalike")
 
-    expect ama.put("/templates/court", samples.court).status() == 201
-    expect yarn_in(quote_and_order(ama, samples.stole.replace("chequer", "court")))
+    expect ama.put("/templates/court", bodies.court).status() == 201
+    expect yarn_in(quote_and_order(ama, bodies.stole.replace("chequer", "court")))
       == ["gold 0/792", "indigo 2024/0"]
   })
 }
@@ -336,10 +336,10 @@ fn save_old_designs_and_serve() -> u8 {
 }
 
 fn save_old_designs() {
-  (babadua, plain) = (json.decode<Motif>(samples.babadua), json.decode<Motif>(samples.plain))
-  chequer = json.decode<Template>(samples.chequer)
+  (babadua, plain) = (json.decode<Motif>(bodies.babadua), json.decode<Motif>(bodies.plain))
+  chequer = json.decode<Template>(bodies.chequer)
   pink = json.decode<Template>(striped("Royal"))
-  (crown, court) = (json.decode<Motif>(samples.crown), json.decode<Template>(samples.court))
+  (crown, court) = (json.decode<Motif>(bodies.crown), json.decode<Template>(bodies.court))
   with saved_state.Store = database.open() {
     members.add_admin_from_env_with(
       "DESIGNER_NAME",
@@ -363,7 +363,7 @@ test "a template that was saved with lookalike roles can't be ordered until it's
   with_old_designs(() => {
     ama = log_in("ama")
     expect ama.get("/templates/pink").text_at("problem").contains("look the same")
-    order = samples.stole.replace("chequer", "pink")
+    order = bodies.stole.replace("chequer", "pink")
     for path in ["/quotes", "/orders"] {
       refused = ama.post(path, order.replace(`"indigo"`, `"indigo","Royal":"pink"`))
       expect is_refused(refused, 409, "broken_template") and refused.contains("look the same")
@@ -378,16 +378,16 @@ test "a motif that was saved with lookalike roles can't be used until it's mende
   with_old_designs(() => {
     ama = log_in("ama")
     expect ama.get("/motifs/crown").json_at("roles") == `["royal","Royal"]`
-    order = samples.stole.replace("chequer", "court")
+    order = bodies.stole.replace("chequer", "court")
     for path in ["/quotes", "/orders"] {
       refused = ama.post(path, order.replace(`"indigo"`, `"indigo","Royal":"pink"`))
       expect is_refused(refused, 409, "broken_template")
     }
 
     expect ama.get("/templates/court").text_at("problem").contains("look the same")
-    expect is_refused(ama.put("/templates/copy", samples.court), 422, "lookalike")
+    expect is_refused(ama.put("/templates/copy", bodies.court), 422, "lookalike")
     expect ama.delete("/motifs/unused").status() == 204
-    expect ama.put("/motifs/crown", samples.crown.replace("Royal", "royal")).status() == 200
+    expect ama.put("/motifs/crown", bodies.crown.replace("Royal", "royal")).status() == 200
     expect ama.post("/orders", order).status() == 201
   })
 }
@@ -397,10 +397,10 @@ test "two saved designs with lookalike names can each be used, edited and delete
     ama = log_in("ama")
     pairs = [("chequer", "plain"), ("Chequer", "Plain")]
     for (name, plain) in pairs {
-      edited = samples.chequer.replace(`"motif": "plain"`, `"motif": ` + json.quote(plain))
-      expect ama.put("/motifs/{plain}", samples.plain).status() == 200
+      edited = bodies.chequer.replace(`"motif": "plain"`, `"motif": ` + json.quote(plain))
+      expect ama.put("/motifs/{plain}", bodies.plain).status() == 200
       expect ama.put("/templates/{name}", edited).status() == 200
-      expect ama.post("/orders", samples.stole.replace("chequer", name)).status() == 201
+      expect ama.post("/orders", bodies.stole.replace("chequer", name)).status() == 201
     }
 
     expect ama.delete("/templates/pink").status() == 204
@@ -415,7 +415,7 @@ test "a save that's only for a new design doesn't replace one" with scenarios {
   with_server(() => {
     ama = designer_with_chequer()
     only_new = ama.with_header("if-none-match", "*")
-    open = samples.babadua.replace(`"royal": "gold"`, "")
+    open = bodies.babadua.replace(`"royal": "gold"`, "")
     expect is_refused(only_new.put("/motifs/babadua", open), 412, "precondition_failed")
     expect ama.get("/motifs/babadua").text_at("motif.fixed_colors.royal") == "gold"
     expect only_new.put("/motifs/new", open).status() == 201
@@ -427,9 +427,9 @@ test "a stale tag neither saves nor deletes a template" with scenarios {
     ama = designer_with_chequer()
     for (caller, status) in [(ama, 412), (hire(ama, "esi", "sales"), 403)] {
       stale = caller.with_header("if-match", `"stale"`)
-      expect stale.put("/templates/chequer", samples.chequer).status() == status
+      expect stale.put("/templates/chequer", bodies.chequer).status() == status
       expect stale.delete("/templates/chequer").status() == status
-      expect stale.put("/templates/new", samples.chequer).status() == status
+      expect stale.put("/templates/new", bodies.chequer).status() == status
     }
   })
 }
@@ -447,7 +447,7 @@ test "of two edits of the motif that both designers read, only one is saved" wit
     kill()
     start([])
     replies = simulate(only: [], () => tasks.map_index(2, i => {
-      editors[i].put("/motifs/babadua", samples.babadua.replace("strength", "meaning {i}"))
+      editors[i].put("/motifs/babadua", bodies.babadua.replace("strength", "meaning {i}"))
     }))
 
     expect replies.map(reply => reply.status()).sorted() == [200, 412]
@@ -458,7 +458,7 @@ test "of two edits of the motif that both designers read, only one is saved" wit
 
     expect tag_of(ama, "/templates/chequer") == chequer_tag
     expect ama.with_header("if-match", chequer_tag)
-        .put("/templates/chequer", samples.chequer)
+        .put("/templates/chequer", bodies.chequer)
         .status()
       == 200
   })
@@ -483,8 +483,8 @@ fn with_tags(client: TestClient, header: Str, tags: Tags?, tag: Str) -> TestClie
 }
 
 const tagged_designs: [(Str, Str); 2] = [
-  ("/motifs/mine", samples.babadua),
-  ("/templates/mine", samples.chequer),
+  ("/motifs/mine", bodies.babadua),
+  ("/templates/mine", bodies.chequer),
 ]
 
 test "a write changes a design just when both of its conditions hold" with scenarios {
@@ -525,11 +525,11 @@ test "a design's tag follows its own content, and nothing else" with scenarios {
     tag = ama.put(path, body).header("etag")
     expect tag.starts_with(`"`) and tag.ends_with(`"`)
     expect ama.put(path, body).header("etag") == tag
-    expect ama.put("/motifs/plain", samples.plain.replace("200", "79")).status() == 200
+    expect ama.put("/motifs/plain", bodies.plain.replace("200", "79")).status() == 200
     kill()
     start([])
     expect tag_of(ama, path) == tag
-    expect ama.put("/motifs/plain", samples.plain).status() == 200
+    expect ama.put("/motifs/plain", bodies.plain).status() == 200
     edited = ama.put(path, body.replace("80", "88")).header("etag")
     expect edited != tag and tag_of(ama, path) == edited
   })
@@ -559,9 +559,9 @@ test "a failed condition comes before a design's faults, and after a refusal to 
     with scenarios {
   with_server(() => {
     stale = designer_with_chequer().with_header("if-match", `"stale"`)
-    expect stale.put("/motifs/babadua", samples.babadua.replace("160", "79")).status() == 412
-    expect stale.put("/motifs/babadua", samples.crown).status() == 412
-    expect stale.put("/templates/chequer", samples.court).status() == 412
+    expect stale.put("/motifs/babadua", bodies.babadua.replace("160", "79")).status() == 412
+    expect stale.put("/motifs/babadua", bodies.crown).status() == 412
+    expect stale.put("/templates/chequer", bodies.court).status() == 412
     expect is_refused(stale.delete("/motifs/babadua"), 409, "in_use")
   })
 }
@@ -593,7 +593,7 @@ test "a tag outlasts a restart, even after a save that only reorders its colors"
   with_server(() => {
     ama = log_in("ama")
     tags = [`"royal": "gold", "ground": "red"`, `"ground": "red", "royal": "gold"`].map(colors => {
-      ama.put("/motifs/babadua", samples.babadua.replace(`"royal": "gold"`, colors)).header("etag")
+      ama.put("/motifs/babadua", bodies.babadua.replace(`"royal": "gold"`, colors)).header("etag")
     })
 
     kill()
@@ -603,7 +603,7 @@ test "a tag outlasts a restart, even after a save that only reorders its colors"
 }
 
 fn order_once(client: TestClient, key: Int) -> Reply {
-  client.with_header("idempotency-key", "key-{key}").post("/orders", samples.stole)
+  client.with_header("idempotency-key", "key-{key}").post("/orders", bodies.stole)
 }
 
 // Each run has a different fault: a crash, a power loss, a full disk or a failed sync.
@@ -626,7 +626,7 @@ test "whatever fails, an acknowledged order is kept and a retry doesn't place it
 test "a strip's instructions outlast its design, and a crash" with scenarios {
   with_server(() => {
     ama = designer_with_chequer()
-    id = ama.post("/orders", samples.stole).text_at("id")
+    id = ama.post("/orders", bodies.stole).text_at("id")
     second = ama.get("/orders/{id}/strips/2")
     expect second.text_at("blocks.1.motif") == "babadua"
     expect second.json_at("blocks.1.bands")
@@ -637,7 +637,7 @@ test "a strip's instructions outlast its design, and a crash" with scenarios {
       expect ama.get("/orders/{id}/strips/{number}").status() == 404
     }
 
-    expect ama.put("/motifs/babadua", samples.babadua.replace("gold", "green")).status() == 200
+    expect ama.put("/motifs/babadua", bodies.babadua.replace("gold", "green")).status() == 200
     expect ama.delete("/templates/chequer").status() == 204
     expect ama.delete("/motifs/plain").status() == 204
     kill()
@@ -651,7 +651,7 @@ test "each weaver gets their own strips and yarn, and nobody else's" with scenar
     ama = designer_with_chequer()
     (esi, kofi, yaw) =
       (hire(ama, "esi", "sales"), hire(ama, "kofi", "weaver"), hire(ama, "yaw", "weaver"))
-    placed = esi.post("/orders", samples.stole)
+    placed = esi.post("/orders", bodies.stole)
     id = placed.text_at("id")
     expect give(kofi, id, "kofi", [1]).status() == 403
     expect give(esi, id, "kofi", [4, 1, 3, 1]).json_at("strips") == "[1,3,4]"
@@ -676,9 +676,7 @@ test "each weaver gets their own strips and yarn, and nobody else's" with scenar
 }
 
 // `two_worlds` tries every pair of a scene's words in a quote's `colors` and `swap`, and each row
-// number is a word. So its scenes order four short strips, or they'd go over stet's limits.
-const swatch = `{"template":"chequer","length_cm":40,"width_cm":40,"colors":{"ground":"indigo"}}`
-
+// number is a word. So its scenes order a swatch, or they'd go over stet's limits.
 test "a weaver can't tell what an order's notes say" with scenarios {
   set_time_limit(3m)
   two_worlds.run(with_server, worlds => {
@@ -687,8 +685,11 @@ test "a weaver can't tell what an order's notes say" with scenarios {
     placed = worlds.secretly_either(
       owner: ama,
       outsiders: [kofi, anonymous()],
-      () => ama.post("/orders", swatch),
-      () => ama.post("/orders", swatch.replace(`"colors"`, `"notes":"for the chief","colors"`)),
+      () => ama.post("/orders", bodies.swatch),
+      () => ama.post(
+        "/orders",
+        bodies.swatch.replace(`"colors"`, `"notes":"for the chief","colors"`),
+      ),
     )
 
     id = placed.text_at("id")
@@ -708,7 +709,7 @@ test "a weaver can't tell who has the other strips" with scenarios {
     ama = designer_with_chequer()
     kofi = hire(ama, "kofi", "weaver")
     _ = hire(ama, "yaw", "weaver")
-    ids = List.filled_by(2, _ => ama.post("/orders", swatch).text_at("id"))
+    ids = List.filled_by(2, _ => ama.post("/orders", bodies.swatch).text_at("id"))
     for id in ids { expect give(ama, id, "kofi", [1]).status() == 200 }
     expect give(ama, ids[1], "yaw", [2]).status() == 200
     _ = worlds.secretly(owner: ama, outsiders: [kofi, anonymous()], () => give(ama, ids[0], "yaw", [
@@ -728,7 +729,7 @@ test "a weaver can't tell who has the other strips" with scenarios {
 test "a weaver can't tell whether another's strips are woven" with scenarios {
   set_time_limit(3m)
   two_worlds.run(with_server, worlds => {
-    (ama, kofi, id) = kofis_order(swatch)
+    (ama, kofi, id) = kofis_order(bodies.swatch)
     yaw = hire_yaw_for_strip_3(ama, id)
 
     // With a weaver as the owner, the library probes the sales routes until the test is stopped.
@@ -743,7 +744,7 @@ test "a weaver's list has all of their work, and another's cursor shows them no 
   with_server(() => {
     ama = designer_with_chequer()
     weavers = [hire(ama, "kofi", "weaver"), hire(ama, "yaw", "weaver")]
-    ids = List.filled_by(2, _ => ama.post("/orders", samples.stole).text_at("id"))
+    ids = List.filled_by(2, _ => ama.post("/orders", bodies.stole).text_at("id"))
     for id in ids {
       expect give(ama, id, "kofi", [1]).status() == 200
         and give(ama, id, "yaw", [2]).status() == 200
@@ -763,7 +764,7 @@ test "a strip is free again once it's taken back, or its weaver leaves" with sce
   with_server(() => {
     ama = designer_with_chequer()
     (kofi, yaw) = (hire(ama, "kofi", "weaver"), hire(ama, "yaw", "weaver"))
-    id = ama.post("/orders", samples.stole).text_at("id")
+    id = ama.post("/orders", bodies.stole).text_at("id")
     expect is_refused(give(ama, id, "kofi", [5]), 422, "unknown_strip")
     expect give(ama, id, "nobody", [1]).status() == 404
     expect give(ama, id, "kofi", [1, 2]).status() == 200
@@ -824,7 +825,7 @@ test "marks survive a restart, and show in orders and in their own weaver's work
     expect order.json_at("woven") == "[1,3]" and order.json_at("finished") == "false"
     expect ama.get("/orders").json_at("items.0.woven") == "[1,3]"
     expect ama.get("/orders/{id}/weavers").json_at("woven") == "[1,3]"
-    next = ama.post("/orders", samples.stole)
+    next = ama.post("/orders", bodies.stole)
     expect next.json_at("woven") == "[]" and next.json_at("finished") == "false"
   })
 }
@@ -957,7 +958,7 @@ test "strips that share a warp count its waste once" with scenarios {
       == ["gold 0/58", "indigo 912/396", "white 102/0"]
 
     // The loom is the one that was ordered.
-    wasteful = samples.chequer.replace(`"rows_per_cm"`, `"warp_waste_cm": 90, "rows_per_cm"`)
+    wasteful = bodies.chequer.replace(`"rows_per_cm"`, `"warp_waste_cm": 90, "rows_per_cm"`)
     expect ama.put("/templates/chequer", wasteful).status() == 200
     expect plan_of(ama, id, "kofi").body == plan.body
   })
@@ -989,9 +990,9 @@ test "a warp is at most 5,000 cm unless the weaver says otherwise" with scenario
   with_server(() => {
     (ama, kofi, _) = kofis_order()
     loom = `"allowance_percent": 0, "warp_waste_cm": ` + "{waste_cm}" + `, "rows_per_cm"`
-    expect ama.put("/templates/chequer", samples.chequer.replace(`"rows_per_cm"`, loom)).status()
+    expect ama.put("/templates/chequer", bodies.chequer.replace(`"rows_per_cm"`, loom)).status()
       == 200
-    id = ama.post("/orders", samples.stole.replace("40", "270")).text_at("id")
+    id = ama.post("/orders", bodies.stole.replace("40", "270")).text_at("id")
     expect give(ama, id, "kofi", List.filled_by(27, i => Int(i + 1))).status() == 200
     expect warps_in(plan_of(kofi, id, "kofi")).size == count
   })
@@ -1041,9 +1042,9 @@ test "a plan has the same 404s as a worksheet" with scenarios {
 // Kofi's plan for all four strips of a symmetric chequer, with this color for its narrow stripe.
 fn symmetric_plan(stripe: Str) -> Reply {
   (ama, kofi, _) = kofis_order()
-  symmetric = samples.chequer.replace(`"strips"`, `"symmetric": true, "strips"`)
+  symmetric = bodies.chequer.replace(`"strips"`, `"symmetric": true, "strips"`)
   expect ama.put("/templates/mirror", symmetric).status() == 201
-  order = samples.stole
+  order = bodies.stole
     .replace("chequer", "mirror")
     .replace("180", "181")
     .replace(`"indigo"`, `"indigo","stripe":` + json.quote(stripe))
@@ -1070,7 +1071,7 @@ test "a reflected strip shares a warp that has its colors end for end" with scen
   })
 }
 
-fn with_swap(swap: Str, order: Str = samples.stole) -> Text {
+fn with_swap(swap: Str, order: Str = bodies.stole) -> Text {
   order.replace(`"length_cm"`, `"swap":` + swap + `,"length_cm"`)
 }
 
@@ -1101,7 +1102,7 @@ test "a swap shows wherever its order's colors do, and nowhere else" with scenar
     expect yarn_in(plan) == ["cream 91/0", "gold 0/58", "indigo 812/396"]
     expect kofi.get("/orders/{id}/strips/1").json_at("warp") == plan.json_at("warps.0.warp")
 
-    expect ama.post("/quotes", samples.stole).text_at("colors.stripe") == "white"
+    expect ama.post("/quotes", bodies.stole).text_at("colors.stripe") == "white"
     expect untouched.map(path => ama.get(path).body) == before
   })
 }
@@ -1109,7 +1110,7 @@ test "a swap shows wherever its order's colors do, and nowhere else" with scenar
 test "a swap reaches every role that has the color" with scenarios {
   with_server(() => {
     ama = designer_with_chequer()
-    edged = samples.chequer
+    edged = bodies.chequer
       .replace(`"ground", "ends": 180}`, `"edge", "ends": 10}, {"role": "ground", "ends": 170}`)
       .replace(`"stripe": "white"`, `"stripe": "white", "edge": "white"`)
     expect ama.put("/templates/edged", edged).status() == 201
@@ -1144,7 +1145,7 @@ test "two colors that become one count as one yarn" with scenarios {
 test "a swap that changes none of the cloth's colors gives the same quote as none" with scenarios {
   with_server(() => {
     ama = designer_with_chequer()
-    plain = ama.post("/quotes", samples.stole).body
+    plain = ama.post("/quotes", bodies.stole).body
     for swap in [`{}`, `{"white":"white"}`, `{"pink":"red"}`, `{"gold":"gold"}`] {
       expect quote_and_order(ama, with_swap(swap)).body == plain
     }
@@ -1159,15 +1160,11 @@ test "a bad swap is refused after an order's other faults, and nothing is saved"
       expect ama.post(path, with_swap(swap)).status() == 400
     }
 
-    ecru = samples.stole.replace("indigo", `\u00e9cru`)
+    ecru = bodies.stole.replace("indigo", `\u00e9cru`)
     for (swap, order, code) in [
-      (`{"white":"cream"}`, samples.stole.replace(`"ground":"indigo"`, ""), "missing_color"),
-      (
-        `{"red":"gold"}`,
-        samples.stole.replace(`"indigo"`, `"indigo","royal":"red"`),
-        "fixed_color",
-      ),
-      (`{"gold":"yellow"}`, samples.stole.replace("180", "20"), "no_fit"),
+      (`{"white":"cream"}`, bodies.stole.replace(`"ground":"indigo"`, ""), "missing_color"),
+      (`{"red":"gold"}`, bodies.stole.replace(`"indigo"`, `"indigo","royal":"red"`), "fixed_color"),
+      (`{"gold":"yellow"}`, bodies.stole.replace("180", "20"), "no_fit"),
       (`{"e\u0301cru":"cream"}`, ecru, "lookalike"),
       (`{"white":"e\u0301cru"}`, ecru, "lookalike"),
       (`{"gold":"e\u0301cru"}`, ecru, "lookalike"),
@@ -1189,7 +1186,7 @@ test "a swap's key with another apostrophe, hyphen or ligature isn't ignored" wi
       ("off-white", `off\u2011white`, "off white"),
       ("fig", `\ufb01g`, "fog"),
     ] {
-      order = with_swap(`{"KEY":"navy"}`, samples.stole.replace("indigo", ground))
+      order = with_swap(`{"KEY":"navy"}`, bodies.stole.replace("indigo", ground))
       expect is_refused(ama.post("/orders", order.replace("KEY", lookalike)), 422, "lookalike")
       expect quote_and_order(ama, order.replace("KEY", ground)).text_at("colors.ground") == "navy"
       expect quote_and_order(ama, order.replace("KEY", different)).text_at("colors.ground")
@@ -1201,9 +1198,9 @@ test "a swap's key with another apostrophe, hyphen or ligature isn't ignored" wi
 test "another apostrophe doesn't make a second motif" with scenarios {
   with_server(() => {
     ama = log_in("ama")
-    expect ama.put("/motifs/King's%20stool", samples.plain).status() == 201
+    expect ama.put("/motifs/King's%20stool", bodies.plain).status() == 201
     typed = "king\u{2019}s stool".percent_encode()
-    expect is_refused(ama.put("/motifs/{typed}", samples.plain), 409, "lookalike")
+    expect is_refused(ama.put("/motifs/{typed}", bodies.plain), 409, "lookalike")
   })
 }
 
@@ -1214,7 +1211,7 @@ test "a swap can't replace a color that a motif or the template fixes" with scen
     refused = ama.post(path, with_swap(`{"white":"cream","gold":"yellow"}`))
     expect is_refused(refused, 422, "fixed_color") and refused.text_at("field") == "swap.gold"
 
-    fixing = samples.chequer.replace("default_colors", "fixed_colors")
+    fixing = bodies.chequer.replace("default_colors", "fixed_colors")
     expect ama.put("/templates/chequer", fixing).status() == 200
     expect is_refused(ama.post(path, with_swap(`{"white":"cream"}`)), 422, "fixed_color")
     expect ama.get("/orders").int_at("items.size") == 0
@@ -1226,10 +1223,10 @@ test "a fixed color can't be swapped even if an open role has it, or the cloth t
     with scenarios {
   with_server(() => {
     ama = designer_with_chequer()
-    expect ama.put("/templates/festival", samples.festival).status() == 201
-    narrow = samples.stole.replace("chequer", "festival").replace("40", "9")
+    expect ama.put("/templates/festival", bodies.festival).status() == 201
+    narrow = bodies.stole.replace("chequer", "festival").replace("40", "9")
     expect not ama.post("/quotes", narrow).json_at("yarn").contains("gold")
-    for order in [narrow, samples.stole.replace("indigo", "gold")] {
+    for order in [narrow, bodies.stole.replace("indigo", "gold")] {
       expect is_refused(ama.post("/quotes", with_swap(`{"gold":"red"}`, order)), 422, "fixed_color")
     }
   })
@@ -1287,8 +1284,8 @@ test "a designer who's removed frees her strips, and leaves her designs and orde
   with_server(() => {
     ama = designer_with_chequer()
     (abena, _) = (hire(ama, "abena", "designer"), hire(ama, "kofi", "weaver"))
-    expect abena.put("/motifs/hers", samples.plain).status() == 201
-    id = abena.post("/orders", samples.stole).text_at("id")
+    expect abena.put("/motifs/hers", bodies.plain).status() == 201
+    id = abena.post("/orders", bodies.stole).text_at("id")
     expect give(ama, id, "kofi", [1, 2]).status() == 200
     expect give(ama, id, "abena", [3]).status() == 200
 
@@ -1302,7 +1299,7 @@ test "a designer who's removed frees her strips, and leaves her designs and orde
 
 // Kofi has strips 1 and 2 of each of these orders, and has woven strip 1.
 fn half_woven_orders(ama: TestClient, kofi: TestClient, count: Size) -> List<Text> {
-  ids = List.filled_by(count, _ => order_for_kofi(ama, swatch))
+  ids = List.filled_by(count, _ => order_for_kofi(ama, bodies.swatch))
   for id in ids { expect mark(kofi, id, 1).status() == 204 }
   ids
 }
@@ -1430,7 +1427,7 @@ test "an edit that a designer is still sending when she's locked out isn't saved
     efua = hire(ama, "efua", "designer")
     statuses = tasks.map_index(2, i => {
       if i == 0 {
-        return efua.with_slow_body(sending).put("/motifs/late", samples.plain).status()
+        return efua.with_slow_body(sending).put("/motifs/late", bodies.plain).status()
       }
 
       wait(sending / 5)
@@ -1447,7 +1444,7 @@ test "when one strip is given to two weavers at once, only one gets it" with sce
     ama = designer_with_chequer()
     names = ["kofi", "yaw"]
     for name in names { _ = hire(ama, name, "weaver") }
-    id = ama.post("/orders", samples.stole).text_at("id")
+    id = ama.post("/orders", bodies.stole).text_at("id")
     statuses =
       simulate(only: [], () => tasks.map_index(2, i => give(ama, id, names[i], [1]).status()))
     expect statuses.sorted() == [200, 409]
@@ -1458,13 +1455,13 @@ test "when one strip is given to two weavers at once, only one gets it" with sce
 test "an order that races an edit gets all of the old motif, or all of the new" with scenarios {
   with_server(() => {
     ama = designer_with_chequer()
-    before = ama.post("/quotes", samples.stole).body
-    edited = samples.babadua.replace("gold", "green").replace("160", "96")
+    before = ama.post("/quotes", bodies.stole).body
+    edited = bodies.babadua.replace("gold", "green").replace("160", "96")
     replies = simulate(only: [], () => tasks.map_index(2, i => {
-      if i == 0 { ama.post("/orders", samples.stole) } else { ama.put("/motifs/babadua", edited) }
+      if i == 0 { ama.post("/orders", bodies.stole) } else { ama.put("/motifs/babadua", edited) }
     }))
 
-    after = ama.post("/quotes", samples.stole).body
+    after = ama.post("/quotes", bodies.stole).body
     expect after != before and [before, after].has(replies[0].json_at("cloth"))
   })
 }
@@ -1473,9 +1470,9 @@ test "an order that races an edit gets all of the old motif, or all of the new" 
 fn set_up_weaver(name: Str) -> Customer {
   ama = designer_with_chequer()
   (weaver, sales) = (hire(ama, name, "weaver"), hire(ama, "sales-{name}", "sales"))
-  two_fixed = samples.babadua.replace(`"gold"`, `"gold", "ground": "black"`)
+  two_fixed = bodies.babadua.replace(`"gold"`, `"gold", "ground": "black"`)
   expect ama.put("/motifs/black-babadua", two_fixed).status() < 300
-  expect ama.put("/templates/festival", samples.festival).status() < 300
+  expect ama.put("/templates/festival", bodies.festival).status() < 300
 
   // A color has the weaver's name in it, so that a leak of their instructions is recognized.
   order = with_swap(`{"red":"NAME pink","white":"cream"}`)

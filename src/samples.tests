@@ -1,4 +1,5 @@
-// The designs and helpers that several test files use.
+// The small designs and the helpers that several modules' tests use. The JSON that scenes send is
+// in scenes/bodies.tests.
 import bitset { BitSet }
 import ./cloth { Cloth, SizeCm }
 import ./design
@@ -71,98 +72,3 @@ pub fn cloth_of(template: Template, length_cm: SizeCm, width_cm: SizeCm) -> Clot
 pub fn order_of(take cloth: Cloth, length_cm: SizeCm, width_cm: SizeCm) -> Order {
   Order { template: "sample", notes: "", length_cm, width_cm, placed_at: Moment.epoch(), cloth }
 }
-
-// README.md's two motifs.
-pub const babadua = `
-  {
-    "meaning": "A cane that grows in segments. It stands for strength.",
-    "bands": [{"rows": 6, "weft": ["ground"]}, {"rows": 2, "weft": ["ground", "royal"]}],
-    "min_rows": 80, "max_rows": 160,
-    "fixed_colors": {"royal": "gold"}
-  }
-  `
-
-pub const plain = `{"bands": [{"rows": 1, "weft": ["ground"]}], "min_rows": 40, "max_rows": 200}`
-
-// README.md's template, a checkerboard of those two.
-pub const chequer = `
-  {
-    "loom": {"strip_width_mm": 100, "rows_per_cm": 10},
-    "sequences": {"main": {
-      "warp": [{"role": "ground", "ends": 180}, {"role": "stripe", "ends": 20}],
-      "border": [{"blocks": [{"motif": "babadua"}]}],
-      "body": [{"blocks": [{"motif": "plain"}]}, {"blocks": [{"motif": "babadua"}]}]
-    }},
-    "strips": [{"sequence": "main"}, {"sequence": "main", "offset": 1}],
-    "default_colors": {"stripe": "white"}
-  }
-  `
-
-// An order for four strips of the chequer.
-pub const stole =
-  `{"template":"chequer","length_cm":180,"width_cm":40,"colors":{"ground":"indigo"}}`
-
-// A strip beside its mirror, with the motifs a and b in one section.
-pub const pair = `
-  {
-    "loom": {"strip_width_mm": 100, "rows_per_cm": 10},
-    "sequences": {"main": {
-      "warp": [{"role": "ground", "ends": 200}],
-      "body": [{"blocks": [{"motif": "a"}, {"motif": "b"}]}]
-    }},
-    "strips": [{"sequence": "main"}, {"sequence": "main", "mirrored": true}]
-  }
-  `
-
-pub const a = `
-  {"bands": [{"rows": 40, "weft": ["a"]}], "min_rows": 40, "max_rows": 80,
-   "fixed_colors": {"a": "gold"}}
-  `
-
-pub const b = `
-  {"bands": [{"rows": 40, "weft": ["b"]}], "min_rows": 40, "max_rows": 80,
-   "fixed_colors": {"b": "red"}}
-  `
-
-// Its second band's role is a slip for the fixed one.
-pub const crown = `
-  {"bands": [{"rows": 4, "weft": ["royal"]}, {"rows": 4, "weft": ["Royal"]}],
-   "min_rows": 40, "max_rows": 80, "fixed_colors": {"royal": "gold"}}
-  `
-
-pub const court = `
-  {
-    "loom": {"strip_width_mm": 100, "rows_per_cm": 10},
-    "sequences": {"main": {
-      "warp": [{"role": "ground", "ends": 200}],
-      "body": [{"blocks": [{"motif": "crown", "roles": {"royal": "king"}}]}]
-    }},
-    "strips": [{"sequence": "main"}]
-  }
-  `
-
-// This has every field that a template can.
-pub const festival = `
-  {
-    "notes": "For festivals.",
-    "loom": {"strip_width_mm": 90, "rows_per_cm": 8, "warp_waste_cm": 40, "allowance_percent": 12},
-    "tolerance_cm": 3,
-    "sequences": {
-      "edge": {
-        "warp": [{"role": "stripe", "ends": 20}, {"role": "ground", "ends": 160}],
-        "body": [{"blocks": [{"motif": "plain"}]}]
-      },
-      "main": {
-        "warp": [{"role": "ground", "ends": 180}],
-        "body": [
-          {"blocks": [{"motif": "babadua", "mirrored": true}, {"motif": "plain"}], "repeat": 2},
-          {"blocks": [{"motif": "babadua", "roles": {"ground": "accent", "royal": "crown"}}]}
-        ]
-      }
-    },
-    "strips": [{"sequence": "edge"}, {"sequence": "main", "offset": 1, "mirrored": true}],
-    "symmetric": true,
-    "fixed_colors": {"stripe": "black", "royal": "gold"},
-    "default_colors": {"ground": "blue", "accent": "red"}
-  }
-  `

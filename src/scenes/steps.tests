@@ -1,7 +1,7 @@
 // The steps that several files of scenes use: signing in, ordering, weaving and reading a reply.
 import json
 import server/scenarios { Reply, TestClient, anonymous, as_user }
-import ../samples
+import ./bodies
 import ../yarn { Yarn }
 
 pub fn log_in(name: Str) -> TestClient {
@@ -18,9 +18,9 @@ pub fn hire(designer: TestClient, name: Str, role: Str) -> TestClient {
 // Saves the template "chequer" and its motifs, and returns the designer.
 pub fn designer_with_chequer() -> TestClient {
   ama = log_in("ama")
-  expect ama.put("/motifs/babadua", samples.babadua).status() < 300
-  expect ama.put("/motifs/plain", samples.plain).status() < 300
-  expect ama.put("/templates/chequer", samples.chequer).status() < 300
+  expect ama.put("/motifs/babadua", bodies.babadua).status() < 300
+  expect ama.put("/motifs/plain", bodies.plain).status() < 300
+  expect ama.put("/templates/chequer", bodies.chequer).status() < 300
   ama
 }
 
@@ -44,7 +44,7 @@ pub fn order_for_kofi(seller: TestClient, order: Str) -> Text {
 }
 
 // README.md's example, in which Kofi has strips 1 and 2. Returns Ama, Kofi and the order's id.
-pub fn kofis_order(order: Str = samples.stole) -> (TestClient, TestClient, Text) {
+pub fn kofis_order(order: Str = bodies.stole) -> (TestClient, TestClient, Text) {
   ama = designer_with_chequer()
   kofi = hire(ama, "kofi", "weaver")
   (ama, kofi, order_for_kofi(ama, order))
