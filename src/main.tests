@@ -9,7 +9,7 @@ import server/scenarios {
 import server/two_worlds
 import ./instructions { Instructions }
 import ./motif { Motif }
-import ./scenes/bodies
+import ./scenes/bodies { Editable }
 import ./scenes/steps {
   designer_with_chequer, give, hire, hire_yaw_for_strip_3, is_refused, kofis_order, log_in, mark,
   order_for_kofi, plan_of, quote_and_order, unmark, yarn_in,
@@ -38,9 +38,9 @@ test "a motif is saved, and survives a crash" with scenarios {
 test "a bad motif is refused, with the field at fault" with scenarios {
   with_server(() => {
     ama = log_in("ama")
-    too_tight = ama.put("/motifs/babadua", bodies.babadua.replace("160", "79"))
+    too_tight = ama.put("/motifs/babadua", bodies.babadua_with_no_whole_unit)
     expect is_refused(too_tight, 422, "no_whole_unit")
-    capital = ama.put("/motifs/babadua", bodies.babadua.replace("gold", "Gold"))
+    capital = ama.put("/motifs/babadua", bodies.babadua.with_field("fixed_colors.royal", "Gold"))
     expect capital.status() == 400 and capital.text_at("field") == "fixed_colors.royal"
   })
 }
@@ -113,7 +113,7 @@ test "a template's motifs have to exist for as long as it does" with scenarios {
 test "the designer is told when an edit of a motif breaks a template" with scenarios {
   with_server(() => {
     ama = designer_with_chequer()
-    edited = ama.put("/motifs/plain", bodies.plain.replace("200", "79"))
+    edited = ama.put("/motifs/plain", bodies.short_plain)
     expect edited.text_at("broken_templates.0.name") == "chequer"
     expect ama.get("/templates/chequer").text_at("problem").contains("section 1 of the body")
     expect ama.put("/motifs/plain", bodies.plain).int_at("broken_templates.size") == 0
@@ -157,7 +157,7 @@ test "an order that can't be woven is refused, and nothing is saved" with scenar
 
     expect ama.post("/quotes", bodies.stole.replace("180", "20")).contains("is 32.0 cm")
     expect ama.post("/orders", bodies.stole.replace("180", "0")).status() == 400
-    _ = ama.put("/motifs/plain", bodies.plain.replace("200", "79"))
+    _ = ama.put("/motifs/plain", bodies.short_plain)
     expect is_refused(ama.post("/orders", bodies.stole), 409, "broken_template")
     expect ama.get("/orders").int_at("items.size") == 0
   })
@@ -166,7 +166,7 @@ test "an order that can't be woven is refused, and nothing is saved" with scenar
 test "a color that a motif comes to fix is fixed for the next order" with scenarios {
   with_server(() => {
     ama = designer_with_chequer()
-    fixing = bodies.babadua.replace(`"royal": "gold"`, `"royal": "gold", "ground": "black"`)
+    fixing = bodies.babadua.with_field("fixed_colors.ground", "black")
     expect ama.put("/motifs/babadua", fixing).status() == 200
     expect is_refused(ama.post("/orders", bodies.stole), 422, "fixed_color")
   })
@@ -192,7 +192,7 @@ fn blocks_in(strip: Reply) -> Text {
 
 test "a mirrored strip has its blocks in reverse, each with its own length" with scenarios {
   with_server(() => {
-    (quoted, first, second) = order_pair(bodies.pair, 180)
+    (quoted, first, second) = order_pair(bodies.pair, length_cm: 180)
     expect quoted.int_at("rows") == 1_800 and quoted.int_at("repeats") == 15
     expect blocks_in(first) == "a 40, b 80, ".repeat(15)
     expect blocks_in(second) == "b 80, a 40, ".repeat(15)
@@ -206,8 +206,9 @@ test "a mirrored strip has its blocks in reverse, each with its own length" with
 
 test "motifs with different units keep their lengths in a mirrored strip" with scenarios {
   with_server(() => {
-    template = bodies.pair.replace(`"a"`, `"plain"`).replace(`"b"`, `"babadua"`)
-    (_, first, second) = order_pair(template, 114)
+    body = `[{"blocks": [{"motif": "plain"}, {"motif": "babadua"}]}]`
+    (_, first, second) =
+      order_pair(bodies.pair.with_json("sequences.main.body", body), length_cm: 114)
     expect blocks_in(first) == "plain 108, babadua 120, ".repeat(5)
     expect blocks_in(second) == "babadua 120, plain 108, ".repeat(5)
   })
@@ -215,7 +216,9 @@ test "motifs with different units keep their lengths in a mirrored strip" with s
 
 test "a section that a mirror moves takes the rows of its new place" with scenarios {
   with_server(() => {
-    (_, first, second) = order_pair(bodies.pair.replace(`"a"}, `, `"a"}]}, {"blocks": [`), 240)
+    body = `[{"blocks": [{"motif": "a"}]}, {"blocks": [{"motif": "b"}]}]`
+    (_, first, second) =
+      order_pair(bodies.pair.with_json("sequences.main.body", body), length_cm: 240)
     expect blocks_in(first) == "a 40, b 80, ".repeat(20)
     expect blocks_in(second) == "b 40, a 80, ".repeat(20)
   })
@@ -228,19 +231,23 @@ const sika_typed_apart = "sika\u{301}"
 test "another spelling of a fixed role isn't left open" with scenarios {
   with_server(() => {
     ama = designer_with_chequer()
-    expect ama.put("/motifs/babadua", bodies.babadua.replace("royal", sika)).status() == 200
-    refused = ama.put("/templates/chequer", bodies.chequer.replace("stripe", sika_typed_apart))
-    expect is_refused(refused, 422, "lookalike")
-    expect ama.put("/templates/chequer", bodies.chequer.replace("stripe", sika))
-        .json_at("colors.open")
-      == `["ground"]`
+    fixing_sika = bodies.babadua.with_field("bands.1.weft.1", sika)
+      .without_field("fixed_colors.royal")
+      .with_field("fixed_colors.{sika}", "gold")
+    expect ama.put("/motifs/babadua", fixing_sika).status() == 200
+
+    apart = striped(sika_typed_apart).with_field("default_colors.{sika_typed_apart}", "white")
+    expect is_refused(ama.put("/templates/chequer", apart), 422, "lookalike")
+    same = striped(sika).with_field("default_colors.{sika}", "white")
+    expect ama.put("/templates/chequer", same).json_at("colors.open") == `["ground"]`
   })
 }
 
 test "another spelling of a color doesn't split its yarn total" with scenarios {
   with_server(() => {
     ama = designer_with_chequer()
-    expect ama.put("/motifs/babadua", bodies.babadua.replace("gold", sika)).status() == 200
+    in_sika = bodies.babadua.with_field("fixed_colors.royal", sika)
+    expect ama.put("/motifs/babadua", in_sika).status() == 200
     refused = ama.post("/orders", bodies.stole.replace("indigo", sika_typed_apart))
     expect is_refused(refused, 422, "lookalike") and refused.text_at("field") == "colors.ground"
     expect ama.post("/quotes", bodies.stole.replace("indigo", sika)).int_at("yarn.size") == 2
@@ -272,7 +279,8 @@ test "an edit under another spelling doesn't make a second design" with scenario
 
 // The chequer with no default colors, and this role for its narrow warp stripe.
 fn striped(role: Str) -> Text {
-  bodies.chequer.replace(`"stripe": "white"`, "").replace("stripe", role)
+  bodies.chequer.without_field("default_colors.stripe")
+    .with_field("sequences.main.warp.1.role", role)
 }
 
 test "a template can't have two roles that differ only in capitals" with scenarios {
@@ -284,7 +292,7 @@ test "a template can't have two roles that differ only in capitals" with scenari
     id = ama.post("/orders", bodies.stole.replace("chequer", "new")).text_at("id")
     expect ama.get("/orders/{id}/strips/1").json_at("warp.1") == `{"color":"gold","ends":20}`
 
-    both = striped("Ɔhene").replace(`"role": "ground"`, `"role": "ɔhene"`)
+    both = striped("Ɔhene").with_field("sequences.main.warp.0.role", "ɔhene")
     expect is_refused(ama.put("/templates/chief", both), 422, "lookalike")
     expect ama.put("/templates/chief", striped("Ɔhene")).status() == 201
     expect ama.get("/templates/chief").text_at("colors.open.1") == "Ɔhene"
@@ -303,19 +311,20 @@ test "a saved name in other capitals is neither found nor free" with scenarios {
 }
 
 test "a motif can't have two roles that look the same" with scenarios {
-  slipped = bodies.crown.replace("Royal", each("Royal", `roy\u200dal`))
+  slipped = bodies.crown.with_field("bands.1.weft.0", each("Royal", "roy\u{200d}al"))
   with_server(() => {
     ama = log_in("ama")
     expect is_refused(ama.put("/motifs/crown", slipped), 422, "lookalike")
     expect ama.get("/motifs/crown").status() == 404
-    expect ama.put("/motifs/crown", bodies.crown.replace("Royal", "royal")).status() == 201
+    expect ama.put("/motifs/crown", bodies.mended_crown).status() == 201
     saved = ama.get("/motifs/crown").body
     expect is_refused(ama.put("/motifs/crown", slipped), 422, "lookalike")
     expect ama.get("/motifs/crown").body == saved
 
     // A motif's other refusals come first.
-    expect is_refused(ama.put("/motifs/crown", slipped.replace("80", "39")), 422, "no_whole_unit")
-    misspelled = slipped.replace(`"royal":`, `"regal":`)
+    too_tight = slipped.with_field("max_rows", 39)
+    expect is_refused(ama.put("/motifs/crown", too_tight), 422, "no_whole_unit")
+    misspelled = slipped.with_json("fixed_colors", `{"regal":"gold"}`)
     expect is_refused(ama.put("/motifs/crown", misspelled), 422, "unknown_role")
     expect is_refused(ama.put("/motifs/Crown", slipped), 409, "lookalike")
 
@@ -387,7 +396,7 @@ test "a motif that was saved with lookalike roles can't be used until it's mende
     expect ama.get("/templates/court").text_at("problem").contains("look the same")
     expect is_refused(ama.put("/templates/copy", bodies.court), 422, "lookalike")
     expect ama.delete("/motifs/unused").status() == 204
-    expect ama.put("/motifs/crown", bodies.crown.replace("Royal", "royal")).status() == 200
+    expect ama.put("/motifs/crown", bodies.mended_crown).status() == 200
     expect ama.post("/orders", order).status() == 201
   })
 }
@@ -397,7 +406,7 @@ test "two saved designs with lookalike names can each be used, edited and delete
     ama = log_in("ama")
     pairs = [("chequer", "plain"), ("Chequer", "Plain")]
     for (name, plain) in pairs {
-      edited = bodies.chequer.replace(`"motif": "plain"`, `"motif": ` + json.quote(plain))
+      edited = bodies.chequer.with_field("sequences.main.body.0.blocks.0.motif", plain)
       expect ama.put("/motifs/{plain}", bodies.plain).status() == 200
       expect ama.put("/templates/{name}", edited).status() == 200
       expect ama.post("/orders", bodies.stole.replace("chequer", name)).status() == 201
@@ -415,7 +424,7 @@ test "a save that's only for a new design doesn't replace one" with scenarios {
   with_server(() => {
     ama = designer_with_chequer()
     only_new = ama.with_header("if-none-match", "*")
-    open = bodies.babadua.replace(`"royal": "gold"`, "")
+    open = bodies.babadua.without_field("fixed_colors.royal")
     expect is_refused(only_new.put("/motifs/babadua", open), 412, "precondition_failed")
     expect ama.get("/motifs/babadua").text_at("motif.fixed_colors.royal") == "gold"
     expect only_new.put("/motifs/new", open).status() == 201
@@ -447,7 +456,7 @@ test "of two edits of the motif that both designers read, only one is saved" wit
     kill()
     start([])
     replies = simulate(only: [], () => tasks.map_index(2, i => {
-      editors[i].put("/motifs/babadua", bodies.babadua.replace("strength", "meaning {i}"))
+      editors[i].put("/motifs/babadua", bodies.babadua.with_field("meaning", "meaning {i}"))
     }))
 
     expect replies.map(reply => reply.status()).sorted() == [200, 412]
@@ -482,25 +491,28 @@ fn with_tags(client: TestClient, header: Str, tags: Tags?, tag: Str) -> TestClie
   client.with_header(header, sent.replace("TAG", tag).replace("MANY", `"another",`.repeat(300)))
 }
 
-const tagged_designs: [(Str, Str); 2] = [
-  ("/motifs/mine", bodies.babadua),
-  ("/templates/mine", bodies.chequer),
-]
+// A design of each kind, with a field that can be set to any number near 80.
+table Kind | path: Str         | body: Str      | number_field: Str {
+  motif    | "/motifs/mine"    | bodies.babadua | "min_rows"
+  template | "/templates/mine" | bodies.chequer | "sequences.main.warp.0.ends"
+}
+
+// Each version has different content.
+fn Kind.edited(self, version: Int = 0) -> Text { @body.with_field(@number_field, 70 + version) }
 
 test "a write changes a design just when both of its conditions hold" with scenarios {
-  (path, body) = each(tagged_designs)
+  kind = each(Kind.all)
   (method, exists) = (each("PUT", "DELETE"), each(false, true))
   choices: List<Tags?> = [none] + Tags.all.map(tags => some(tags))
   with_server(() => {
     ama = designer_with_chequer()
     for wanted in choices {
       for unwanted in choices {
-        tag = ama.put(path, body).header("etag")
-        if not exists { expect ama.delete(path).status() == 204 }
-        before = ama.get(path).body
+        tag = ama.put(kind.path, kind.body).header("etag")
+        if not exists { expect ama.delete(kind.path).status() == 204 }
+        before = ama.get(kind.path).body
         caller = with_tags(with_tags(ama, "if-match", wanted, tag), "if-none-match", unwanted, tag)
-        reply =
-          caller.call(method, path, if method == "PUT" { body.replace("80", "88") } else { "" })
+        reply = caller.call(method, kind.path, if method == "PUT" { kind.edited() } else { "" })
 
         holds = (wanted is none or (exists and wanted?.matches_strongly == true))
           and not (exists and unwanted?.matches_weakly == true)
@@ -512,43 +524,43 @@ test "a write changes a design just when both of its conditions hold" with scena
           else => 201
         }
 
-        expect (ama.get(path).body != before) == (reply.status() < 300)
+        expect (ama.get(kind.path).body != before) == (reply.status() < 300)
       }
     }
   })
 }
 
 test "a design's tag follows its own content, and nothing else" with scenarios {
-  (path, body) = each(tagged_designs)
+  kind = each(Kind.all)
   with_server(() => {
     ama = designer_with_chequer()
-    tag = ama.put(path, body).header("etag")
+    tag = ama.put(kind.path, kind.body).header("etag")
     expect tag.starts_with(`"`) and tag.ends_with(`"`)
-    expect ama.put(path, body).header("etag") == tag
-    expect ama.put("/motifs/plain", bodies.plain.replace("200", "79")).status() == 200
+    expect ama.put(kind.path, kind.body).header("etag") == tag
+    expect ama.put("/motifs/plain", bodies.short_plain).status() == 200
     kill()
     start([])
-    expect tag_of(ama, path) == tag
+    expect tag_of(ama, kind.path) == tag
     expect ama.put("/motifs/plain", bodies.plain).status() == 200
-    edited = ama.put(path, body.replace("80", "88")).header("etag")
-    expect edited != tag and tag_of(ama, path) == edited
+    edited = ama.put(kind.path, kind.edited()).header("etag")
+    expect edited != tag and tag_of(ama, kind.path) == edited
   })
 }
 
 test "when two conditional writes of a design race, one of them is refused" with scenarios {
-  (path, body) = each(tagged_designs)
+  kind = each(Kind.all)
   (method, exists) = each(("PUT", false), ("PUT", true), ("DELETE", true))
   with_server(() => {
     ama = designer_with_chequer()
     caller = if exists {
-      ama.with_header("if-match", ama.put(path, body).header("etag"))
+      ama.with_header("if-match", ama.put(kind.path, kind.body).header("etag"))
     } else {
       ama.with_header("if-none-match", "*")
     }
 
     statuses = simulate(only: [], () => tasks.map_index(2, i => {
-      if i == 0 and method == "DELETE" { return caller.delete(path).status() }
-      caller.put(path, body.replace("80", "7{i}")).status()
+      if i == 0 and method == "DELETE" { return caller.delete(kind.path).status() }
+      caller.put(kind.path, kind.edited(version: i)).status()
     })).sorted()
 
     expect statuses[0] < 300 and statuses[1] == 412
@@ -559,7 +571,7 @@ test "a failed condition comes before a design's faults, and after a refusal to 
     with scenarios {
   with_server(() => {
     stale = designer_with_chequer().with_header("if-match", `"stale"`)
-    expect stale.put("/motifs/babadua", bodies.babadua.replace("160", "79")).status() == 412
+    expect stale.put("/motifs/babadua", bodies.babadua_with_no_whole_unit).status() == 412
     expect stale.put("/motifs/babadua", bodies.crown).status() == 412
     expect stale.put("/templates/chequer", bodies.court).status() == 412
     expect is_refused(stale.delete("/motifs/babadua"), 409, "in_use")
@@ -567,24 +579,25 @@ test "a failed condition comes before a design's faults, and after a refusal to 
 }
 
 test "reads ignore conditions, and writes ignore dates" with scenarios {
-  (path, body) = each(tagged_designs)
+  kind = each(Kind.all)
   with_server(() => {
     ama = designer_with_chequer()
-    saved = ama.with_header("if-unmodified-since", "Mon, 01 Mar 2027 08:00:00 GMT").put(path, body)
+    saved = ama.with_header("if-unmodified-since", "Mon, 01 Mar 2027 08:00:00 GMT")
+      .put(kind.path, kind.body)
     expect saved.status() == 201
-    expect ama.with_header("if-none-match", saved.header("etag")).get(path).status() == 200
-    expect ama.with_header("if-match", `"stale"`).get(path).status() == 200
+    expect ama.with_header("if-none-match", saved.header("etag")).get(kind.path).status() == 200
+    expect ama.with_header("if-match", `"stale"`).get(kind.path).status() == 200
   })
 }
 
 test "a retry of a conditional save gets the first reply, with its tag" with scenarios {
-  (path, body) = each(tagged_designs)
+  kind = each(Kind.all)
   with_server(() => {
     ama = designer_with_chequer()
     retrying = ama.with_header("if-none-match", "*").with_header("idempotency-key", "key-1")
     for _ in 0..2 {
-      reply = retrying.put(path, body)
-      expect reply.status() == 201 and reply.header("etag") == tag_of(ama, path)
+      reply = retrying.put(kind.path, kind.body)
+      expect reply.status() == 201 and reply.header("etag") == tag_of(ama, kind.path)
     }
   })
 }
@@ -592,8 +605,8 @@ test "a retry of a conditional save gets the first reply, with its tag" with sce
 test "a tag outlasts a restart, even after a save that only reorders its colors" with scenarios {
   with_server(() => {
     ama = log_in("ama")
-    tags = [`"royal": "gold", "ground": "red"`, `"ground": "red", "royal": "gold"`].map(colors => {
-      ama.put("/motifs/babadua", bodies.babadua.replace(`"royal": "gold"`, colors)).header("etag")
+    tags = [`{"royal":"gold","ground":"red"}`, `{"ground":"red","royal":"gold"}`].map(colors => {
+      ama.put("/motifs/babadua", bodies.babadua.with_json("fixed_colors", colors)).header("etag")
     })
 
     kill()
@@ -637,7 +650,9 @@ test "a strip's instructions outlast its design, and a crash" with scenarios {
       expect ama.get("/orders/{id}/strips/{number}").status() == 404
     }
 
-    expect ama.put("/motifs/babadua", bodies.babadua.replace("gold", "green")).status() == 200
+    expect ama.put("/motifs/babadua", bodies.babadua.with_field("fixed_colors.royal", "green"))
+        .status()
+      == 200
     expect ama.delete("/templates/chequer").status() == 204
     expect ama.delete("/motifs/plain").status() == 204
     kill()
@@ -958,7 +973,7 @@ test "strips that share a warp count its waste once" with scenarios {
       == ["gold 0/58", "indigo 912/396", "white 102/0"]
 
     // The loom is the one that was ordered.
-    wasteful = bodies.chequer.replace(`"rows_per_cm"`, `"warp_waste_cm": 90, "rows_per_cm"`)
+    wasteful = bodies.chequer.with_field("loom.warp_waste_cm", 90)
     expect ama.put("/templates/chequer", wasteful).status() == 200
     expect plan_of(ama, id, "kofi").body == plan.body
   })
@@ -989,9 +1004,10 @@ test "a warp is at most 5,000 cm unless the weaver says otherwise" with scenario
   (waste_cm, count) = each((140, 1), (141, 2))
   with_server(() => {
     (ama, kofi, _) = kofis_order()
-    loom = `"allowance_percent": 0, "warp_waste_cm": ` + "{waste_cm}" + `, "rows_per_cm"`
-    expect ama.put("/templates/chequer", bodies.chequer.replace(`"rows_per_cm"`, loom)).status()
-      == 200
+    template = bodies.chequer
+      .with_field("loom.allowance_percent", 0)
+      .with_field("loom.warp_waste_cm", waste_cm)
+    expect ama.put("/templates/chequer", template).status() == 200
     id = ama.post("/orders", bodies.stole.replace("40", "270")).text_at("id")
     expect give(ama, id, "kofi", List.filled_by(27, i => Int(i + 1))).status() == 200
     expect warps_in(plan_of(kofi, id, "kofi")).size == count
@@ -1042,7 +1058,7 @@ test "a plan has the same 404s as a worksheet" with scenarios {
 // Kofi's plan for all four strips of a symmetric chequer, with this color for its narrow stripe.
 fn symmetric_plan(stripe: Str) -> Reply {
   (ama, kofi, _) = kofis_order()
-  symmetric = bodies.chequer.replace(`"strips"`, `"symmetric": true, "strips"`)
+  symmetric = bodies.chequer.with_field("symmetric", true)
   expect ama.put("/templates/mirror", symmetric).status() == 201
   order = bodies.stole
     .replace("chequer", "mirror")
@@ -1110,9 +1126,9 @@ test "a swap shows wherever its order's colors do, and nowhere else" with scenar
 test "a swap reaches every role that has the color" with scenarios {
   with_server(() => {
     ama = designer_with_chequer()
-    edged = bodies.chequer
-      .replace(`"ground", "ends": 180}`, `"edge", "ends": 10}, {"role": "ground", "ends": 170}`)
-      .replace(`"stripe": "white"`, `"stripe": "white", "edge": "white"`)
+    warp = `[{"role":"edge","ends":10},{"role":"ground","ends":170},{"role":"stripe","ends":20}]`
+    edged = bodies.chequer.with_json("sequences.main.warp", warp)
+      .with_field("default_colors.edge", "white")
     expect ama.put("/templates/edged", edged).status() == 201
     quoted = quote_and_order(ama, with_swap(`{"white":"cream"}`).replace("chequer", "edged"))
     expect quoted.text_at("colors.edge") == "cream" and quoted.text_at("colors.stripe") == "cream"
@@ -1211,7 +1227,8 @@ test "a swap can't replace a color that a motif or the template fixes" with scen
     refused = ama.post(path, with_swap(`{"white":"cream","gold":"yellow"}`))
     expect is_refused(refused, 422, "fixed_color") and refused.text_at("field") == "swap.gold"
 
-    fixing = bodies.chequer.replace("default_colors", "fixed_colors")
+    fixing =
+      bodies.chequer.without_field("default_colors").with_field("fixed_colors.stripe", "white")
     expect ama.put("/templates/chequer", fixing).status() == 200
     expect is_refused(ama.post(path, with_swap(`{"white":"cream"}`)), 422, "fixed_color")
     expect ama.get("/orders").int_at("items.size") == 0
@@ -1456,7 +1473,7 @@ test "an order that races an edit gets all of the old motif, or all of the new" 
   with_server(() => {
     ama = designer_with_chequer()
     before = ama.post("/quotes", bodies.stole).body
-    edited = bodies.babadua.replace("gold", "green").replace("160", "96")
+    edited = bodies.babadua.with_field("fixed_colors.royal", "green").with_field("max_rows", 96)
     replies = simulate(only: [], () => tasks.map_index(2, i => {
       if i == 0 { ama.post("/orders", bodies.stole) } else { ama.put("/motifs/babadua", edited) }
     }))
@@ -1470,7 +1487,7 @@ test "an order that races an edit gets all of the old motif, or all of the new" 
 fn set_up_weaver(name: Str) -> Customer {
   ama = designer_with_chequer()
   (weaver, sales) = (hire(ama, name, "weaver"), hire(ama, "sales-{name}", "sales"))
-  two_fixed = bodies.babadua.replace(`"gold"`, `"gold", "ground": "black"`)
+  two_fixed = bodies.babadua.with_field("fixed_colors.ground", "black")
   expect ama.put("/motifs/black-babadua", two_fixed).status() < 300
   expect ama.put("/templates/festival", bodies.festival).status() < 300
 

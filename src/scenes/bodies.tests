@@ -1,4 +1,31 @@
 // The motifs, templates and orders that scenes send, as a client would write them.
+import json { Json, Tree }
+
+// Each of these returns a body with one field changed. A path is written as for a reply's
+// `text_at`, as in "bands.1.weft".
+pub trait Editable {
+  with_field<T: Json>(self, path: Str, value: T) -> Text
+  with_json(self, path: Str, value: Str) -> Text
+  without_field(self, path: Str) -> Text
+}
+
+pub Str is Editable {
+  fn with_field<T: Json>(self, path: Str, value: T) -> Text { @with_json(path, json.encode(value)) }
+
+  fn with_json(self, path: Str, value: Str) -> Text {
+    var body = tree_of(self)
+    if not body.put_at(path.split('.').list(), tree_of(value)) { panic("the path fits the body") }
+    body.json()
+  }
+
+  fn without_field(self, path: Str) -> Text {
+    var body = tree_of(self)
+    if body.remove_at(path.split('.').list()) is none { panic("the body has that field") }
+    body.json()
+  }
+}
+
+fn tree_of(text: Str) -> Tree { Tree.read_json(text) else panic("it's JSON") }
 
 // README.md's two motifs.
 pub const babadua = `
@@ -11,6 +38,12 @@ pub const babadua = `
   `
 
 pub const plain = `{"bands": [{"rows": 1, "weft": ["ground"]}], "min_rows": 40, "max_rows": 200}`
+
+// This edit of plain breaks the chequer, since it's too short to line up with babadua.
+pub const short_plain = plain.with_field("max_rows", 79)
+
+// Its max_rows is below its min_rows.
+pub const babadua_with_no_whole_unit = babadua.with_field("max_rows", 79)
 
 // README.md's template, a checkerboard of those two.
 pub const chequer = `
@@ -61,6 +94,8 @@ pub const crown = `
   {"bands": [{"rows": 4, "weft": ["royal"]}, {"rows": 4, "weft": ["Royal"]}],
    "min_rows": 40, "max_rows": 80, "fixed_colors": {"royal": "gold"}}
   `
+
+pub const mended_crown = crown.with_field("bands.1.weft.0", "royal")
 
 // It renames the role that the crown fixes.
 pub const court = `
