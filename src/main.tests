@@ -54,8 +54,8 @@ test "only a designer adds and removes people" with scenarios {
 
     yaw = `{"name":"yaw","password":"yaw password","role":"designer"}`
     expect esi.post("/people", yaw).status() == 403
-    expect ama.post("/people", yaw.replace(`"yaw"`, `"Kofi"`)).status() == 409
-    expect ama.post("/people", yaw.replace(`"yaw"`, `"yaw@example.com"`)).status() == 400
+    expect ama.post("/people", yaw.with_field("name", "Kofi")).status() == 409
+    expect ama.post("/people", yaw.with_field("name", "yaw@example.com")).status() == 400
 
     expect esi.delete("/people/kofi").status() == 403
     expect ama.delete("/people/ama").status() == 403
@@ -144,19 +144,19 @@ test "an order gets the cloth that was quoted, and can be canceled" with scenari
 test "an order that can't be woven is refused, and nothing is saved" with scenarios {
   with_server(() => {
     ama = designer_with_chequer()
-    for (sent, instead, code) in [
-      (`"indigo"`, `"indigo","royal":"yellow"`, "fixed_color"),
-      (`"ground"`, `"stripe"`, "missing_color"),
-      (`"ground"`, `"fringe"`, "unknown_role"),
-      ("chequer", "checker", "unknown_template"),
-      ("180", "20", "no_fit"),
+    too_short = bodies.stole.with_field("length_cm", 20)
+    for (order, code) in [
+      (bodies.stole.with_field("colors.royal", "yellow"), "fixed_color"),
+      (bodies.stole.with_json("colors", `{"stripe":"indigo"}`), "missing_color"),
+      (bodies.stole.with_json("colors", `{"fringe":"indigo"}`), "unknown_role"),
+      (bodies.stole.with_field("template", "checker"), "unknown_template"),
+      (too_short, "no_fit"),
     ] {
-      refused = ama.post("/orders", bodies.stole.replace(sent, instead))
-      expect is_refused(refused, 422, code)
+      expect is_refused(ama.post("/orders", order), 422, code)
     }
 
-    expect ama.post("/quotes", bodies.stole.replace("180", "20")).contains("is 32.0 cm")
-    expect ama.post("/orders", bodies.stole.replace("180", "0")).status() == 400
+    expect ama.post("/quotes", too_short).contains("is 32.0 cm")
+    expect ama.post("/orders", bodies.stole.with_field("length_cm", 0)).status() == 400
     _ = ama.put("/motifs/plain", bodies.short_plain)
     expect is_refused(ama.post("/orders", bodies.stole), 409, "broken_template")
     expect ama.get("/orders").int_at("items.size") == 0
@@ -178,7 +178,10 @@ fn order_pair(template: Str, length_cm: Int) -> (Reply, Reply, Reply) {
   expect ama.put("/motifs/a", bodies.a).status() == 201
   expect ama.put("/motifs/b", bodies.b).status() == 201
   expect ama.put("/templates/pair", template).status() == 201
-  order = bodies.stole.replace("chequer", "pair").replace("40", "20").replace("180", "{length_cm}")
+  order = bodies.stole
+    .with_field("template", "pair")
+    .with_field("width_cm", 20)
+    .with_field("length_cm", length_cm)
   id = ama.post("/orders", order).text_at("id")
   (quote_and_order(ama, order), ama.get("/orders/{id}/strips/1"), ama.get("/orders/{id}/strips/2"))
 }
@@ -248,21 +251,22 @@ test "another spelling of a color doesn't split its yarn total" with scenarios {
     ama = designer_with_chequer()
     in_sika = bodies.babadua.with_field("fixed_colors.royal", sika)
     expect ama.put("/motifs/babadua", in_sika).status() == 200
-    refused = ama.post("/orders", bodies.stole.replace("indigo", sika_typed_apart))
+    refused = ama.post("/orders", bodies.stole.with_field("colors.ground", sika_typed_apart))
     expect is_refused(refused, 422, "lookalike") and refused.text_at("field") == "colors.ground"
-    expect ama.post("/quotes", bodies.stole.replace("indigo", sika)).int_at("yarn.size") == 2
+    expect ama.post("/quotes", bodies.stole.with_field("colors.ground", sika)).int_at("yarn.size")
+      == 2
   })
 }
 
 test "colors that really differ each get a yarn total" with scenarios {
   with_server(() => {
     ama = designer_with_chequer()
-    placed = ama.post("/orders", bodies.stole.replace("indigo", "gold thread"))
+    placed = ama.post("/orders", bodies.stole.with_field("colors.ground", "gold thread"))
     expect placed.status() == 201 and placed.int_at("cloth.yarn.size") == 3
     expect List.filled_by(3, i => placed.text_at("cloth.yarn.{i}.color"))
       == ["gold", "gold thread", "white"]
 
-    same_in_capitals = bodies.stole.replace(`"indigo"`, `"kır","stripe":"kir"`)
+    same_in_capitals = bodies.stole.with_json("colors", `{"ground":"kır","stripe":"kir"}`)
     expect ama.post("/quotes", same_in_capitals).int_at("yarn.size") == 3
   })
 }
@@ -289,7 +293,7 @@ test "a template can't have two roles that differ only in capitals" with scenari
     expect is_refused(ama.put("/templates/new", striped("Royal")), 422, "lookalike")
     expect ama.get("/templates/new").status() == 404
     expect ama.put("/templates/new", striped("royal")).status() == 201
-    id = ama.post("/orders", bodies.stole.replace("chequer", "new")).text_at("id")
+    id = ama.post("/orders", bodies.stole.with_field("template", "new")).text_at("id")
     expect ama.get("/orders/{id}/strips/1").json_at("warp.1") == `{"color":"gold","ends":20}`
 
     both = striped("Ɔhene").with_field("sequences.main.warp.0.role", "ɔhene")
@@ -305,7 +309,7 @@ test "a saved name in other capitals is neither found nor free" with scenarios {
     expect is_refused(ama.put("/motifs/Babadua", bodies.babadua), 409, "lookalike")
     expect is_refused(ama.put("/templates/CHEQUER", bodies.chequer), 409, "lookalike")
     expect ama.get("/motifs/Babadua").status() == 404
-    order = bodies.stole.replace(`"indigo"`, `"indigo","Stripe":"red"`)
+    order = bodies.stole.with_field("colors.Stripe", "red")
     expect is_refused(ama.post("/orders", order), 422, "unknown_role")
   })
 }
@@ -329,7 +333,7 @@ test "a motif can't have two roles that look the same" with scenarios {
     expect is_refused(ama.put("/motifs/Crown", slipped), 409, "lookalike")
 
     expect ama.put("/templates/court", bodies.court).status() == 201
-    expect yarn_in(quote_and_order(ama, bodies.stole.replace("chequer", "court")))
+    expect yarn_in(quote_and_order(ama, bodies.stole.with_field("template", "court")))
       == ["gold 0/792", "indigo 2024/0"]
   })
 }
@@ -372,9 +376,9 @@ test "a template that was saved with lookalike roles can't be ordered until it's
   with_old_designs(() => {
     ama = log_in("ama")
     expect ama.get("/templates/pink").text_at("problem").contains("look the same")
-    order = bodies.stole.replace("chequer", "pink")
+    order = bodies.stole.with_field("template", "pink")
     for path in ["/quotes", "/orders"] {
-      refused = ama.post(path, order.replace(`"indigo"`, `"indigo","Royal":"pink"`))
+      refused = ama.post(path, order.with_field("colors.Royal", "pink"))
       expect is_refused(refused, 409, "broken_template") and refused.contains("look the same")
     }
 
@@ -387,9 +391,9 @@ test "a motif that was saved with lookalike roles can't be used until it's mende
   with_old_designs(() => {
     ama = log_in("ama")
     expect ama.get("/motifs/crown").json_at("roles") == `["royal","Royal"]`
-    order = bodies.stole.replace("chequer", "court")
+    order = bodies.stole.with_field("template", "court")
     for path in ["/quotes", "/orders"] {
-      refused = ama.post(path, order.replace(`"indigo"`, `"indigo","Royal":"pink"`))
+      refused = ama.post(path, order.with_field("colors.Royal", "pink"))
       expect is_refused(refused, 409, "broken_template")
     }
 
@@ -409,7 +413,7 @@ test "two saved designs with lookalike names can each be used, edited and delete
       edited = bodies.chequer.with_field("sequences.main.body.0.blocks.0.motif", plain)
       expect ama.put("/motifs/{plain}", bodies.plain).status() == 200
       expect ama.put("/templates/{name}", edited).status() == 200
-      expect ama.post("/orders", bodies.stole.replace("chequer", name)).status() == 201
+      expect ama.post("/orders", bodies.stole.with_field("template", name)).status() == 201
     }
 
     expect ama.delete("/templates/pink").status() == 204
@@ -701,10 +705,7 @@ test "a weaver can't tell what an order's notes say" with scenarios {
       owner: ama,
       outsiders: [kofi, anonymous()],
       () => ama.post("/orders", bodies.swatch),
-      () => ama.post(
-        "/orders",
-        bodies.swatch.replace(`"colors"`, `"notes":"for the chief","colors"`),
-      ),
+      () => ama.post("/orders", bodies.swatch.with_field("notes", "for the chief")),
     )
 
     id = placed.text_at("id")
@@ -1008,7 +1009,9 @@ test "a warp is at most 5,000 cm unless the weaver says otherwise" with scenario
       .with_field("loom.allowance_percent", 0)
       .with_field("loom.warp_waste_cm", waste_cm)
     expect ama.put("/templates/chequer", template).status() == 200
-    id = ama.post("/orders", bodies.stole.replace("40", "270")).text_at("id")
+
+    // These 27 strips of 180 cm come to 5,000 cm if the waste is 140 cm.
+    id = ama.post("/orders", bodies.stole.with_field("width_cm", 270)).text_at("id")
     expect give(ama, id, "kofi", List.filled_by(27, i => Int(i + 1))).status() == 200
     expect warps_in(plan_of(kofi, id, "kofi")).size == count
   })
@@ -1061,9 +1064,9 @@ fn symmetric_plan(stripe: Str) -> Reply {
   symmetric = bodies.chequer.with_field("symmetric", true)
   expect ama.put("/templates/mirror", symmetric).status() == 201
   order = bodies.stole
-    .replace("chequer", "mirror")
-    .replace("180", "181")
-    .replace(`"indigo"`, `"indigo","stripe":` + json.quote(stripe))
+    .with_field("template", "mirror")
+    .with_field("length_cm", 181)
+    .with_field("colors.stripe", stripe)
   id = ama.post("/orders", order).text_at("id")
   expect give(ama, id, "kofi", [1, 2, 3, 4]).status() == 200
   plan_of(kofi, id, "kofi")
@@ -1087,9 +1090,7 @@ test "a reflected strip shares a warp that has its colors end for end" with scen
   })
 }
 
-fn with_swap(swap: Str, order: Str = bodies.stole) -> Text {
-  order.replace(`"length_cm"`, `"swap":` + swap + `,"length_cm"`)
-}
+fn with_swap(swap: Str, order: Str = bodies.stole) -> Text { order.with_json("swap", swap) }
 
 test "a swap shows wherever its order's colors do, and nowhere else" with scenarios {
   with_server(() => {
@@ -1130,7 +1131,7 @@ test "a swap reaches every role that has the color" with scenarios {
     edged = bodies.chequer.with_json("sequences.main.warp", warp)
       .with_field("default_colors.edge", "white")
     expect ama.put("/templates/edged", edged).status() == 201
-    quoted = quote_and_order(ama, with_swap(`{"white":"cream"}`).replace("chequer", "edged"))
+    quoted = quote_and_order(ama, with_swap(`{"white":"cream"}`).with_field("template", "edged"))
     expect quoted.text_at("colors.edge") == "cream" and quoted.text_at("colors.stripe") == "cream"
     expect yarn_in(quoted) == ["cream 304/0", "gold 0/116", "indigo 1724/792"]
   })
@@ -1176,11 +1177,11 @@ test "a bad swap is refused after an order's other faults, and nothing is saved"
       expect ama.post(path, with_swap(swap)).status() == 400
     }
 
-    ecru = bodies.stole.replace("indigo", `\u00e9cru`)
+    ecru = bodies.stole.with_field("colors.ground", "\u{e9}cru")
     for (swap, order, code) in [
-      (`{"white":"cream"}`, bodies.stole.replace(`"ground":"indigo"`, ""), "missing_color"),
-      (`{"red":"gold"}`, bodies.stole.replace(`"indigo"`, `"indigo","royal":"red"`), "fixed_color"),
-      (`{"gold":"yellow"}`, bodies.stole.replace("180", "20"), "no_fit"),
+      (`{"white":"cream"}`, bodies.stole.without_field("colors.ground"), "missing_color"),
+      (`{"red":"gold"}`, bodies.stole.with_field("colors.royal", "red"), "fixed_color"),
+      (`{"gold":"yellow"}`, bodies.stole.with_field("length_cm", 20), "no_fit"),
       (`{"e\u0301cru":"cream"}`, ecru, "lookalike"),
       (`{"white":"e\u0301cru"}`, ecru, "lookalike"),
       (`{"gold":"e\u0301cru"}`, ecru, "lookalike"),
@@ -1198,15 +1199,17 @@ test "a swap's key with another apostrophe, hyphen or ligature isn't ignored" wi
   with_server(() => {
     ama = designer_with_chequer()
     for (ground, lookalike, different) in [
-      ("king's blue", `king\u2019s blue`, "kings blue"),
-      ("off-white", `off\u2011white`, "off white"),
-      ("fig", `\ufb01g`, "fog"),
+      ("king's blue", "king\u{2019}s blue", "kings blue"),
+      ("off-white", "off\u{2011}white", "off white"),
+      ("fig", "\u{fb01}g", "fog"),
     ] {
-      order = with_swap(`{"KEY":"navy"}`, bodies.stole.replace("indigo", ground))
-      expect is_refused(ama.post("/orders", order.replace("KEY", lookalike)), 422, "lookalike")
-      expect quote_and_order(ama, order.replace("KEY", ground)).text_at("colors.ground") == "navy"
-      expect quote_and_order(ama, order.replace("KEY", different)).text_at("colors.ground")
-        == ground
+      order = bodies.stole.with_field("colors.ground", ground)
+      refused = ama.post("/orders", order.with_field("swap.{lookalike}", "navy"))
+      expect is_refused(refused, 422, "lookalike")
+      swapped = quote_and_order(ama, order.with_field("swap.{ground}", "navy"))
+      expect swapped.text_at("colors.ground") == "navy"
+      ignored = quote_and_order(ama, order.with_field("swap.{different}", "navy"))
+      expect ignored.text_at("colors.ground") == ground
     }
   })
 }
@@ -1241,9 +1244,11 @@ test "a fixed color can't be swapped even if an open role has it, or the cloth t
   with_server(() => {
     ama = designer_with_chequer()
     expect ama.put("/templates/festival", bodies.festival).status() == 201
-    narrow = bodies.stole.replace("chequer", "festival").replace("40", "9")
+
+    // This is one strip wide, and only the festival's second strip has gold.
+    narrow = bodies.stole.with_field("template", "festival").with_field("width_cm", 9)
     expect not ama.post("/quotes", narrow).json_at("yarn").contains("gold")
-    for order in [narrow, bodies.stole.replace("indigo", "gold")] {
+    for order in [narrow, bodies.stole.with_field("colors.ground", "gold")] {
       expect is_refused(ama.post("/quotes", with_swap(`{"gold":"red"}`, order)), 422, "fixed_color")
     }
   })
@@ -1492,10 +1497,12 @@ fn set_up_weaver(name: Str) -> Customer {
   expect ama.put("/templates/festival", bodies.festival).status() < 300
 
   // A color has the weaver's name in it, so that a leak of their instructions is recognized.
-  order = with_swap(`{"red":"NAME pink","white":"cream"}`)
-    .replace("chequer", "festival")
-    .replace(`"indigo"`, `"NAME blue","accent":"red"`)
-    .replace("NAME", name)
+  order = bodies.stole
+    .with_field("template", "festival")
+    .with_field("colors.ground", "{name} blue")
+    .with_field("colors.accent", "red")
+    .with_field("swap.red", "{name} pink")
+    .with_field("swap.white", "cream")
   expect sales.post("/quotes", order).status() == 200
   id = sales.post("/orders", order).text_at("id")
   expect give(sales, id, name, [1, 2]).status() == 200
