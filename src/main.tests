@@ -9,41 +9,17 @@ import server/scenarios {
 import server/two_worlds
 import ./instructions { Instructions }
 import ./motif { Motif }
+import ./template { Template }
+import ./warps { WarpPlan }
 import ./scenes/bodies { Editable }
 import ./scenes/steps {
   designer_with_chequer, give, hire, hire_yaw_for_strip_3, is_refused, kofis_order, log_in, mark,
   order_for_kofi, plan_of, quote_and_order, unmark, yarn_in,
 }
-import ./template { Template }
-import ./warps { WarpPlan }
 
 const first_designer = ["DESIGNER_NAME=ama", "DESIGNER_PASSWORD=ama password"]
 
-fn with_server(scenario: fn()) { scenarios.run(main, settings: first_designer, scenario) }
-
-test "a motif is saved, and survives a crash" with scenarios {
-  with_server(() => {
-    ama = log_in("ama")
-    expect anonymous().put("/motifs/babadua", bodies.babadua).status() == 401
-    saved = ama.put("/motifs/babadua", bodies.babadua)
-    expect saved.status() == 201 and saved.int_at("unit_rows") == 8
-    expect saved.json_at("roles") == `["ground","royal"]`
-
-    kill()
-    start([])
-    expect ama.put("/motifs/babadua", bodies.babadua).status() == 200
-  })
-}
-
-test "a bad motif is refused, with the field at fault" with scenarios {
-  with_server(() => {
-    ama = log_in("ama")
-    too_tight = ama.put("/motifs/babadua", bodies.babadua_with_no_whole_unit)
-    expect is_refused(too_tight, 422, "no_whole_unit")
-    capital = ama.put("/motifs/babadua", bodies.babadua.with_field("fixed_colors.royal", "Gold"))
-    expect capital.status() == 400 and capital.text_at("field") == "fixed_colors.royal"
-  })
-}
+pub fn with_server(scenario: fn()) { scenarios.run(main, settings: first_designer, scenario) }
 
 test "only a designer adds and removes people" with scenarios {
   with_server(() => {
@@ -75,48 +51,6 @@ test "people change their own passwords, and a designer resets a forgotten one" 
     expect ama.put("/people/esi/password", `{"password":"esi password"}`).status() == 204
     expect changed.get("/people").status() == 401
     expect log_in("esi").get("/people").status() == 200
-  })
-}
-
-test "sales staff can read designs, and only a designer can change them" with scenarios {
-  with_server(() => {
-    ama = designer_with_chequer()
-    (esi, kofi) = (hire(ama, "esi", "sales"), hire(ama, "kofi", "weaver"))
-    expect esi.get("/templates").text_at("items.0.name") == "chequer"
-    expect esi.get("/templates/chequer").json_at("colors")
-      == `{"open":["ground","stripe"],"fixed":{"royal":"gold"}}`
-    expect esi.get("/motifs/babadua").text_at("motif.meaning").contains("strength")
-    next = esi.get("/motifs?limit=1").text_at("next")
-    expect esi.get("/motifs?from={next}").text_at("items.0.name") == "plain"
-
-    expect esi.put("/motifs/plain", bodies.plain).status() == 403
-    expect esi.put("/templates/chequer", bodies.chequer).status() == 403
-    expect esi.delete("/templates/chequer").status() == 403
-    expect kofi.get("/templates/chequer").status() == 403
-  })
-}
-
-test "a template's motifs have to exist for as long as it does" with scenarios {
-  with_server(() => {
-    early = log_in("ama").put("/templates/chequer", bodies.chequer)
-    expect is_refused(early, 422, "unknown_motif")
-    expect early.text_at("field") == "sequences.main.border[0].blocks[0].motif"
-
-    ama = designer_with_chequer()
-    expect is_refused(ama.delete("/motifs/plain"), 409, "in_use")
-    expect ama.delete("/templates/chequer").status() == 204
-    expect ama.delete("/motifs/plain").status() == 204
-    expect ama.get("/motifs/plain").status() == 404
-  })
-}
-
-test "the designer is told when an edit of a motif breaks a template" with scenarios {
-  with_server(() => {
-    ama = designer_with_chequer()
-    edited = ama.put("/motifs/plain", bodies.short_plain)
-    expect edited.text_at("broken_templates.0.name") == "chequer"
-    expect ama.get("/templates/chequer").text_at("problem").contains("section 1 of the body")
-    expect ama.put("/motifs/plain", bodies.plain).int_at("broken_templates.size") == 0
   })
 }
 
@@ -421,201 +355,6 @@ test "two saved designs with lookalike names can each be used, edited and delete
       expect ama.delete("/templates/{name}").status() == 204
       expect ama.delete("/motifs/{plain}").status() == 204
     }
-  })
-}
-
-test "a save that's only for a new design doesn't replace one" with scenarios {
-  with_server(() => {
-    ama = designer_with_chequer()
-    only_new = ama.with_header("if-none-match", "*")
-    open = bodies.babadua.without_field("fixed_colors.royal")
-    expect is_refused(only_new.put("/motifs/babadua", open), 412, "precondition_failed")
-    expect ama.get("/motifs/babadua").text_at("motif.fixed_colors.royal") == "gold"
-    expect only_new.put("/motifs/new", open).status() == 201
-  })
-}
-
-test "a stale tag neither saves nor deletes a template" with scenarios {
-  with_server(() => {
-    ama = designer_with_chequer()
-    for (caller, status) in [(ama, 412), (hire(ama, "esi", "sales"), 403)] {
-      stale = caller.with_header("if-match", `"stale"`)
-      expect stale.put("/templates/chequer", bodies.chequer).status() == status
-      expect stale.delete("/templates/chequer").status() == status
-      expect stale.put("/templates/new", bodies.chequer).status() == status
-    }
-  })
-}
-
-fn tag_of(reader: TestClient, path: Str) -> Text { reader.get(path).header("etag") }
-
-test "of two edits of the motif that both designers read, only one is saved" with scenarios {
-  with_server(() => {
-    ama = designer_with_chequer()
-    chequer_tag = tag_of(ama, "/templates/chequer")
-    editors = [ama, hire(ama, "efua", "designer")].map(
-      designer => designer.with_header("if-match", tag_of(designer, "/motifs/babadua"))
-    )
-
-    kill()
-    start([])
-    replies = simulate(only: [], () => tasks.map_index(2, i => {
-      editors[i].put("/motifs/babadua", bodies.babadua.with_field("meaning", "meaning {i}"))
-    }))
-
-    expect replies.map(reply => reply.status()).sorted() == [200, 412]
-    winner = if replies[0].status() == 200 { 0 } else { 1 }
-    saved = ama.get("/motifs/babadua")
-    expect saved.contains("meaning {winner}")
-    expect saved.header("etag") == replies[winner].header("etag")
-
-    expect tag_of(ama, "/templates/chequer") == chequer_tag
-    expect ama.with_header("if-match", chequer_tag)
-        .put("/templates/chequer", bodies.chequer)
-        .status()
-      == 200
-  })
-}
-
-// What either header may say, and whether that has the design's tag, which is TAG here.
-table Tags      | sent: Str            | matches_strongly: Bool | matches_weakly: Bool {
-  star          | "*"                  | true                   | true
-  current       | "TAG"                | true                   | true
-  weak          | "W/TAG"              | false                  | true
-  stale         | `"stale"`            | false                  | false
-  listed        | `"a,b" ,TAG,, W/"c"` | true                   | true
-  unlisted      | `"a,*,b", W/"c"`     | false                  | false
-  long_listed   | "MANY TAG"           | true                   | true
-  long_unlisted | "MANY"               | false                  | false
-  empty         | ","                  | false                  | false
-}
-
-fn with_tags(client: TestClient, header: Str, tags: Tags?, tag: Str) -> TestClient {
-  sent = tags?.sent else return client
-  client.with_header(header, sent.replace("TAG", tag).replace("MANY", `"another",`.repeat(300)))
-}
-
-// A design of each kind, with a field that can be set to any number near 80.
-table Kind | path: Str         | body: Str      | number_field: Str {
-  motif    | "/motifs/mine"    | bodies.babadua | "min_rows"
-  template | "/templates/mine" | bodies.chequer | "sequences.main.warp.0.ends"
-}
-
-// Each version has different content.
-fn Kind.edited(self, version: Int = 0) -> Text { @body.with_field(@number_field, 70 + version) }
-
-test "a write changes a design just when both of its conditions hold" with scenarios {
-  kind = each(Kind.all)
-  (method, exists) = (each("PUT", "DELETE"), each(false, true))
-  choices: List<Tags?> = [none] + Tags.all.map(tags => some(tags))
-  with_server(() => {
-    ama = designer_with_chequer()
-    for wanted in choices {
-      for unwanted in choices {
-        tag = ama.put(kind.path, kind.body).header("etag")
-        if not exists { expect ama.delete(kind.path).status() == 204 }
-        before = ama.get(kind.path).body
-        caller = with_tags(with_tags(ama, "if-match", wanted, tag), "if-none-match", unwanted, tag)
-        reply = caller.call(method, kind.path, if method == "PUT" { kind.edited() } else { "" })
-
-        holds = (wanted is none or (exists and wanted?.matches_strongly == true))
-          and not (exists and unwanted?.matches_weakly == true)
-        expect reply.status() == match (method, exists, holds) {
-          ("DELETE", false, _) => 404
-          (_, _, false) => 412
-          ("DELETE", _, _) => 204
-          (_, true, _) => 200
-          else => 201
-        }
-
-        expect (ama.get(kind.path).body != before) == (reply.status() < 300)
-      }
-    }
-  })
-}
-
-test "a design's tag follows its own content, and nothing else" with scenarios {
-  kind = each(Kind.all)
-  with_server(() => {
-    ama = designer_with_chequer()
-    tag = ama.put(kind.path, kind.body).header("etag")
-    expect tag.starts_with(`"`) and tag.ends_with(`"`)
-    expect ama.put(kind.path, kind.body).header("etag") == tag
-    expect ama.put("/motifs/plain", bodies.short_plain).status() == 200
-    kill()
-    start([])
-    expect tag_of(ama, kind.path) == tag
-    expect ama.put("/motifs/plain", bodies.plain).status() == 200
-    edited = ama.put(kind.path, kind.edited()).header("etag")
-    expect edited != tag and tag_of(ama, kind.path) == edited
-  })
-}
-
-test "when two conditional writes of a design race, one of them is refused" with scenarios {
-  kind = each(Kind.all)
-  (method, exists) = each(("PUT", false), ("PUT", true), ("DELETE", true))
-  with_server(() => {
-    ama = designer_with_chequer()
-    caller = if exists {
-      ama.with_header("if-match", ama.put(kind.path, kind.body).header("etag"))
-    } else {
-      ama.with_header("if-none-match", "*")
-    }
-
-    statuses = simulate(only: [], () => tasks.map_index(2, i => {
-      if i == 0 and method == "DELETE" { return caller.delete(kind.path).status() }
-      caller.put(kind.path, kind.edited(version: i)).status()
-    })).sorted()
-
-    expect statuses[0] < 300 and statuses[1] == 412
-  })
-}
-
-test "a failed condition comes before a design's faults, and after a refusal to delete it"
-    with scenarios {
-  with_server(() => {
-    stale = designer_with_chequer().with_header("if-match", `"stale"`)
-    expect stale.put("/motifs/babadua", bodies.babadua_with_no_whole_unit).status() == 412
-    expect stale.put("/motifs/babadua", bodies.crown).status() == 412
-    expect stale.put("/templates/chequer", bodies.court).status() == 412
-    expect is_refused(stale.delete("/motifs/babadua"), 409, "in_use")
-  })
-}
-
-test "reads ignore conditions, and writes ignore dates" with scenarios {
-  kind = each(Kind.all)
-  with_server(() => {
-    ama = designer_with_chequer()
-    saved = ama.with_header("if-unmodified-since", "Mon, 01 Mar 2027 08:00:00 GMT")
-      .put(kind.path, kind.body)
-    expect saved.status() == 201
-    expect ama.with_header("if-none-match", saved.header("etag")).get(kind.path).status() == 200
-    expect ama.with_header("if-match", `"stale"`).get(kind.path).status() == 200
-  })
-}
-
-test "a retry of a conditional save gets the first reply, with its tag" with scenarios {
-  kind = each(Kind.all)
-  with_server(() => {
-    ama = designer_with_chequer()
-    retrying = ama.with_header("if-none-match", "*").with_header("idempotency-key", "key-1")
-    for _ in 0..2 {
-      reply = retrying.put(kind.path, kind.body)
-      expect reply.status() == 201 and reply.header("etag") == tag_of(ama, kind.path)
-    }
-  })
-}
-
-test "a tag outlasts a restart, even after a save that only reorders its colors" with scenarios {
-  with_server(() => {
-    ama = log_in("ama")
-    tags = [`{"royal":"gold","ground":"red"}`, `{"ground":"red","royal":"gold"}`].map(colors => {
-      ama.put("/motifs/babadua", bodies.babadua.with_json("fixed_colors", colors)).header("etag")
-    })
-
-    kill()
-    start([])
-    expect tag_of(ama, "/motifs/babadua") == tags[1]
   })
 }
 
