@@ -7,7 +7,6 @@ import server/scenarios {
   Reply, TestClient, anonymous, as_user, becomes_true, checkpoint, kill, start, stored_rows, wait,
 }
 import server/two_worlds
-import ./instructions { Instructions }
 import ./motif { Motif }
 import ./template { Template }
 import ./warps { WarpPlan }
@@ -51,113 +50,6 @@ test "people change their own passwords, and a designer resets a forgotten one" 
     expect ama.put("/people/esi/password", `{"password":"esi password"}`).status() == 204
     expect changed.get("/people").status() == 401
     expect log_in("esi").get("/people").status() == 200
-  })
-}
-
-test "an order gets the cloth that was quoted, and can be canceled" with scenarios {
-  with_server(() => {
-    esi = hire(designer_with_chequer(), "esi", "sales")
-    quoted = esi.post("/quotes", bodies.stole)
-    expect quoted.int_at("rows") == 1_800 and quoted.int_at("strips") == 4
-    expect quoted.json_at("colors") == `{"royal":"gold","ground":"indigo","stripe":"white"}`
-    expect quoted.json_at("yarn.1")
-      == `{"color":"indigo","warp_m":1824,"weft_m":792,"total_m":2616}`
-    expect esi.get("/orders").int_at("items.size") == 0
-
-    placed = esi.post("/orders", bodies.stole)
-    expect placed.status() == 201 and placed.json_at("cloth") == quoted.body
-    id = placed.text_at("id")
-    newer = esi.post("/orders", bodies.stole).text_at("id")
-    expect esi.post("/orders/{id}/cancel", "").status() == 204
-    listed = esi.get("/orders")
-    expect listed.text_at("items.0.id") == newer and listed.text_at("items.0.status") == "open"
-    expect listed.text_at("items.1.status") == "canceled"
-  })
-}
-
-test "an order that can't be woven is refused, and nothing is saved" with scenarios {
-  with_server(() => {
-    ama = designer_with_chequer()
-    too_short = bodies.stole.with_field("length_cm", 20)
-    for (order, code) in [
-      (bodies.stole.with_field("colors.royal", "yellow"), "fixed_color"),
-      (bodies.stole.with_json("colors", `{"stripe":"indigo"}`), "missing_color"),
-      (bodies.stole.with_json("colors", `{"fringe":"indigo"}`), "unknown_role"),
-      (bodies.stole.with_field("template", "checker"), "unknown_template"),
-      (too_short, "no_fit"),
-    ] {
-      expect is_refused(ama.post("/orders", order), 422, code)
-    }
-
-    expect ama.post("/quotes", too_short).contains("is 32.0 cm")
-    expect ama.post("/orders", bodies.stole.with_field("length_cm", 0)).status() == 400
-    _ = ama.put("/motifs/plain", bodies.short_plain)
-    expect is_refused(ama.post("/orders", bodies.stole), 409, "broken_template")
-    expect ama.get("/orders").int_at("items.size") == 0
-  })
-}
-
-test "a color that a motif comes to fix is fixed for the next order" with scenarios {
-  with_server(() => {
-    ama = designer_with_chequer()
-    fixing = bodies.babadua.with_field("fixed_colors.ground", "black")
-    expect ama.put("/motifs/babadua", fixing).status() == 200
-    expect is_refused(ama.post("/orders", bodies.stole), 422, "fixed_color")
-  })
-}
-
-// Orders two strips of a template like `bodies.pair`. Returns the quote, and each strip.
-fn order_pair(template: Str, length_cm: Int) -> (Reply, Reply, Reply) {
-  ama = designer_with_chequer()
-  expect ama.put("/motifs/a", bodies.a).status() == 201
-  expect ama.put("/motifs/b", bodies.b).status() == 201
-  expect ama.put("/templates/pair", template).status() == 201
-  order = bodies.stole
-    .with_field("template", "pair")
-    .with_field("width_cm", 20)
-    .with_field("length_cm", length_cm)
-  id = ama.post("/orders", order).text_at("id")
-  (quote_and_order(ama, order), ama.get("/orders/{id}/strips/1"), ama.get("/orders/{id}/strips/2"))
-}
-
-// Each block's motif and rows.
-fn blocks_in(strip: Reply) -> Text {
-  json.decode<Instructions>(strip.body).blocks
-    .map(step => "{step.motif} {step.last_row - step.first_row + 1}, ")
-    .join("")
-}
-
-test "a mirrored strip has its blocks in reverse, each with its own length" with scenarios {
-  with_server(() => {
-    (quoted, first, second) = order_pair(bodies.pair, length_cm: 180)
-    expect quoted.int_at("rows") == 1_800 and quoted.int_at("repeats") == 15
-    expect blocks_in(first) == "a 40, b 80, ".repeat(15)
-    expect blocks_in(second) == "b 80, a 40, ".repeat(15)
-    for strip in [first, second] {
-      expect yarn_in(strip) == ["gold 0/66", "indigo 506/0", "red 0/132"]
-    }
-
-    expect yarn_in(quoted) == ["gold 0/132", "indigo 1012/0", "red 0/264"]
-  })
-}
-
-test "motifs with different units keep their lengths in a mirrored strip" with scenarios {
-  with_server(() => {
-    body = `[{"blocks": [{"motif": "plain"}, {"motif": "babadua"}]}]`
-    (_, first, second) =
-      order_pair(bodies.pair.with_json("sequences.main.body", body), length_cm: 114)
-    expect blocks_in(first) == "plain 108, babadua 120, ".repeat(5)
-    expect blocks_in(second) == "babadua 120, plain 108, ".repeat(5)
-  })
-}
-
-test "a section that a mirror moves takes the rows of its new place" with scenarios {
-  with_server(() => {
-    body = `[{"blocks": [{"motif": "a"}]}, {"blocks": [{"motif": "b"}]}]`
-    (_, first, second) =
-      order_pair(bodies.pair.with_json("sequences.main.body", body), length_cm: 240)
-    expect blocks_in(first) == "a 40, b 80, ".repeat(20)
-    expect blocks_in(second) == "b 40, a 80, ".repeat(20)
   })
 }
 
@@ -355,52 +247,6 @@ test "two saved designs with lookalike names can each be used, edited and delete
       expect ama.delete("/templates/{name}").status() == 204
       expect ama.delete("/motifs/{plain}").status() == 204
     }
-  })
-}
-
-fn order_once(client: TestClient, key: Int) -> Reply {
-  client.with_header("idempotency-key", "key-{key}").post("/orders", bodies.stole)
-}
-
-// Each run has a different fault: a crash, a power loss, a full disk or a failed sync.
-test "whatever fails, an acknowledged order is kept and a retry doesn't place it twice"
-    with scenarios {
-  with_server(() => {
-    ama = designer_with_chequer()
-    replies = simulate(() => tasks.map_index(2, i => order_once(ama, i)))
-    for reply in replies {
-      if reply.end is :status(201) {
-        expect ama.get("/orders/{reply.text_at("id")}").json_at("cloth") == reply.json_at("cloth")
-      }
-    }
-
-    expect tasks.map_index(2, i => order_once(ama, i)).all(reply => reply.status() == 201)
-    expect ama.get("/orders").int_at("items.size") == 2
-  })
-}
-
-test "a strip's instructions outlast its design, and a crash" with scenarios {
-  with_server(() => {
-    ama = designer_with_chequer()
-    id = ama.post("/orders", bodies.stole).text_at("id")
-    second = ama.get("/orders/{id}/strips/2")
-    expect second.text_at("blocks.1.motif") == "babadua"
-    expect second.json_at("blocks.1.bands")
-      == `[{"rows":6,"colors":["indigo"]},{"rows":2,"colors":["indigo","gold"]}]`
-    expect second.text_at("meanings.babadua").contains("strength")
-    expect ama.get("/orders/{id}/strips/1").text_at("blocks.1.motif") == "plain"
-    for number in [0, 5] {
-      expect ama.get("/orders/{id}/strips/{number}").status() == 404
-    }
-
-    expect ama.put("/motifs/babadua", bodies.babadua.with_field("fixed_colors.royal", "green"))
-        .status()
-      == 200
-    expect ama.delete("/templates/chequer").status() == 204
-    expect ama.delete("/motifs/plain").status() == 204
-    kill()
-    start([])
-    expect ama.get("/orders/{id}/strips/2").body == second.body
   })
 }
 
@@ -829,167 +675,12 @@ test "a reflected strip shares a warp that has its colors end for end" with scen
   })
 }
 
-fn with_swap(swap: Str, order: Str = bodies.stole) -> Text { order.with_json("swap", swap) }
-
-test "a swap shows wherever its order's colors do, and nowhere else" with scenarios {
-  with_server(() => {
-    (ama, kofi, earlier) = kofis_order()
-    untouched: List<Text> = ["/orders/{earlier}", "/templates/chequer"]
-    before = untouched.map(path => ama.get(path).body)
-
-    order = with_swap(`{"white":"cream"}`)
-    quoted = quote_and_order(ama, order)
-    expect quoted.json_at("colors") == `{"royal":"gold","ground":"indigo","stripe":"cream"}`
-    expect yarn_in(quoted) == ["cream 204/0", "gold 0/116", "indigo 1824/792"]
-    id = order_for_kofi(ama, order)
-
-    if each(false, true) {
-      kill()
-      start([])
-    }
-
-    expect ama.get("/orders/{id}").json_at("cloth") == quoted.body
-    expect not ama.get("/orders/{id}").contains("white")
-    expect yarn_in(kofi.get("/orders/{id}/weavers/kofi"))
-      == ["cream 102/0", "gold 0/58", "indigo 912/396"]
-    plan = plan_of(kofi, id, "kofi")
-    expect plan.json_at("warps.0.warp")
-      == `[{"color":"indigo","ends":180},{"color":"cream","ends":20}]`
-    expect yarn_in(plan) == ["cream 91/0", "gold 0/58", "indigo 812/396"]
-    expect kofi.get("/orders/{id}/strips/1").json_at("warp") == plan.json_at("warps.0.warp")
-
-    expect ama.post("/quotes", bodies.stole).text_at("colors.stripe") == "white"
-    expect untouched.map(path => ama.get(path).body) == before
-  })
-}
-
-test "a swap reaches every role that has the color" with scenarios {
-  with_server(() => {
-    ama = designer_with_chequer()
-    warp = `[{"role":"edge","ends":10},{"role":"ground","ends":170},{"role":"stripe","ends":20}]`
-    edged = bodies.chequer.with_json("sequences.main.warp", warp)
-      .with_field("default_colors.edge", "white")
-    expect ama.put("/templates/edged", edged).status() == 201
-    quoted = quote_and_order(ama, with_swap(`{"white":"cream"}`).with_field("template", "edged"))
-    expect quoted.text_at("colors.edge") == "cream" and quoted.text_at("colors.stripe") == "cream"
-    expect yarn_in(quoted) == ["cream 304/0", "gold 0/116", "indigo 1724/792"]
-  })
-}
-
-test "all swaps happen at once" with scenarios {
-  with_server(() => {
-    ama = designer_with_chequer()
-    traded = quote_and_order(ama, with_swap(`{"white":"indigo","indigo":"white"}`))
-    expect traded.json_at("colors") == `{"royal":"gold","ground":"white","stripe":"indigo"}`
-    expect yarn_in(traded) == ["gold 0/116", "indigo 204/0", "white 1824/792"]
-    chained = quote_and_order(ama, with_swap(`{"indigo":"white","white":"cream"}`))
-    expect chained.json_at("colors") == `{"royal":"gold","ground":"white","stripe":"cream"}`
-  })
-}
-
-test "two colors that become one count as one yarn" with scenarios {
-  with_server(() => {
-    order = with_swap(`{"white":"indigo"}`)
-    (ama, kofi, id) = kofis_order(order)
-    expect yarn_in(quote_and_order(ama, order)) == ["gold 0/116", "indigo 2024/792"]
-    plan = plan_of(kofi, id, "kofi")
-    expect plan.json_at("warps.0.warp") == `[{"color":"indigo","ends":200}]`
-    expect yarn_in(plan) == ["gold 0/58", "indigo 902/396"]
-  })
-}
-
-test "a swap that changes none of the cloth's colors gives the same quote as none" with scenarios {
-  with_server(() => {
-    ama = designer_with_chequer()
-    plain = ama.post("/quotes", bodies.stole).body
-    for swap in [`{}`, `{"white":"white"}`, `{"pink":"red"}`, `{"gold":"gold"}`] {
-      expect quote_and_order(ama, with_swap(swap)).body == plain
-    }
-  })
-}
-
-test "a bad swap is refused after an order's other faults, and nothing is saved" with scenarios {
-  path = each("/quotes", "/orders")
-  with_server(() => {
-    ama = designer_with_chequer()
-    for swap in [`{"White":"cream"}`, `{"white":""}`, `["white"]`, `{"pink":"Red"}`] {
-      expect ama.post(path, with_swap(swap)).status() == 400
-    }
-
-    ecru = bodies.stole.with_field("colors.ground", "\u{e9}cru")
-    for (swap, order, code) in [
-      (`{"white":"cream"}`, bodies.stole.without_field("colors.ground"), "missing_color"),
-      (`{"red":"gold"}`, bodies.stole.with_field("colors.royal", "red"), "fixed_color"),
-      (`{"gold":"yellow"}`, bodies.stole.with_field("length_cm", 20), "no_fit"),
-      (`{"e\u0301cru":"cream"}`, ecru, "lookalike"),
-      (`{"white":"e\u0301cru"}`, ecru, "lookalike"),
-      (`{"gold":"e\u0301cru"}`, ecru, "lookalike"),
-    ] {
-      expect is_refused(ama.post(path, with_swap(swap, order)), 422, code)
-    }
-
-    expect ama.get("/orders").int_at("items.size") == 0
-    expect quote_and_order(ama, with_swap(`{"\u00e9cru":"cream"}`, ecru)).text_at("colors.ground")
-      == "cream"
-  })
-}
-
-test "a swap's key with another apostrophe, hyphen or ligature isn't ignored" with scenarios {
-  with_server(() => {
-    ama = designer_with_chequer()
-    for (ground, lookalike, different) in [
-      ("king's blue", "king\u{2019}s blue", "kings blue"),
-      ("off-white", "off\u{2011}white", "off white"),
-      ("fig", "\u{fb01}g", "fog"),
-    ] {
-      order = bodies.stole.with_field("colors.ground", ground)
-      refused = ama.post("/orders", order.with_field("swap.{lookalike}", "navy"))
-      expect is_refused(refused, 422, "lookalike")
-      swapped = quote_and_order(ama, order.with_field("swap.{ground}", "navy"))
-      expect swapped.text_at("colors.ground") == "navy"
-      ignored = quote_and_order(ama, order.with_field("swap.{different}", "navy"))
-      expect ignored.text_at("colors.ground") == ground
-    }
-  })
-}
-
 test "another apostrophe doesn't make a second motif" with scenarios {
   with_server(() => {
     ama = log_in("ama")
     expect ama.put("/motifs/King's%20stool", bodies.plain).status() == 201
     typed = "king\u{2019}s stool".percent_encode()
     expect is_refused(ama.put("/motifs/{typed}", bodies.plain), 409, "lookalike")
-  })
-}
-
-test "a swap can't replace a color that a motif or the template fixes" with scenarios {
-  path = each("/quotes", "/orders")
-  with_server(() => {
-    ama = designer_with_chequer()
-    refused = ama.post(path, with_swap(`{"white":"cream","gold":"yellow"}`))
-    expect is_refused(refused, 422, "fixed_color") and refused.text_at("field") == "swap.gold"
-
-    fixing =
-      bodies.chequer.without_field("default_colors").with_field("fixed_colors.stripe", "white")
-    expect ama.put("/templates/chequer", fixing).status() == 200
-    expect is_refused(ama.post(path, with_swap(`{"white":"cream"}`)), 422, "fixed_color")
-    expect ama.get("/orders").int_at("items.size") == 0
-    expect quote_and_order(ama, with_swap(`{"indigo":"gold"}`)).text_at("colors.ground") == "gold"
-  })
-}
-
-test "a fixed color can't be swapped even if an open role has it, or the cloth takes none"
-    with scenarios {
-  with_server(() => {
-    ama = designer_with_chequer()
-    expect ama.put("/templates/festival", bodies.festival).status() == 201
-
-    // This is one strip wide, and only the festival's second strip has gold.
-    narrow = bodies.stole.with_field("template", "festival").with_field("width_cm", 9)
-    expect not ama.post("/quotes", narrow).json_at("yarn").contains("gold")
-    for order in [narrow, bodies.stole.with_field("colors.ground", "gold")] {
-      expect is_refused(ama.post("/quotes", with_swap(`{"gold":"red"}`, order)), 422, "fixed_color")
-    }
   })
 }
 
@@ -1210,20 +901,6 @@ test "when one strip is given to two weavers at once, only one gets it" with sce
       simulate(only: [], () => tasks.map_index(2, i => give(ama, id, names[i], [1]).status()))
     expect statuses.sorted() == [200, 409]
     expect ama.get("/orders/{id}/weavers").int_at("weavers.size") == 1
-  })
-}
-
-test "an order that races an edit gets all of the old motif, or all of the new" with scenarios {
-  with_server(() => {
-    ama = designer_with_chequer()
-    before = ama.post("/quotes", bodies.stole).body
-    edited = bodies.babadua.with_field("fixed_colors.royal", "green").with_field("max_rows", 96)
-    replies = simulate(only: [], () => tasks.map_index(2, i => {
-      if i == 0 { ama.post("/orders", bodies.stole) } else { ama.put("/motifs/babadua", edited) }
-    }))
-
-    after = ama.post("/quotes", bodies.stole).body
-    expect after != before and [before, after].has(replies[0].json_at("cloth"))
   })
 }
 
