@@ -166,6 +166,25 @@ test "another apostrophe doesn't make a second motif" {
   })
 }
 
+test "a design that's named like a saved one, and has another fault, gets the earlier refusal" {
+  template = bodies.chequer.with_field("sequences.main.warp.0.role", "Royal")
+  two_spellings = bodies.crown.without_field("fixed_colors")
+  too_tight = bodies.plain.with_field("max_rows", 39)
+  with_server(() => {
+    ama = designer_with_chequer()
+    refused = ama.put("/templates/Chequer", template)
+    expect is_refused(refused, 422, "lookalike") and refused.text_at("field") == "roles.royal"
+    expect is_refused(ama.put("/motifs/Plain", two_spellings), 409, "lookalike")
+    expect is_refused(ama.put("/motifs/Plain", too_tight), 422, "no_whole_unit")
+
+    stale = ama.with_header("if-match", `"stale"`)
+    expect stale.put("/templates/Chequer", template).status() == 412
+    expect stale.put("/motifs/Plain", two_spellings).status() == 412
+    expect stale.put("/motifs/Plain", too_tight).status() == 412
+    expect stale.put("/motifs/Plain", bodies.plain.with_field("max_rows", 0)).status() == 400
+  })
+}
+
 test "a template that was saved with lookalike roles can't be ordered until it's mended" {
   with_old_designs(() => {
     ama = log_in("ama")

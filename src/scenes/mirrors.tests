@@ -62,3 +62,13 @@ test "a section that a mirror moves takes the rows of its new place" {
     expect blocks_in(second) == "b 40, a 80, ".repeat(20)
   })
 }
+
+test "the copies of a repeated section can have different rows, which a mirror doesn't reverse" {
+  with_server(() => {
+    template = bodies.pair.with_field("sequences.main.body.0.repeat", 2)
+    (quoted, first, second) = order_pair(template, length_cm: 180)
+    expect blocks_in(first) == "a 40, b 40, a 40, b 80, ".repeat(9)
+    expect blocks_in(second) == "b 40, a 40, b 80, a 40, ".repeat(9)
+    expect yarn_in(quoted) == ["gold 0/160", "indigo 1012/0", "red 0/238"]
+  })
+}

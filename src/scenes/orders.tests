@@ -3,9 +3,21 @@ import tasks
 import server/scenarios { Reply, TestClient, kill, start }
 import ../main { with_server }
 import ./bodies { Editable }
-import ./steps { designer_with_chequer, hire, is_refused }
+import ./steps { designer_with_chequer, hire, is_refused, yarn_in }
 
 with scenarios
+
+const longest_notes = "ɛ".repeat(4_000)
+
+// Whole motifs and strips fill neither its length nor its width.
+const odd_sized = bodies.stole
+  .with_field("length_cm", 181)
+  .with_field("width_cm", 44)
+  .with_field("notes", longest_notes)
+
+fn ids_in(page: Reply) -> List<Text> {
+  List.filled_by(page.int_at("items.size"), i => page.text_at("items.{i}.id"))
+}
 
 fn order_once(client: TestClient, key: Int) -> Reply {
   client.with_header("idempotency-key", "key-{key}").post("/orders", bodies.stole)
@@ -29,6 +41,48 @@ test "an order gets the cloth that was quoted, and can be canceled" {
     listed = esi.get("/orders")
     expect listed.text_at("items.0.id") == newer and listed.text_at("items.0.status") == "open"
     expect listed.text_at("items.1.status") == "canceled"
+  })
+}
+
+test "an order keeps its notes, and the size that was asked for" {
+  with_server(() => {
+    ama = designer_with_chequer()
+    id = ama.post("/orders", odd_sized).text_at("id")
+    saved = ama.get("/orders/{id}")
+    expect saved.text_at("notes") == longest_notes
+    expect saved.json_at("ordered") == `{"length_cm":181,"width_cm":44}`
+    expect saved.json_at("cloth.length_cm") == "180.8" and saved.json_at("cloth.width_cm") == "40.0"
+
+    too_long = ama.post("/orders", odd_sized.with_field("notes", longest_notes + "ɛ"))
+    expect too_long.status() == 400 and too_long.text_at("field") == "notes"
+  })
+}
+
+test "canceling an order changes only its status, however often it's done" {
+  with_server(() => {
+    ama = designer_with_chequer()
+    id = ama.post("/orders", odd_sized).text_at("id")
+    canceled = ama.get("/orders/{id}").body.with_field("status", "canceled")
+    for _ in 0..2 {
+      expect ama.post("/orders/{id}/cancel", "").status() == 204
+      expect ama.get("/orders/{id}").body == canceled
+    }
+
+    expect ama.post("/orders/missing/cancel", "").status() == 404
+  })
+}
+
+test "orders are listed a page at a time, newest first and without their cloths" {
+  with_server(() => {
+    ama = designer_with_chequer()
+    ids = List.filled_by(3, _ => ama.post("/orders", bodies.stole).text_at("id"))
+    page = ama.get("/orders?limit=2")
+    expect ids_in(page) == [ids[2], ids[1]] and not page.contains("cloth")
+    last_page = ama.get("/orders?limit=2&from={page.text_at("next")}")
+    expect ids_in(last_page) == [ids[0]] and last_page.json_at("next") == "null"
+    for (limit, status) in [(0, 400), (200, 200), (201, 400)] {
+      expect ama.get("/orders?limit={limit}").status() == status
+    }
   })
 }
 
@@ -60,6 +114,23 @@ test "a color that a motif comes to fix is fixed for the next order" {
     fixing = bodies.babadua.with_field("fixed_colors.ground", "black")
     expect ama.put("/motifs/babadua", fixing).status() == 200
     expect is_refused(ama.post("/orders", bodies.stole), 422, "fixed_color")
+  })
+}
+
+test "an edit of a motif can recolor a template's warp, but not an earlier order's" {
+  with_server(() => {
+    ama = designer_with_chequer()
+    earlier = ama.post("/orders", bodies.stole).text_at("id")
+    fixing = bodies.plain
+      .with_field("bands.0.weft", ["ground", "stripe"])
+      .with_field("fixed_colors.stripe", "black")
+    edited = ama.put("/motifs/plain", fixing)
+    expect edited.status() == 200 and edited.json_at("broken_templates") == "[]"
+
+    expect ama.get("/templates/chequer").json_at("colors.open") == `["ground"]`
+    expect yarn_in(ama.post("/quotes", bodies.stole))
+      == ["black 204/336", "gold 0/116", "indigo 1824/792"]
+    expect ama.get("/orders/{earlier}").text_at("cloth.colors.stripe") == "white"
   })
 }
 

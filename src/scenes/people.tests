@@ -47,6 +47,15 @@ test "only a designer adds and removes people" {
   })
 }
 
+test "logging out ends that session, and no other" {
+  with_server(() => {
+    _ = hire(log_in("ama"), "kofi", "weaver")
+    (first, second) = (log_in("kofi"), log_in("kofi"))
+    expect first.post("/logout", "").status() == 204
+    expect first.get("/work").status() == 401 and second.get("/work").status() == 200
+  })
+}
+
 test "people change their own passwords, and a designer resets a forgotten one" {
   with_server(() => {
     ama = log_in("ama")

@@ -1,8 +1,8 @@
 // The steps that several files of scenes use: signing in, ordering, weaving and reading a reply.
 import json
 import server/scenarios { Reply, TestClient, anonymous, as_user }
-import ./bodies
 import ../yarn { Yarn }
+import ./bodies
 
 pub fn log_in(name: Str) -> TestClient {
   as_user(name)
