@@ -1,6 +1,7 @@
 // A template in one size and set of colors. It holds its own copy of all that weaving it takes.
 import server/store
 import ./design { Design }
+import ./lookalikes
 import ./motif { Figure, Motif }
 import ./names { Color, Name }
 import ./palette { Colors, Palette, Swap, all_roles, keeps, keeps_figure, keeps_swapped }
@@ -39,7 +40,7 @@ pub fn Cloth.new(
   }
 
   claim if succeeds { all_roles(design, role => result.colors.has(role)) }
-  claim if succeeds { palette.has_distinct_roles(design) }
+  claim if succeeds { lookalikes.has_distinct_roles(design) }
   claim if succeeds {
     every figure in result.plan.figures { figure.motif.has_distinct_roles() }
   }

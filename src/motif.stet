@@ -62,33 +62,15 @@ pub spec fn Motif.has_distinct_roles(self) -> Bool {
   }
 }
 
-// Refuses a motif that can't be woven. It also refuses a fixed color for a role that isn't there,
-// since a misspelling would leave the real role open.
-pub fn Motif.validate(self) {
+// Refuses limits that hold no whole unit. It also refuses a fixed color for a role that isn't
+// there, since a misspelling would leave the real role open. A motif has to pass
+// `lookalikes.check_motif` too.
+pub fn Motif.check_limits_and_fixed_roles(self) {
   if @lengths().is_empty() { fail Refusal.no_whole_unit(@unit_rows()) }
   roles = @roles()
   for role, _ in @fixed_colors {
     if not roles.has(role) { fail Refusal.unknown_role("fixed_colors.{role}") }
   }
-}
-
-pub fn Motif.check_spellings(self) {
-  claim if fails { fails :lookalike(_) }
-  claim if succeeds { @has_distinct_roles() }
-
-  check_role_spellings(@roles().keys())
-}
-
-// A second spelling of a fixed role would be left open.
-pub fn check_role_spellings(roles: [Name]) {
-  claim if fails { fails :lookalike(_) }
-  claim if succeeds {
-    every one in roles {
-      every other in roles { not names.are_lookalikes(one, other) }
-    }
-  }
-
-  if names.find_lookalike(roles) is some(i) { fail Refusal.lookalike("roles.{roles[i]}") }
 }
 
 // A motif as a template uses it. `renamed` has the template's names for some of its roles.

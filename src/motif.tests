@@ -12,12 +12,12 @@ test "the listed lengths are just those that are allowed" (unit: Rows, least: Ro
 }
 
 test "limits that hold no whole unit are refused" {
-  expect one_band(8, 9, 15).validate() fails :no_whole_unit(8)
-  expect one_band(8, 16, 8).validate() fails :no_whole_unit(8)
-  expect one_band(8, 9, 16).validate() succeeds
+  expect one_band(8, 9, 15).check_limits_and_fixed_roles() fails :no_whole_unit(8)
+  expect one_band(8, 16, 8).check_limits_and_fixed_roles() fails :no_whole_unit(8)
+  expect one_band(8, 9, 16).check_limits_and_fixed_roles() succeeds
 }
 
 test "a misspelled fixed role is refused" {
   motif = Motif { ..one_band(1, 1, 1), fixed_colors: Map.of_pairs([("gruond", "gold")]) }
-  expect motif.validate() fails :unknown_role("fixed_colors.gruond")
+  expect motif.check_limits_and_fixed_roles() fails :unknown_role("fixed_colors.gruond")
 }

@@ -8,11 +8,11 @@ import server/verbs { Verbs }
 import ./access { Designer, Seller }
 import ./conditions
 import ./design
+import ./lookalikes
 import ./motif { Motif }
 import ./names { Name }
 import ./paging { Listing, Wanted }
 import ./palette { Palette }
-import ./refusal
 import ./state { database, State }
 
 pub fn add_routes(edit router: http.Router<Text>) {
@@ -60,9 +60,9 @@ fn show(_: Seller, request: Request, name: Name) -> Response {
 // change. The list of those templates is only a warning, as each order checks its own again.
 fn save(caller: Designer, request: Request, name: Name, motif: Motif) -> Response {
   // No failure keeps a sound motif from its write.
-  claim after Motif.validate(_) returned _ { saved_state.Database.write called }
+  claim after Motif.check_limits_and_fixed_roles(_) returned _ { saved_state.Database.write called }
 
-  motif.validate() catch e {
+  motif.check_limits_and_fixed_roles() catch e {
     // HTTP puts a failed condition before a fault in the content.
     conditions.check(request, database.state().motifs.get(name))
     fail e.error()
@@ -77,8 +77,14 @@ fn save(caller: Designer, request: Request, name: Name, motif: Motif) -> Respons
   database.write(request, caller, (state, _) => {
     conditions.check(request, state.motifs.get(name))
     is_new = not state.motifs.has(name)
-    if is_new { refusal.check_new_name(name, state.motifs.all().keys()) }
-    motif.check_spellings() catch e { fail e.error() }
+
+    // Only the write knows which names are saved. The motif's roles are checked this late because
+    // the 409 for its name comes before their 422.
+    if is_new {
+      lookalikes.check_new_name(name, state.motifs.all().keys()) catch e { fail e.error() }
+    }
+
+    lookalikes.check_motif(motif) catch e { fail e.error() }
     status: u16 = if is_new { 201 } else { 200 }
     state.motifs.put(name, motif)
     MotifView { ..view(name, motif), broken_templates }.tagged(status)

@@ -67,13 +67,16 @@ fn cloth_for(state: State, new: NewOrder) -> Cloth {
 
   template = state.templates.get(new.template) else fail Refusal.unknown_template.error()
   design = state.design_of(template) catch e { fail broken_template(e) }
+
+  // A cloth checks the template's colors too, but a refusal from there would blame the order.
   _ = Palette.of(design) catch e { fail broken_template(e) }
   Cloth(design, new.length_cm, new.width_cm, new.colors, new.swap) catch e { fail e.error() }
 }
 
-// The template was sound when it was saved, and nothing in the order is at fault.
+// The template was sound when it was saved, but now the designer has to mend it or one of its
+// motifs. Nothing in the order is at fault.
 fn broken_template(problem: Refusal) -> error.Error {
-  // This needs no edit, since the template may be older than the rule.
+  // This doesn't blame an edit of a motif, since the design may just be older than the rule.
   if problem is :lookalike(_) {
     return error.conflict("two of the template's names look the same", code: "broken_template")
   }

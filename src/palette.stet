@@ -1,6 +1,7 @@
 // Which color each role takes. Within a template, a role has one color wherever it appears.
 import ./design { Design }
-import ./motif { Figure, check_role_spellings }
+import ./lookalikes
+import ./motif { Figure }
 import ./names { Color, Name }
 import ./refusal { Refusal }
 
@@ -45,11 +46,6 @@ pub spec fn all_roles(design: Design, is_there: fn(Name) -> Bool) -> Bool {
     and design.figures.all(figure => all_picks(figure, is_there))
 }
 
-// No two of the roles in its stripes and picks look the same.
-pub spec fn has_distinct_roles(design: Design) -> Bool {
-  all_roles(design, one => all_roles(design, other => not names.are_lookalikes(one, other)))
-}
-
 spec fn is_used(design: Design, role: Name) -> Bool {
   not all_roles(design, other => other != role)
 }
@@ -67,7 +63,7 @@ pub fn Palette.of(design: Design) -> Palette {
   }
 
   claim if succeeds { all_roles(design, role => result.roles.has(role)) }
-  claim if succeeds { has_distinct_roles(design) }
+  claim if succeeds { lookalikes.has_distinct_roles(design) }
   claim if succeeds {
     every figure in design.figures { figure.motif.has_distinct_roles() }
   }
@@ -88,15 +84,13 @@ pub fn Palette.of(design: Design) -> Palette {
   }
 
   roles = roles_in(design)
-  check_role_spellings(roles.keys())
-  proof distinct_roles_cover(design, roles)  // Without this, the search only sometimes succeeds.
-  check_renamed_motifs(design)
+  lookalikes.check_design_roles(design, roles)
   check_known(roles, design.template.fixed_colors, "fixed_colors")
   check_known(roles, design.template.default_colors, "default_colors")
 
   var fixed = design.template.fixed_colors
   for figure in design.figures { add_fixed(edit fixed, figure) }
-  check_color_spellings(fixed.entry_list() + design.template.default_colors.entry_list())
+  lookalikes.check_colors(fixed.entry_list() + design.template.default_colors.entry_list())
 
   Palette { roles, fixed, defaults: design.template.default_colors }
 }
@@ -187,7 +181,7 @@ pub fn Palette.choose(self, asked: Colors) -> Colors {
     colors[role] = @defaults.get(role) else fail Refusal.missing_color("colors.{role}")
   }
 
-  check_color_spellings(colors.entry_list())
+  lookalikes.check_colors(colors.entry_list())
   colors
 }
 
@@ -222,14 +216,10 @@ pub fn Palette.swapped(self, take chosen: Colors, swap: Swap) -> Colors {
 
   if swap.is_empty() { return chosen }  // This only saves time.
 
-  keys = swap.keys()
-  if names.find_lookalike_of(keys, chosen.values()) is some(i) {
-    fail Refusal.lookalike("swap.{keys[i]}")
-  }
-
+  lookalikes.check_swap_keys(swap.keys(), chosen.values())
   var colors = Colors()
   for role, color in chosen { colors[role] = swap.get(color) else color }
-  if names.find_lookalike(colors.values()) is not none { fail Refusal.lookalike("swap") }
+  lookalikes.check_swapped_colors(colors.values())
 
   for _, fixed in @fixed {
     if swap.get(fixed) is some(other) and other != fixed {
@@ -282,58 +272,6 @@ fn check_known(roles: Set<Name>, colors: Colors, field: Str) {
 
   for role, _ in colors {
     if not roles.has(role) { fail Refusal.unknown_role("{field}.{role}") }
-  }
-}
-
-// A renaming would hide a motif's lookalikes from the check of the template's roles.
-fn check_renamed_motifs(design: Design) {
-  claim if fails { fails :lookalike(_) }
-  claim if succeeds and has_distinct_roles(design) {
-    every figure in design.figures { figure.motif.has_distinct_roles() }
-  }
-
-  var own_roles = Set<Name>()
-  for done, figure in design.figures {
-    invariant every earlier in design.figures[..done] {
-      earlier.renamed.is_empty() or every band in earlier.motif.bands {
-        every role in band.weft { own_roles.has(role) }
-      }
-    }
-
-    if not figure.renamed.is_empty() { own_roles.add_all(figure.motif.roles()) }
-  }
-
-  // This only saves time, since motifs tend to share their roles.
-  if names.find_lookalike(own_roles.keys()) is none { return }
-  for figure in design.figures { figure.motif.check_spellings() }
-}
-
-// A second spelling of a color would get a yarn total of its own.
-fn check_color_spellings(given: [MapEntry<Name, Color>]) {
-  claim if fails {
-    fails :lookalike(_) and any one in given {
-      any other in given {
-        one.value != other.value and names.are_lookalikes(one.value, other.value)
-      }
-    }
-  }
-
-  if names.find_lookalike(given.map(entry => entry.value)) is some(i) {
-    fail Refusal.lookalike("colors.{given[i].key}")
-  }
-}
-
-// A design's roles are distinct if they're all in a set that has no lookalikes.
-proof fn distinct_roles_cover(design: Design, roles: Set<Name>) {
-  require all_roles(design, role => roles.has(role))
-  require every one in roles {
-    every other in roles { not names.are_lookalikes(one, other) }
-  }
-
-  claim has_distinct_roles(design)
-
-  prove every one in roles {
-    all_roles(design, other => not names.are_lookalikes(one, other))
   }
 }
 

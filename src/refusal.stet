@@ -1,7 +1,6 @@
-// Why a design or an order can't be woven. A `field` is a path in the JSON that was sent.
+// Why a design, an order or a plan is refused. A `field` is a path in the JSON that was sent.
 import error
 import ./cloth { Cm }
-import ./names
 
 pub type Refusal =
   | no_whole_unit(unit_rows: Int)
@@ -16,6 +15,7 @@ pub type Refusal =
   | body_cannot_line_up(section: Int)
   | color_conflict(field: Text)
   | lookalike(field: Text)
+  | name_like_a_saved_one
   | fixed_color(field: Text)
   | missing_color(field: Text)
   | no_fit(nearest_cm: Cm)
@@ -70,6 +70,8 @@ pub fn Refusal.error(self) -> error.Error {
       field,
       "this has two spellings that look the same, so copy one of them to every place",
     )
+    :name_like_a_saved_one =>
+      error.conflict("a saved name looks the same, so copy it from the list", code: "lookalike")
     :fixed_color(field) => unprocessable("fixed_color", field, "the designer has fixed this color")
     :missing_color(field) => unprocessable("missing_color", field, "this role needs a color")
     :no_fit(nearest_cm) => unprocessable(
@@ -82,13 +84,6 @@ pub fn Refusal.error(self) -> error.Error {
       unprocessable("unknown_strip", "strips", "the strips are numbered from 1 to {count}")
     :warp_too_short(needed_cm) =>
       unprocessable("warp_too_short", "max_cm", "one strip needs a warp of {needed_cm} cm")
-  }
-}
-
-// Refuses a new design whose name reads the same as a saved one's, since an edit was likely meant.
-pub fn check_new_name(name: Str, saved: [Text]) {
-  if saved.any(other => names.are_lookalikes(name, other)) {
-    fail error.conflict("a saved name looks the same, so copy it from the list", code: "lookalike")
   }
 }
 

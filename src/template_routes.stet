@@ -5,10 +5,10 @@ import server/http { Request, Response }
 import server/verbs { Verbs }
 import ./access { Designer, Seller }
 import ./conditions
+import ./lookalikes
 import ./names { Name }
 import ./paging { Listing, Wanted }
 import ./palette { Colors, Palette }
-import ./refusal
 import ./state { database, State }
 import ./template { Template }
 
@@ -64,7 +64,10 @@ fn save(caller: Designer, request: Request, name: Name, template: Template) -> R
     conditions.check(request, state.templates.get(name))
     colors = colors_of(state, template) catch e { fail e.error() }
     is_new = not state.templates.has(name)
-    if is_new { refusal.check_new_name(name, state.templates.all().keys()) }
+    if is_new {
+      lookalikes.check_new_name(name, state.templates.all().keys()) catch e { fail e.error() }
+    }
+
     status: u16 = if is_new { 201 } else { 200 }
     state.templates.put(name, template)
     TemplateView { name, colors, problem: none, template }.tagged(status)
