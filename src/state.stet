@@ -1,5 +1,5 @@
 // The stored data, and the rules that every change has to pass.
-import server/members { Members }
+import server/members { Member, Members }
 import server/saved_state { Tx }
 import server/store
 import ./access { Role }
@@ -13,8 +13,8 @@ pub type State {
   pub templates: store.Table<Text, Template, store.InMemory, TemplateIndexes> = store.Table(),
   pub orders: store.Table<Text, Order> = store.Table(),
 
-  // The numbers of the strips that a weaver has, by the weaver's id and the order's. A removed
-  // member's rows stay until a background task deletes them, and count for nothing meanwhile.
+  // The numbers of the strips that a weaver has, by the weaver's id and the order's. Some rows may
+  // be a removed member's (see `current_weaver`).
   pub assignments: store.Table<(Text, Text), List<Int>, store.InMemory, AssignmentIndexes> =
     store.Table(),
 
@@ -67,20 +67,28 @@ pub fn State.assigned_order(self, id: Str) -> Order {
   @orders.get(id) else panic("an order that has weavers exists")
 }
 
-pub fn State.is_given(self, weaver: Str, order_id: Str, number: Int) -> Bool {
+// The member behind the id in an assignment. A removed member's assignments stay until a background
+// task deletes them, and count for nothing meanwhile.
+pub fn current_weaver(people: Members, id: Str) -> Member? { people.get(id) }
+
+fn is_removed(people: Members, id: Str) -> Bool { current_weaver(people, id) is none }
+
+// Whether the weaver's assignment has this strip, even if she's been removed.
+pub fn State.assignment_lists(self, weaver: Str, order_id: Str, number: Int) -> Bool {
   @assignments.get((weaver, order_id)) is some(strips) and strips.has(number)
 }
 
+// Whether someone who's still a member has this strip.
 pub fn State.has_weaver(self, people: Members, order_id: Str, number: Int) -> Bool {
   holders = @assignments.all_with_key(it => it.strip, (order_id, number)).keys()
-  holders.any(((weaver, _)) => people.get(weaver) is not none)
+  holders.any(((weaver, _)) => not is_removed(people, weaver))
 }
 
 // Deletes the rows that removed members still have in this order, so that others can take the
 // strips.
 pub fn State.clear_removed_weavers(edit self, people: Members, order_id: Str) {
   for key in @assignments.all_with_key(it => it.order, order_id).keys() {
-    if people.get(key.0) is none { @assignments.remove(key) }
+    if is_removed(people, key.0) { @assignments.remove(key) }
   }
 }
 
@@ -141,7 +149,7 @@ pub State is saved_state.Stored {
     is_seller = tx.role >= Role.sales.rank
     by_seller = orders.all_changes(before.orders, (_, _, _) => is_seller)
       and assignments.all_changes(before.assignments, ((weaver, _), _, strips) => {
-        is_seller or (strips is none and tx.members.get(weaver) is none)
+        is_seller or (strips is none and is_removed(tx.members, weaver))
       })
 
     tx.guard_rule("a weaver can't change an order, or who weaves it", by_seller)
@@ -169,7 +177,7 @@ pub State is saved_state.Stored {
     none_gained = assignments.all_changes(before.assignments, ((weaver, id), _, strips) => {
       numbers = strips else return true
       is_canceled = orders.get(id) is some(placed) and placed.status is :canceled
-      not is_canceled or numbers.all(number => before.is_given(weaver, id, number))
+      not is_canceled or numbers.all(number => before.assignment_lists(weaver, id, number))
     })
 
     kept_canceled = tx.keeps_rule("nobody gains a strip of a canceled order", none_gained)
@@ -177,7 +185,9 @@ pub State is saved_state.Stored {
 
     not_given_again = assignments.all_changes(before.assignments, ((weaver, id), _, strips) => {
       numbers = strips else return true
-      numbers.all(number => not before.is_woven(id, number) or before.is_given(weaver, id, number))
+      numbers.all(
+        number => not before.is_woven(id, number) or before.assignment_lists(weaver, id, number)
+      )
     })
 
     kept_woven = tx.keeps_rule("a woven strip is never given out again", not_given_again)
@@ -185,9 +195,9 @@ pub State is saved_state.Stored {
 
     not_taken = assignments.all_changes(before.assignments, ((weaver, id), strips, _) => {
       numbers = strips else return true
-      tx.members.get(weaver) is none
+      is_removed(tx.members, weaver)
         or numbers.all(
-          number => not before.is_woven(id, number) or after.is_given(weaver, id, number)
+          number => not before.is_woven(id, number) or after.assignment_lists(weaver, id, number)
         )
     })
 
@@ -195,7 +205,7 @@ pub State is saved_state.Stored {
 
     by_reader = marks.all_changes(
       before.marks,
-      ((id, number), _, _) => is_seller or before.is_given(tx.user_id, id, number),
+      ((id, number), _, _) => is_seller or before.assignment_lists(tx.user_id, id, number),
     )
 
     kept_marks = tx.keeps_rule("a weaver only marks or unmarks their own strips", by_reader)

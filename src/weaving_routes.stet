@@ -7,7 +7,7 @@ import ./access { Seller, Viewer }
 import ./accounts
 import ./paging { Listing, Wanted }
 import ./refusal { Refusal }
-import ./state { database }
+import ./state { current_weaver, database }
 import ./warps { MaxCm }
 import ./work { Worksheet }
 
@@ -32,10 +32,9 @@ fn list_weavers(_: Seller, request: Request, id: Str) -> Weavers {
     (order.cloth.strip_count, given, state.woven_strips(id))
   })
 
-  // A removed member may still have a row, but their unwoven strips are free.
   people = database.members()
   weavers = assignments.filter_map((((weaver, _), strips)) => {
-    WeaverStrips { name: (try people.get(weaver)).name, strips }
+    WeaverStrips { name: (try current_weaver(people, weaver)).name, strips }
   })
 
   all = List.filled_by(strip_count, i => Int(i + 1))

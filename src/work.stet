@@ -149,7 +149,7 @@ pub fn unmark(edit state: State, viewer: Viewer, id: Str, number: Int) {
 
 // Fails with the same 404 whether the strip isn't there, or the viewer may not read it.
 fn order_with_strip(state: State, viewer: Viewer, id: Str, number: Int) -> Order {
-  if not viewer.sees_all_work() and not state.is_given(viewer.id, id, number) {
+  if not viewer.sees_all_work() and not state.assignment_lists(viewer.id, id, number) {
     fail error.not_found()
   }
 
