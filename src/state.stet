@@ -128,95 +128,130 @@ pub State is saved_state.Stored {
 
   fn rules(before: State, after: State, edit tx: Tx) {
     // A new table won't compile until it's listed here.
-    State { motifs, templates, orders, assignments, marks } = after
+    State { motifs: _, templates: _, orders: _, assignments: _, marks: _ } = after
 
-    is_designer = tx.role >= Role.designer.rank
-    by_designer = motifs.all_changes(before.motifs, (_, _, _) => is_designer)
-      and templates.all_changes(before.templates, (_, _, _) => is_designer)
-    tx.guard_rule("only a designer changes a design", by_designer)
-
-    motifs_exist = templates.all_new_values(
-      before.templates,
-      row => row.motif_names(),
-      names => names.all(name => motifs.has(name)),
+    // These are checked on every change.
+    tx.guard_rule("only a designer changes a design", may_change_designs(before, after, tx))
+    tx.guard_rule("a template's motifs exist", motifs_exist(before, after))
+    tx.guard_rule(
+      "a weaver can't change an order, or who weaves it",
+      may_change_orders(before, after, tx),
     )
-      and motifs.all_changes(
-        before.motifs,
-        (name, _, row) => row is not none or not after.is_motif_used(name),
-      )
-    tx.guard_rule("a template's motifs exist", motifs_exist)
-
-    is_seller = tx.role >= Role.sales.rank
-    by_seller = orders.all_changes(before.orders, (_, _, _) => is_seller)
-      and assignments.all_changes(before.assignments, ((weaver, _), _, strips) => {
-        is_seller or (strips is none and is_removed(tx.members, weaver))
-      })
-
-    tx.guard_rule("a weaver can't change an order, or who weaves it", by_seller)
-
-    is_unchanged = orders.all_changes(
-      before.orders,
-      (_, old_row, new_row) => match (old_row, new_row) {
-        (some(placed), some(now)) => now == placed or now == Order { ..placed, status: :canceled }
-        (some(_), none) => false
-        (none, _) => true
-      },
+    tx.guard_rule(
+      "a woven strip stays with its weaver, unless she's removed",
+      takes_no_woven_strip(before, after, tx.members),
+    )
+    tx.guard_rule(
+      "a strip needs a weaver to become woven",
+      new_marks_have_weavers(before, after, tx.members),
     )
 
-    kept_order = tx.keeps_rule("an order can be canceled, but not changed or removed", is_unchanged)
-    proved require kept_order
+    // These are checked too, and it's also proved that no route breaks them.
+    kept_orders = tx.keeps_rule(
+      "an order can be canceled, but not changed or removed",
+      orders_stay_as_placed(before, after),
+    )
+    proved require kept_orders
 
-    strips_exist = assignments.all_changes(before.assignments, ((_, id), _, strips) => {
-      numbers = strips else return true
-      orders.get(id) is some(placed) and numbers.all(number => placed.cloth.has_strip(number))
-    })
-
-    kept_strips = tx.keeps_rule("a weaver's strips are in their order", strips_exist)
+    kept_strips =
+      tx.keeps_rule("a weaver's strips are in their order", assigned_strips_exist(before, after))
     proved require kept_strips
 
-    none_gained = assignments.all_changes(before.assignments, ((weaver, id), _, strips) => {
-      numbers = strips else return true
-      is_canceled = orders.get(id) is some(placed) and placed.status is :canceled
-      not is_canceled or numbers.all(number => before.assignment_lists(weaver, id, number))
-    })
-
-    kept_canceled = tx.keeps_rule("nobody gains a strip of a canceled order", none_gained)
+    kept_canceled = tx.keeps_rule(
+      "nobody gains a strip of a canceled order",
+      gives_no_canceled_strip(before, after),
+    )
     proved require kept_canceled
 
-    not_given_again = assignments.all_changes(before.assignments, ((weaver, id), _, strips) => {
-      numbers = strips else return true
-      numbers.all(
-        number => not before.is_woven(id, number) or before.assignment_lists(weaver, id, number)
-      )
-    })
-
-    kept_woven = tx.keeps_rule("a woven strip is never given out again", not_given_again)
+    kept_woven =
+      tx.keeps_rule("a woven strip is never given out again", gives_no_woven_strip(before, after))
     proved require kept_woven
 
-    not_taken = assignments.all_changes(before.assignments, ((weaver, id), strips, _) => {
-      numbers = strips else return true
-      is_removed(tx.members, weaver)
-        or numbers.all(
-          number => not before.is_woven(id, number) or after.assignment_lists(weaver, id, number)
-        )
-    })
-
-    tx.guard_rule("a woven strip stays with its weaver, unless she's removed", not_taken)
-
-    by_reader = marks.all_changes(
-      before.marks,
-      ((id, number), _, _) => is_seller or before.assignment_lists(tx.user_id, id, number),
+    kept_marks = tx.keeps_rule(
+      "a weaver only marks or unmarks their own strips",
+      may_change_marks(before, after, tx),
     )
-
-    kept_marks = tx.keeps_rule("a weaver only marks or unmarks their own strips", by_reader)
     proved require kept_marks
-
-    had_weaver = marks.all_changes(
-      before.marks,
-      ((id, number), old_mark, _) => old_mark is not none
-        or before.has_weaver(tx.members, id, number),
-    )
-
-    tx.guard_rule("a strip needs a weaver to become woven", had_weaver)
   }
+}
+
+fn may_change_designs(before: State, after: State, tx: Tx) -> Bool {
+  is_designer = tx.role >= Role.designer.rank
+  after.motifs.all_changes(before.motifs, (_, _, _) => is_designer)
+    and after.templates.all_changes(before.templates, (_, _, _) => is_designer)
+}
+
+fn motifs_exist(before: State, after: State) -> Bool {
+  none_missing = after.templates.all_new_values(
+    before.templates,
+    row => row.motif_names(),
+    names => names.all(name => after.motifs.has(name)),
+  )
+
+  none_missing and after.motifs.all_changes(before.motifs, (name, _, row) => {
+    row is not none or not after.is_motif_used(name)
+  })
+}
+
+// Any change may delete a removed member's assignment, since the background task that does so has
+// no role. That row counts for nothing, so deleting it doesn't change who weaves the order.
+fn may_change_orders(before: State, after: State, tx: Tx) -> Bool {
+  is_seller = tx.role >= Role.sales.rank
+  after.orders.all_changes(before.orders, (_, _, _) => is_seller)
+    and after.assignments.all_changes(before.assignments, ((weaver, _), _, strips) => {
+      is_seller or (strips is none and is_removed(tx.members, weaver))
+    })
+}
+
+fn takes_no_woven_strip(before: State, after: State, people: Members) -> Bool {
+  after.assignments.all_changes(before.assignments, ((weaver, id), old_strips, _) => {
+    numbers = old_strips else return true
+    is_removed(people, weaver) or numbers.all(number => {
+      not before.is_woven(id, number) or after.assignment_lists(weaver, id, number)
+    })
+  })
+}
+
+fn new_marks_have_weavers(before: State, after: State, people: Members) -> Bool {
+  after.marks.all_changes(before.marks, ((id, number), old_mark, _) => {
+    old_mark is not none or before.has_weaver(people, id, number)
+  })
+}
+
+fn orders_stay_as_placed(before: State, after: State) -> Bool {
+  after.orders.all_changes(before.orders, (_, old_row, new_row) => match (old_row, new_row) {
+    (some(placed), some(now)) => now == placed or now == Order { ..placed, status: :canceled }
+    (some(_), none) => false
+    (none, _) => true
+  })
+}
+
+fn assigned_strips_exist(before: State, after: State) -> Bool {
+  after.assignments.all_changes(before.assignments, ((_, id), _, strips) => {
+    numbers = strips else return true
+    after.orders.get(id) is some(placed) and numbers.all(number => placed.cloth.has_strip(number))
+  })
+}
+
+fn gives_no_canceled_strip(before: State, after: State) -> Bool {
+  after.assignments.all_changes(before.assignments, ((weaver, id), _, strips) => {
+    numbers = strips else return true
+    is_canceled = after.orders.get(id) is some(placed) and placed.status is :canceled
+    not is_canceled or numbers.all(number => before.assignment_lists(weaver, id, number))
+  })
+}
+
+fn gives_no_woven_strip(before: State, after: State) -> Bool {
+  after.assignments.all_changes(before.assignments, ((weaver, id), _, strips) => {
+    numbers = strips else return true
+    numbers.all(number => {
+      not before.is_woven(id, number) or before.assignment_lists(weaver, id, number)
+    })
+  })
+}
+
+fn may_change_marks(before: State, after: State, tx: Tx) -> Bool {
+  after.marks.all_changes(before.marks, ((id, number), _, _) => {
+    tx.role >= Role.sales.rank or before.assignment_lists(tx.user_id, id, number)
+  })
 }
