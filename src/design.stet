@@ -80,7 +80,7 @@ fn SequenceDesign.for_strip(self, strip: Strip, body_size: Size) -> StripDesign 
     }
   }
 
-  body = if strip.mirrored { mirror(@body) } else { @body }
+  body = if strip.mirrored { mirror_sections(@body) } else { @body }
   start = strip.offset % body.size
   repeat = List.filled_by(body_size, i => body[(start + i) % body.size])
   StripDesign { warp: @warp, sections: @border + repeat }
@@ -181,7 +181,7 @@ fn common_sizes(sequences: Map<Name, SequenceDesign>) -> (Size, Size) {
   (border_size, body_size)
 }
 
-fn mirror(sections: [List<Slot>]) -> List<List<Slot>> {
+fn mirror_sections(sections: [List<Slot>]) -> List<List<Slot>> {
   sections.reversed().map(slots => mirror_slots(slots))
 }
 
@@ -229,7 +229,7 @@ spec fn all_stand_for(expanded: [List<Slot>], sections: [[Placement]], figures: 
     and every k in 0..expanded.size { stand_for(expanded[k], sections[k], figures) }
 }
 
-spec fn mirrored(blocks: [Placement]) -> [Placement] {
+spec fn placements_backward(blocks: [Placement]) -> [Placement] {
   blocks.reversed().map(block => Placement { ..block, mirrored: not block.mirrored })
 }
 
@@ -238,7 +238,7 @@ spec fn body_section(body: [[Placement]], strip: Strip, k: Int) -> [Placement] {
   require k >= 0 and body.size > 0
 
   at = (strip.offset + k) % body.size
-  if strip.mirrored { mirrored(body[body.size - 1 - at]) } else { body[at] }
+  if strip.mirrored { placements_backward(body[body.size - 1 - at]) } else { body[at] }
 }
 
 // A strip has its sequence's warp and border, and then its body a whole number of times.

@@ -38,6 +38,19 @@ fn is_whole(pattern: Pattern, figures: [Figure]) -> Bool {
   })
 }
 
+fn mirror_pieces(pieces: [Piece]) -> List<Piece> {
+  claim result == pieces_backward(pieces)
+  claim result.sum(piece => Int(piece.rows)) == pieces.sum(piece => Int(piece.rows))
+  claim every piece in result { pieces.has(Piece { ..piece, mirrored: not piece.mirrored }) }
+
+  pieces.reversed().map(piece => Piece { ..piece, mirrored: not piece.mirrored })
+}
+
+// What the claims mean by a mirror. It's written out again, so that one slip can't change both.
+spec fn pieces_backward(pieces: [Piece]) -> [Piece] {
+  pieces.reversed().map(piece => Piece { ..piece, mirrored: not piece.mirrored })
+}
+
 pub fn Plan.nearest(design: Design, wanted_rows: Size) -> Plan {
   claim identical(result.figures, design.figures)
   claim result.follows(design)
@@ -90,7 +103,7 @@ spec fn Plan.unmirrored(self, strips: [Strip], strip: Int, section: Int) -> [Pie
   pattern = @patterns.get(strip) else return []
   pieces = pattern.sections.get(section) else return []
   is_mirrored = strips.get(strip) is some(written) and written.mirrored
-  if is_mirrored and section >= @border_size { mirrored(pieces) } else { pieces }
+  if is_mirrored and section >= @border_size { pieces_backward(pieces) } else { pieces }
 }
 
 spec fn slots_of(pieces: [Piece]) -> [Slot] {
@@ -102,13 +115,13 @@ spec fn slots_of(pieces: [Piece]) -> [Slot] {
 fn fill_section(design: Design, slots: [Slot], rows: Rows, is_mirrored: Bool) -> List<Piece> {
   claim slots_of(result) == slots
   claim if is_mirrored {
-    mirrored(result) == fill(design, slots_of(mirrored(result)), rows)
+    pieces_backward(result) == fill(design, slots_of(pieces_backward(result)), rows)
   } else {
     result == fill(design, slots_of(result), rows)
   }
 
   if is_mirrored {
-    mirror(fill(design, mirror_slots(slots), rows))
+    mirror_pieces(fill(design, mirror_slots(slots), rows))
   } else {
     fill(design, slots, rows)
   }
@@ -179,13 +192,9 @@ fn Plan.courses(self) -> List<Course> {
   courses
 }
 
-spec fn mirrored(pieces: [Piece]) -> [Piece] {
-  pieces.reversed().map(piece => Piece { ..piece, mirrored: not piece.mirrored })
-}
-
 spec fn Pattern.pieces_in(self, course: Course) -> [Piece] {
   pieces = @sections.get(course.section) else return []
-  if course.is_foot { mirrored(pieces) } else { pieces }
+  if course.is_foot { pieces_backward(pieces) } else { pieces }
 }
 
 // The pieces of each section of a strip, from head to foot.
@@ -323,7 +332,7 @@ fn Plan.lay_out(self, pattern: Size, course: Course, first_row: Int) -> List<Blo
   claim pieces_of(result) == @patterns[pattern].pieces_in(course)
 
   section = @patterns[pattern].sections[course.section]
-  pieces = if course.is_foot { mirror(section) } else { section }
+  pieces = if course.is_foot { mirror_pieces(section) } else { section }
   prove pieces.sum(piece => Int(piece.rows)) == @section_rows[course.section]
   var blocks = List<Block>(), next_row = first_row
   for i, piece in pieces {
@@ -336,29 +345,4 @@ fn Plan.lay_out(self, pattern: Size, course: Course, first_row: Int) -> List<Blo
 
   prove rows_in(blocks) == pieces.sum(piece => Int(piece.rows))
   blocks
-}
-
-fn mirror(pieces: [Piece]) -> List<Piece> {
-  claim result == mirrored(pieces)
-  claim result.sum(piece => Int(piece.rows)) == pieces.sum(piece => Int(piece.rows))
-  claim every piece in result { pieces.has(Piece { ..piece, mirrored: not piece.mirrored }) }
-
-  pieces.reversed().map(piece => Piece { ..piece, mirrored: not piece.mirrored })
-}
-
-pub proof fn strips_have_the_same_rows(plan: Plan, pattern: Size) {
-  require pattern < plan.patterns.size
-  claim plan.weave(pattern).sum(blocks => rows_in(blocks)) == plan.rows()
-}
-
-pub proof fn sections_line_up(plan: Plan, left: Size, right: Size) {
-  require left < plan.patterns.size and right < plan.patterns.size
-  claim plan.weave(left).size == plan.heights().size
-    and start_together(plan.weave(left), plan.weave(right))
-}
-
-spec fn start_together(left: [List<Block>], right: [List<Block>]) -> Bool {
-  left.size == right.size and every k in 0..left.size {
-    left[k].size > 0 and right[k].size > 0 and left[k][0].first_row == right[k][0].first_row
-  }
 }

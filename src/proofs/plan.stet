@@ -53,7 +53,7 @@ proof fn units_of_borders(plan: Plan, pattern: Pattern, end: Size, figure: Int) 
     units_of_borders(plan, pattern, end - 1, figure)
     prove forward(0, end) == forward(0, end - 1) + [Course { section: end - 1, is_foot: false }]
     prove backward(0, end) == [Course { section: end - 1, is_foot: true }] + backward(0, end - 1)
-    prove plan.units_in(mirrored(pattern.sections[end - 1]), figure)
+    prove plan.units_in(pieces_backward(pattern.sections[end - 1]), figure)
       == plan.units_in(pattern.sections[end - 1], figure)
   }
 }
