@@ -10,7 +10,7 @@ import ./order { Order, Status }
 import ./palette { Colors, Swap, after_swap, is_fixed }
 import ./plan { Block, Piece, are_whole, pieces_of, rows_in, run_from }
 import ./template { Loom, Stripe }
-import ./yarn { Yarn, is_yarn_for, picks_shown, warp_listed, weft_listed }
+import ./yarn { Yarn, is_yarn_for_own_warps, picks_shown, warp_listed, weft_listed }
 
 pub data Instructions {
   status: Status,
@@ -49,7 +49,7 @@ pub fn for_strip(order: Order, number: Int) -> Instructions {
   // They're the plan's blocks in order, and they and the warp are in the cloth's colors.
   claim tell(result.blocks, order.cloth.pieces_at(number), order.cloth)
   claim is_dyed_warp(result.warp, order.cloth.stripes_at(number), order.cloth.colors)
-  claim is_yarn_for(result.yarn, order.cloth, [number])
+  claim is_yarn_for_own_warps(result.yarn, order.cloth, [number])
 
   cloth = order.cloth
   sections = cloth.plan.weave(cloth.pattern_of(number))
@@ -87,7 +87,7 @@ pub fn for_strip(order: Order, number: Int) -> Instructions {
     strip: number,
     rows: cloth.plan.rows(),
     warp: cloth.warp_of(number),
-    yarn: yarn.for_strips(cloth, [number]),
+    yarn: yarn.for_own_warps(cloth, [number]),
     meanings,
     blocks,
   }

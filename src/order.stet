@@ -3,7 +3,7 @@ import json { Json }
 import ./cloth { Cloth, Cm, SizeCm }
 import ./names { Name, Note }
 import ./palette { Colors }
-import ./yarn { Yarn, is_yarn_for }
+import ./yarn { Yarn, is_yarn_for_own_warps }
 
 // `length_cm` and `width_cm` are what was asked for. The cloth has what will be woven.
 pub data Order {
@@ -33,7 +33,7 @@ pub ClothView is Json
 pub fn ClothView.of(cloth: Cloth) -> ClothView {
   claim result.rows == cloth.plan.rows() and result.strips == cloth.strip_count
   claim result.colors == cloth.colors
-  claim is_yarn_for(result.yarn, cloth, range_list(1, cloth.strip_count + 1))
+  claim is_yarn_for_own_warps(result.yarn, cloth, range_list(1, cloth.strip_count + 1))
 
   ClothView {
     length_cm: cloth.length_cm(),

@@ -71,7 +71,7 @@ pub proof fn there_is_enough_yarn(order: Order, number: Int, color: Color) {
     prove weft_listed(told.yarn, color)
       == yarn.weft_needed(picks_told(told.blocks, color), cloth.loom)
     prove warp_listed(told.yarn, color)
-      == yarn.warp_needed(ends_told(told.warp, color), told.rows_woven(), cloth.loom)
+      == yarn.own_warp_needed(ends_told(told.warp, color), told.rows_woven(), cloth.loom)
     needed_is_enough(
       picks_told(told.blocks, color),
       ends_told(told.warp, color),

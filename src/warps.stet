@@ -157,7 +157,7 @@ fn lay_out(
     warp: stripes,
     length_cm,
     strips,
-    yarn: yarn.for_warp(stripes, length_cm, cloth, numbers, picks),
+    yarn: yarn.for_shared_warp(stripes, length_cm, cloth, numbers, picks),
   }
 }
 
@@ -205,7 +205,7 @@ spec fn PlannedWarp.suits_its_strips(self, cloth: Cloth) -> Bool {
   has_colors_of(@warp, @numbers(), cloth)
     and lie_end_to_end(@strips, rows)
     and is_length_for(@length_cm, @strips.size, rows, cloth.loom)
-    and yarn.is_yarn_for_warp(@yarn, @warp, @length_cm, cloth, @numbers())
+    and yarn.is_yarn_for_shared_warp(@yarn, @warp, @length_cm, cloth, @numbers())
 }
 
 spec fn PlannedWarp.numbers(self) -> [Int] { @strips.map(placed => placed.strip) }

@@ -9,7 +9,7 @@ import ./order { Order, Status }
 import ./paging { Listing, Wanted }
 import ./state { Mark, State }
 import ./warps { MaxCm, WarpPlan }
-import ./yarn { Yarn, is_yarn_for }
+import ./yarn { Yarn, is_yarn_for_own_warps }
 
 // One weaver's part of an order.
 pub data Worksheet {
@@ -25,7 +25,7 @@ pub Worksheet is Json
 
 pub fn Worksheet.of(id: Str, order: Order, strips: [Int], woven: [Int]) -> Worksheet {
   claim result.order == id and result.strips == strips and result.status == order.status
-  claim is_yarn_for(result.yarn, order.cloth, strips)
+  claim is_yarn_for_own_warps(result.yarn, order.cloth, strips)
   claim result.woven == woven
 
   Worksheet {
@@ -34,7 +34,7 @@ pub fn Worksheet.of(id: Str, order: Order, strips: [Int], woven: [Int]) -> Works
     status: order.status,
     strips,
     woven,
-    yarn: yarn.for_strips(order.cloth, strips),
+    yarn: yarn.for_own_warps(order.cloth, strips),
   }
 }
 
@@ -114,7 +114,7 @@ spec fn is_worksheet_of(sheet: Worksheet, state: State, weaver: Str) -> Bool {
     and sheet.woven
       == sheet.strips.filter(number => state.marks.row((sheet.order, number)) is not none)
     and state.orders.row(sheet.order) is some(order)
-    and is_yarn_for(sheet.yarn, order.cloth, sheet.strips)
+    and is_yarn_for_own_warps(sheet.yarn, order.cloth, sheet.strips)
 }
 
 pub fn strip(state: State, viewer: Viewer, id: Str, number: Int) -> Instructions {

@@ -1,6 +1,6 @@
 // Yarn estimates. Each strip's are rounded up to whole meters, and a total is the sum of its
-// strips', so an order's total covers what all of its weavers fetch. Only `for_warp` counts strips
-// together.
+// strips', so an order's total covers what all of its weavers fetch. Only `for_shared_warp` counts
+// strips together.
 part proofs/yarn
 
 import json { Json }
@@ -14,9 +14,9 @@ pub data Yarn { color: Color, warp_m: Int = 0, weft_m: Int = 0, total_m: Int = 0
 pub Yarn is Json
 
 // The yarn for these strips, in order of color.
-pub fn for_strips(cloth: Cloth, numbers: [Int]) -> List<Yarn> {
+pub fn for_own_warps(cloth: Cloth, numbers: [Int]) -> List<Yarn> {
   require every number in numbers { cloth.has_strip(number) }
-  claim is_yarn_for(result, cloth, numbers)
+  claim is_yarn_for_own_warps(result, cloth, numbers)
 
   rows = cloth.plan.rows()
   var totals = Totals()
@@ -30,7 +30,7 @@ pub fn for_strips(cloth: Cloth, numbers: [Int]) -> List<Yarn> {
     alike = numbers.count(number => cloth.pattern_of(number) == pattern)
     prove alike == numbers.count(number => cloth.pattern_at(number) == pattern)
     if alike > 0 {
-      add_warp(edit totals, ends_by_color(cloth, pattern), rows, cloth.loom, alike)
+      add_own_warps(edit totals, own_warp_ends(cloth, pattern), rows, cloth.loom, alike)
       add_weft(edit totals, picks_by_color(cloth, pattern), cloth.loom, alike)
     }
 
@@ -46,9 +46,9 @@ pub fn for_strips(cloth: Cloth, numbers: [Int]) -> List<Yarn> {
 }
 
 pub fn for_cloth(cloth: Cloth) -> List<Yarn> {
-  claim is_yarn_for(result, cloth, range_list(1, cloth.strip_count + 1))
+  claim is_yarn_for_own_warps(result, cloth, range_list(1, cloth.strip_count + 1))
 
-  for_strips(cloth, List.filled_by(cloth.strip_count, i => Int(i + 1)))
+  for_own_warps(cloth, List.filled_by(cloth.strip_count, i => Int(i + 1)))
 }
 
 // The picks in a strip of each of a cloth's patterns. They're slow to count again for every warp.
@@ -62,7 +62,7 @@ pub fn Picks.of(cloth: Cloth) -> Picks {
 
 // The yarn to lay one warp and weave these strips on it. Its length has the waste and the
 // allowance.
-pub fn for_warp(
+pub fn for_shared_warp(
   stripes: [WarpStripe],
   length_cm: Size,
   cloth: Cloth,
@@ -71,13 +71,13 @@ pub fn for_warp(
 ) -> List<Yarn> {
   require every number in numbers { cloth.has_strip(number) }
   proved require picks.are_of(cloth)
-  claim is_yarn_for_warp(result, stripes, length_cm, cloth, numbers)
+  claim is_yarn_for_shared_warp(result, stripes, length_cm, cloth, numbers)
 
-  var totals = to_lay(stripes, length_cm)
+  var totals = shared_warp_totals(stripes, length_cm)
   for pattern, counts in picks.by_pattern {
     invariant is_keyed(totals)
     invariant every color: Color {
-      warp_in(totals, color) == meters_to_lay(ends_shown(stripes, color), length_cm)
+      warp_in(totals, color) == shared_warp_needed(ends_shown(stripes, color), length_cm)
         and weft_in(totals, color) == weft_before(numbers, pattern, cloth, color)
     }
 
@@ -94,19 +94,19 @@ pub fn for_warp(
   listed(totals)
 }
 
-fn to_lay(stripes: [WarpStripe], length_cm: Size) -> Totals {
+fn shared_warp_totals(stripes: [WarpStripe], length_cm: Size) -> Totals {
   claim is_keyed(result)
   claim every color: Color {
-    warp_in(result, color) == meters_to_lay(ends_shown(stripes, color), length_cm)
+    warp_in(result, color) == shared_warp_needed(ends_shown(stripes, color), length_cm)
       and weft_in(result, color) == 0
   }
 
   var totals = Totals()
-  counts = count_ends(stripes)
+  counts = shared_warp_ends(stripes)
   for color, ends in counts {
     invariant every other: Color {
       warp_in(totals, other)
-        == if _rest.has(other) { 0 } else { meters_to_lay(count_in(counts, other), length_cm) }
+        == if _rest.has(other) { 0 } else { shared_warp_needed(count_in(counts, other), length_cm) }
     }
 
     totals[color] = Yarn { color, warp_m: (ends * length_cm).ceil_div(100) }
@@ -115,7 +115,7 @@ fn to_lay(stripes: [WarpStripe], length_cm: Size) -> Totals {
   totals
 }
 
-fn count_ends(stripes: [WarpStripe]) -> Counts {
+fn shared_warp_ends(stripes: [WarpStripe]) -> Counts {
   claim every color: Color { count_in(result, color) == ends_shown(stripes, color) }
 
   var ends = Counts()
@@ -160,16 +160,17 @@ fn add_all(edit totals: Totals, list: [Yarn]) {
 type Counts = Map<Color, Size>
 type Totals = Map<Color, Yarn>
 
-fn add_warp(edit totals: Totals, counts: Counts, rows: Size, loom: Loom, strips: Size) {
+fn add_own_warps(edit totals: Totals, counts: Counts, rows: Size, loom: Loom, strips: Size) {
   claim if is_keyed(old totals) { is_keyed(totals) }
   claim every color: Color {
     warp_in(totals, color)
-        == warp_in(old totals, color) + strips * warp_needed(count_in(counts, color), rows, loom)
+        == warp_in(old totals, color)
+          + strips * own_warp_needed(count_in(counts, color), rows, loom)
       and weft_in(totals, color) == weft_in(old totals, color)
   }
 
   for color, ends in counts {
-    totals.get_or_insert(color, Yarn { color }).warp_m += strips * warp_meters(ends, rows, loom)
+    totals.get_or_insert(color, Yarn { color }).warp_m += strips * own_warp_meters(ends, rows, loom)
   }
 }
 
@@ -221,7 +222,7 @@ fn listed(totals: Totals) -> List<Yarn> {
   list.sorted_by(yarn => yarn.color)
 }
 
-fn ends_by_color(cloth: Cloth, pattern: Size) -> Counts {
+fn own_warp_ends(cloth: Cloth, pattern: Size) -> Counts {
   claim every color: Color {
     count_in(result, color) == ends_in(cloth.plan.patterns[pattern].warp, cloth.colors, color)
   }
@@ -293,12 +294,8 @@ fn add_picks(edit picks: Counts, bands: [WeftBand], units: Size) {
 }
 
 // Each end runs the length of the strip, and of the waste.
-fn warp_meters(ends: Size, rows: Size, loom: Loom) -> Int {
-  claim result == warp_needed(ends, rows, loom)
-
-  // There's enough for the rows and the waste. Both sides are lengths in rows.
-  claim result * 100 * loom.rows_per_cm
-    >= ends * rows + ends * loom.warp_waste_cm * loom.rows_per_cm
+fn own_warp_meters(ends: Size, rows: Size, loom: Loom) -> Int {
+  claim result == own_warp_needed(ends, rows, loom)
 
   meters(ends * (rows + loom.warp_waste_cm * loom.rows_per_cm), 100 * loom.rows_per_cm, loom)
 }
@@ -306,7 +303,6 @@ fn warp_meters(ends: Size, rows: Size, loom: Loom) -> Int {
 // Each pick crosses the strip once.
 fn weft_meters(picks: Size, loom: Loom) -> Int {
   claim result == weft_needed(picks, loom)
-  claim result * 1_000 >= picks * loom.strip_width_mm
 
   meters(picks * loom.strip_width_mm, 1_000, loom)
 }
@@ -314,7 +310,6 @@ fn weft_meters(picks: Size, loom: Loom) -> Int {
 // Adds the allowance to a length, and rounds it up.
 fn meters(length: Size, per_meter: Size, loom: Loom) -> Int {
   require per_meter >= 1
-  claim result * per_meter >= length
   claim (result - 1) * per_meter * 100
     < length * (100 + loom.allowance_percent)
     <= result * per_meter * 100
@@ -325,7 +320,7 @@ fn meters(length: Size, per_meter: Size, loom: Loom) -> Int {
 // The rest says what the strips take, for the claims above.
 
 // In each color and direction, the list has the sum of what these strips need.
-pub spec fn is_yarn_for(list: [Yarn], cloth: Cloth, numbers: [Int]) -> Bool {
+pub spec fn is_yarn_for_own_warps(list: [Yarn], cloth: Cloth, numbers: [Int]) -> Bool {
   list.all(yarn => yarn.total_m == yarn.warp_m + yarn.weft_m) and every color: Color {
     warp_listed(list, color)
         == numbers.sum(number => strip_warp(cloth, cloth.pattern_at(number), color))
@@ -335,7 +330,7 @@ pub spec fn is_yarn_for(list: [Yarn], cloth: Cloth, numbers: [Int]) -> Bool {
 }
 
 // Each end runs the warp's whole length, and the weft is the sum of the strips'.
-pub spec fn is_yarn_for_warp(
+pub spec fn is_yarn_for_shared_warp(
   list: [Yarn],
   stripes: [WarpStripe],
   length_cm: Int,
@@ -343,7 +338,7 @@ pub spec fn is_yarn_for_warp(
   numbers: [Int],
 ) -> Bool {
   list.all(yarn => yarn.total_m == yarn.warp_m + yarn.weft_m) and every color: Color {
-    warp_listed(list, color) == meters_to_lay(ends_shown(stripes, color), length_cm)
+    warp_listed(list, color) == shared_warp_needed(ends_shown(stripes, color), length_cm)
       and weft_listed(list, color)
         == numbers.sum(number => strip_weft(cloth, cloth.pattern_at(number), color))
   }
@@ -356,7 +351,7 @@ pub spec fn is_total_of(list: [Yarn], parts: [[Yarn]]) -> Bool {
   }
 }
 
-pub spec fn meters_to_lay(ends: Int, length_cm: Int) -> Int {
+pub spec fn shared_warp_needed(ends: Int, length_cm: Int) -> Int {
   claim 100 * (result - 1) < ends * length_cm <= 100 * result
 
   (ends * length_cm).ceil_div(100)
@@ -377,7 +372,7 @@ pub spec fn weft_listed(list: [Yarn], color: Color) -> Int {
 // The meters for one strip, from its own stripes and blocks.
 pub spec fn strip_warp(cloth: Cloth, pattern: Int, color: Color) -> Int {
   warp = cloth.plan.patterns.get(pattern)?.warp else return 0
-  warp_needed(ends_in(warp, cloth.colors, color), cloth.plan.heights().sum(), cloth.loom)
+  own_warp_needed(ends_in(warp, cloth.colors, color), cloth.plan.heights().sum(), cloth.loom)
 }
 
 pub spec fn strip_weft(cloth: Cloth, pattern: Int, color: Color) -> Int {
@@ -386,7 +381,7 @@ pub spec fn strip_weft(cloth: Cloth, pattern: Int, color: Color) -> Int {
 }
 
 // With the waste and the allowance, and rounded up.
-pub spec fn warp_needed(ends: Int, rows: Int, loom: Loom) -> Int {
+pub spec fn own_warp_needed(ends: Int, rows: Int, loom: Loom) -> Int {
   (ends * (rows + loom.warp_waste_cm * loom.rows_per_cm) * (100 + loom.allowance_percent)).ceil_div(
     10_000 * loom.rows_per_cm
   )

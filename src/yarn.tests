@@ -9,7 +9,7 @@ test "an estimate that was worked by hand" {
 
   // With 10% more, an end takes 2.75 m, and a pick 0.11 m. Gold has 3 ends and 50 picks, and
   // indigo has 120 and 200.
-  expect for_strips(cloth, [2]) == [
+  expect for_own_warps(cloth, [2]) == [
     Yarn { color: "gold", warp_m: 9, weft_m: 6, total_m: 15 },
     Yarn { color: "indigo", warp_m: 330, weft_m: 22, total_m: 352 },
   ]

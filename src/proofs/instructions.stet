@@ -30,6 +30,6 @@ proof fn stripes_have_the_ends(shown: [WarpStripe], cloth: Cloth, number: Int, c
 proof fn needed_is_enough(picks: Int, ends: Int, rows: Int, loom: Loom) {
   claim yarn.weft_needed(picks, loom) * 1_000 * 100
     >= picks * loom.strip_width_mm * (100 + loom.allowance_percent)
-  claim yarn.warp_needed(ends, rows, loom) * (100 * loom.rows_per_cm) * 100
+  claim yarn.own_warp_needed(ends, rows, loom) * (100 * loom.rows_per_cm) * 100
     >= ends * (rows + loom.warp_waste_cm * loom.rows_per_cm) * (100 + loom.allowance_percent)
 }
