@@ -67,12 +67,3 @@ proof fn one_more_pattern(numbers: [Int], pattern: Int, cloth: Cloth, color: Col
     one_more_pattern(numbers[..numbers.size - 1], pattern, cloth, color)
   }
 }
-
-pub spec fn Picks.are_of(self, cloth: Cloth) -> Bool {
-  @by_pattern.size == cloth.plan.patterns.size and every i in 0..@by_pattern.size {
-    every color: Color {
-      count_in(@by_pattern[i], color)
-        == picks_in(cloth.plan.pieces_in(cloth.plan.patterns[i]), cloth, color)
-    }
-  }
-}
