@@ -84,8 +84,3 @@ None.
 - A swap's 422s come after all of an order's other refusals, `no_fit` included, and its `lookalike`
   comes before its `fixed_color`.
 - A bad `max_cm`, even an empty one, gets 400 before any 404 or 409.
-
-### Limits
-- A cloth can be ordered up to 1,000 cm each way. A block or a section has up to 2,000 rows, a
-  section 8 blocks, and a border or a repeat 64 sections. A template has up to 32 strips and 200
-  motifs, a motif 64 bands, and a band 4 roles. A request has up to 64 KiB. Orders have no quota.

@@ -1,33 +1,48 @@
 # Strip cloth pattern templates
 
-An HTTP service for cloths that are woven as narrow strips and then sewn side by side. A designer
-defines motifs and templates. Sales staff order a template in a size and a set of colors. The
-service fits whole motifs to the length, and gives each weaver their blocks and yarn estimates. It
-also plans each weaver's warps, and records which strips are woven.
+This is an HTTP service for a workshop whose cloths are woven as narrow strips, and then sewn side
+by side. A designer describes her patterns once, and sales staff order them in any size and set of
+colors. The service fits whole motifs to the length, so that the strips match at the seams. It then
+tells each weaver what to weave and how much yarn to fetch, and records which strips are woven.
 
-## Running it
+## The words that it uses
+
+- The **warp** is the threads that run along a strip, each of which is an **end**. The **weft** is
+  woven across them a **row** at a time, and one pass of it is a **pick**.
+- A **role** is a name that stands for a color, such as `ground`. The designer can **fix** a role's
+  color, or leave it open for each order to choose.
+- A **motif** is a small pattern, made of **bands** of rows. One pass through its bands is a
+  **unit**.
+- A **block** is one stretch of a motif, which repeats its unit a whole number of times.
+- A **section** is one or more blocks. It starts on the same row in every strip, which is how a
+  designer says what has to line up.
+- A **sequence** is one kind of strip. It has a warp, a **body** of sections that repeats, and
+  perhaps a **border** at each end. A strip is woven from its head to its foot.
+- A **template** says which sequences lie side by side. Motifs and templates are both **designs**.
+- An **order** makes a **cloth** from a template, in one size and set of colors. A **quote** shows
+  that cloth without ordering it.
+
+## From a motif to a woven strip
+
+You need the Stet toolchain to build the service. Run this in the project's folder:
 
     stet build
     DESIGNER_NAME=ama DESIGNER_PASSWORD='a long password' tmp/main
 
-It listens on `HOST` and `PORT` (127.0.0.1:8080), and keeps its data in the folder `DATA` (data/).
-The two `DESIGNER_` settings add the first designer, who is the head and adds everyone else.
+It listens on 127.0.0.1:8080 and keeps its data in the folder data/, unless you set `HOST`, `PORT`
+or `DATA`. The two `DESIGNER_` settings add the first designer, who adds everyone else.
 
-Orders are kept forever, in memory as well as on disk. An ordinary one, like the one below, takes
-about 3 KB of memory. One of the largest design takes 30 to 40 MB, so about 50 of those fill 2 GB.
-A plan lists every color for every warp. With tens of thousands of colors on a hundred warps, it's
-too large to send and gets 507, unless a larger `max_cm` makes fewer warps.
+The examples need bash, jq, curl 7.82 or later, and a server that began with no data. Run them in
+order in a second terminal, since each uses what the earlier ones set up.
 
-This goes from a motif to a weaver's instructions, his plan and a woven strip:
+**First, the designer saves two motifs and a template.** Its second strip starts one section later
+than its first, which makes a checkerboard.
 
 ```sh
 api() { curl -s -X "$1" "127.0.0.1:8080$2" -H "Authorization: Bearer $token" ${3:+--json "$3"}; echo; }
-field() { python3 -c "import json, sys; print(json.load(sys.stdin)['$1'])"; }
-log_in() { token=$(curl -s 127.0.0.1:8080/login --json "$1" | field token); }
+log_in() { token=$(curl -s 127.0.0.1:8080/login --json "$1" | jq -r .token); }
 
 log_in '{"name": "ama", "password": "a long password"}'
-api POST /people '{"name": "kofi", "password": "another password", "role": "weaver"}'
-
 api PUT /motifs/babadua '{
   "meaning": "A cane that grows in segments. It stands for strength.",
   "bands": [{"rows": 6, "weft": ["ground"]}, {"rows": 2, "weft": ["ground", "royal"]}],
@@ -41,18 +56,104 @@ api PUT /templates/chequer '{
     "body": [{"blocks": [{"motif": "plain"}]}, {"blocks": [{"motif": "babadua"}]}]}},
   "strips": [{"sequence": "main"}, {"sequence": "main", "offset": 1}],
   "default_colors": {"stripe": "white"}}'
+```
 
+**Next, she orders a cloth and gives two of its four strips to a weaver.** Sales staff can also
+order cloths and give out strips.
+
+```sh
+api POST /people '{"name": "kofi", "password": "another password", "role": "weaver"}'
 id=$(api POST /orders '{"template": "chequer", "length_cm": 180, "width_cm": 40,
-  "colors": {"ground": "indigo"}}' | field id)
+  "colors": {"ground": "indigo"}}' | jq -r .id)
 api PUT /orders/$id/weavers/kofi '{"strips": [1, 2]}'
+```
 
+**The weaver reads a strip's instructions.** This prints its first three blocks and its yarn:
+
+```sh
 log_in '{"name": "kofi", "password": "another password"}'
-api GET /work
-api GET /orders/$id/strips/2
+api GET /orders/$id/strips/2 | jq -c '.blocks[:3][], .yarn[]'
+```
+
+```json
+{"motif":"babadua","first_row":1,"last_row":144,"lines_up":true,"mirrored":false,"times":18,
+ "bands":[{"rows":6,"colors":["indigo"]},{"rows":2,"colors":["indigo","gold"]}]}
+{"motif":"babadua","first_row":145,"last_row":248,"lines_up":true,"mirrored":false,"times":13,
+ "bands":[{"rows":6,"colors":["indigo"]},{"rows":2,"colors":["indigo","gold"]}]}
+{"motif":"plain","first_row":249,"last_row":360,"lines_up":true,"mirrored":false,"times":112,
+ "bands":[{"rows":1,"colors":["indigo"]}]}
+{"color":"gold","warp_m":0,"weft_m":28,"total_m":28}
+{"color":"indigo","warp_m":456,"weft_m":198,"total_m":654}
+{"color":"white","warp_m":51,"weft_m":0,"total_m":51}
+```
+
+So he begins with six rows of indigo and two of indigo with gold, and weaves those 18 times to reach
+row 144. The whole strip takes 28 m of gold, 654 m of indigo and 51 m of white.
+
+**Last, he plans his warp, and marks each strip once it's woven.**
+
+```sh
+api GET /work                           # his strips and yarn in each order
 api GET /orders/$id/weavers/kofi/warps  # strips 1 and 2, on one warp of 451 cm
 api PUT /orders/$id/strips/1/woven
 api GET /orders/$id/weavers/kofi/warps  # strip 2 alone, on 253 cm
 ```
+
+## Writing a design
+
+A **motif** is a unit of `bands`. Each row of a band takes one pick of each color role in its
+`weft`. A block repeats the unit a whole number of times, for between `min_rows` and `max_rows`
+rows. `fixed_colors` and `meaning` are optional.
+
+A **template** has these fields:
+
+| Field | Meaning |
+|-|-|
+| `loom` | `strip_width_mm` and `rows_per_cm`. For yarn, `warp_waste_cm` (50) is added to each end, and `allowance_percent` (10) to everything |
+| `sequences` | By name. Each has `warp` stripes, a `body` of sections that repeats to fill the length, and optionally a `border`, which is woven at the head and in reverse at the foot |
+| `strips` | Repeated from left to right. Each names a `sequence`. If it's `mirrored`, its body is reversed. It then starts `offset` sections into that body |
+| `symmetric` | If true, the right half of the cloth mirrors the left, warp stripes included |
+| `tolerance_cm` | How far a cloth may be from the ordered length (5) |
+| `fixed_colors`, `default_colors` | By role. An order has to give a color for each role that has neither |
+| `notes` | Any text |
+
+A **section** has `blocks`, and may `repeat`. Each section starts on the same row in every strip, so
+its first block lines up across the seams, and its others share out the rest of its rows. A block
+names a `motif`, and may be `mirrored`, which reverses its bands. Its `roles`, such as
+`{"ground": "accent"}`, give the motif's roles other names, and so other colors.
+
+A reversed section, at the foot or in a mirrored strip, is a true mirror, so its first block is
+woven last. If a block must always start on the same row as its neighbor, put it in a section of its
+own.
+
+Wherever a section has the same number of rows, mirrored or not, each of its blocks has the same
+length. But **a section's rows can differ** where a mirror or an offset moves it, or between its
+repeated copies. Motifs with only one allowed length avoid that.
+
+A narrow cloth is fitted and colored for all of its template's strips, even those that it doesn't
+have, so that a stole matches the wide cloth of the same length.
+
+Lengths are ordered in whole centimeters, so a tolerance of 0 can rule out a length that whole
+motifs would fill, such as 181.1 cm.
+
+## Names that look the same
+
+Names keep their spelling, and are looked up exactly. Two look the same if they differ only in
+these ways, alone or together:
+- Capitals.
+- How accents or spaces were typed, and invisible characters.
+- The apostrophe `'`, and `‘` and `’` (U+2018 and U+2019).
+- The hyphen `-`, and the hyphens and dashes from U+2010 to U+2014.
+- The letters `ff`, `fi`, `fl`, `ffi` and `ffl`, and their ligatures (U+FB00 to U+FB04).
+
+**Any other difference makes another name.** So `kings blue` isn't `king's blue`, `off white` isn't
+`off-white`, and Greek ε isn't Twi ɛ.
+
+Two that look the same are refused as a `lookalike`. That's 422 for two roles or colors, and 409 for
+a new motif or template that's named like a saved one. A saved template with such a pair shows it as
+its `problem`, and can't be quoted or ordered until it's mended. The same goes for one that uses a
+saved motif with such a pair of roles, whatever it renames, and saving that template gets 422. The
+motif can still be read, mended, or deleted if it's unused.
 
 ## Editing a design safely
 
@@ -138,7 +239,7 @@ can't be given out until it's unmarked.
 In a canceled order, any unwoven strips can be taken back. A change that would give a weaver a strip
 that she doesn't have gets 409 `canceled`.
 
-## The head
+## The head of the workshop
 
 The designer whom `DESIGNER_NAME` names when the service starts is the **head** for that run. Only
 she can remove another designer or reset her password, and either ends that designer's sessions at
@@ -151,60 +252,6 @@ Nobody can remove the head or reset her password. She changes it herself, by `PU
 its `DESIGNER_PASSWORD`. The old head is then an ordinary designer, whom the new one can remove or
 give a password. A start never changes a member's role or password, and won't add a name that it has
 added before. If the setting is missing or names no designer, the run has no head, and logs that.
-
-## Designs
-
-A **motif** is a unit of `bands`. Each row of a band takes one pick of each color role in its
-`weft`. A block repeats the unit a whole number of times, for between `min_rows` and `max_rows`
-rows. `fixed_colors` and `meaning` are optional.
-
-A **template** has these fields:
-
-| Field | Meaning |
-|-|-|
-| `loom` | `strip_width_mm` and `rows_per_cm`. For yarn, `warp_waste_cm` (50) is added to each end, and `allowance_percent` (10) to everything |
-| `sequences` | By name. Each has `warp` stripes, a `body` of sections that repeats to fill the length, and optionally a `border`, which is woven at the head and in reverse at the foot |
-| `strips` | Repeated from left to right. Each names a `sequence`. If it's `mirrored`, its body is reversed. It then starts `offset` sections into that body |
-| `symmetric` | If true, the right half of the cloth mirrors the left, warp stripes included |
-| `tolerance_cm` | How far a cloth may be from the ordered length (5) |
-| `fixed_colors`, `default_colors` | By role. An order has to give a color for each role that has neither |
-| `notes` | Any text |
-
-A **section** has `blocks`, and may `repeat`. Each section starts on the same row in every strip, so
-its first block lines up across the seams, and its others share out the rest of its rows. A block
-names a `motif`, and may be `mirrored`, which reverses its bands. Its `roles`, such as
-`{"ground": "accent"}`, give the motif's roles other names, and so other colors.
-
-A reversed section, at the foot or in a mirrored strip, is a true mirror, so its first block is
-woven last. If a block must always start on the same row as its neighbor, put it in a section of its
-own.
-
-Wherever a section has the same number of rows, mirrored or not, each of its blocks has the same
-length. But **a section's rows can differ** where a mirror or an offset moves it, or between its
-repeated copies. Motifs with only one allowed length avoid that.
-
-A narrow cloth is fitted and colored for all of its template's strips, even those that it doesn't
-have, so that a stole matches the wide cloth of the same length.
-
-Lengths are ordered in whole centimeters, so a tolerance of 0 can rule out a length that whole
-motifs would fill, such as 181.1 cm.
-
-**Names** keep their spelling, and are looked up exactly. Two look the same if they differ only in
-these ways, alone or together:
-- Capitals.
-- How accents or spaces were typed, and invisible characters.
-- The apostrophe `'`, and `‘` and `’` (U+2018 and U+2019).
-- The hyphen `-`, and the hyphens and dashes from U+2010 to U+2014.
-- The letters `ff`, `fi`, `fl`, `ffi` and `ffl`, and their ligatures (U+FB00 to U+FB04).
-
-**Any other difference makes another name.** So `kings blue` isn't `king's blue`, `off white` isn't
-`off-white`, and Greek ε isn't Twi ɛ.
-
-Two that look the same are refused as a `lookalike`. That's 422 for two roles or colors, and 409 for
-a new motif or template that's named like a saved one. A saved template with such a pair shows it as
-its `problem`, and can't be quoted or ordered until it's mended. The same goes for one that uses a
-saved motif with such a pair of roles, whatever it renames, and saving that template gets 422. The
-motif can still be read, mended, or deleted if it's unused.
 
 ## Routes
 
@@ -234,6 +281,32 @@ Strips are numbered from 1 at the left, and rows from 1 at the head. A list has 
 and takes `?from=NEXT&limit=50`. A write that repeats its `idempotency-key` header is done once. An
 error has `error`, `message` and often `field`. It's 400 for a malformed value, and 422 for what
 can't be woven, such as `cannot_line_up`, `no_fit` or `fixed_color`.
+
+## Limits
+
+**Sizes**
+- A cloth can be ordered up to 1,000 cm each way, and a request can have up to 64 KiB.
+- A template has up to 32 strips and 200 motifs. A border, or a repeat of the body, has up to 64
+  sections, and a section has up to 8 blocks. A motif has up to 64 bands, each with up to 4 roles.
+- A block or a section has up to 2,000 rows. A section that needs more gets `cannot_line_up`, even
+  in a template with one strip, and the message doesn't name this limit.
+
+**Things that get no warning**
+- A symmetric cloth with an odd number of strips can have a lopsided middle, since its middle strip
+  isn't mirrored within itself.
+- An edit of a motif can recolor a template's warp. If `plain` gains a pick of `stripe` and fixes it
+  as black, the chequer's white stripe is black in every later order.
+- A swap can make a motif vanish. With `{"indigo": "gold"}`, babadua is gold on gold.
+- A misspelled query name is ignored, so `?maxcm=300` gets warps of up to 5,000 cm.
+- A color's name is accepted even if all of its characters are invisible.
+
+**Memory**
+- Orders are kept forever and with no quota, in memory as well as on disk. One like the example
+  takes about 3 KB of memory. One of the largest design takes 30 to 40 MB, so about 50 of those fill
+  2 GB.
+- With memory full, writes can get 507 or 503, even a weaver's mark or the reset of a password.
+- A plan lists every color for every warp. With tens of thousands of colors on a hundred warps, it's
+  too large to send and gets 507, unless a larger `max_cm` makes fewer warps.
 
 ## How we know that it's right
 
