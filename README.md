@@ -105,7 +105,7 @@ A **motif** is a unit of `bands`. Each row of a band takes one pick of each colo
 `weft`. A block repeats the unit a whole number of times, for between `min_rows` and `max_rows`
 rows. `fixed_colors` and `meaning` are optional.
 
-A **template** has these fields:
+A **template** has these fields. A number in parentheses is a default.
 
 | Field | Meaning |
 |-|-|
@@ -131,7 +131,7 @@ length. But **a section's rows can differ** where a mirror or an offset moves it
 repeated copies. Motifs with only one allowed length avoid that.
 
 A narrow cloth is fitted and colored for all of its template's strips, even those that it doesn't
-have, so that a stole matches the wide cloth of the same length.
+have, so that it matches a wide cloth of the same length.
 
 Lengths are ordered in whole centimeters, so a tolerance of 0 can rule out a length that whole
 motifs would fill, such as 181.1 cm.
@@ -308,115 +308,67 @@ can't be woven, such as `cannot_line_up`, `no_fit` or `fixed_color`.
 - A plan lists every color for every warp. With tens of thousands of colors on a hundred warps, it's
   too large to send and gets 507, unless a larger `max_cm` makes fewer warps.
 
-## How we know that it's right
+## What is proved, and what is only tested
 
-**Checked for every cloth,** before it's quoted or saved: in each strip, each section's blocks add
-up to that section's rows, and each block is whole units within its motif's limits. The search for
-those lengths isn't proved, so a cloth that failed this check would be an error, and not saved.
+`stet prove --thorough` checks the proofs, and `stet test --thorough --scripts` runs the tests.
+Every proof is about calls that finish without a panic. It stops at the values that are written as
+JSON, and relies on Stet's libraries and store.
 
-**Proved of a strip's instructions,** for any cloth that passes that check (src/promises.stet and
-`for_strip` in src/instructions.stet):
-- All of an order's strips come to the same number of rows. Each block's `times` and `bands` fill
-  its `first_row` to `last_row` exactly, with no gap or overlap between blocks.
+**The promises in SPEC.md are proved** of the instructions that a weaver gets (src/promises.stet and
+src/instructions.stet):
+- All the strips in a cloth have the same number of rows, and their blocks leave no gap or overlap.
 - No motif is cut short, or is outside its limits.
-- The blocks marked `lines_up` are the first to be woven in each section, and start on the same rows
-  in every strip. At the foot and in a mirrored strip's body, that's the section's last block.
-- Every pick and warp stripe has its role's color. If the template or any of its motifs fixes that
-  color, it's never substituted, whatever the swap. If the order chose it, it's only changed as the
-  order's swap says.
-- In each color, the yarn is enough for the blocks and the warp that are shown, with the waste and
-  the allowance. Its warp and its weft are each rounded up by less than a meter. The totals of a
-  worksheet, a quote and an order are the sums of their strips'.
+- The first block that's woven in each section starts on the same row in every strip.
+- A color that the template or any of its motifs fixes is never substituted, whatever the swap.
 
-**Proved of a cloth that's quoted or ordered:**
-- It's made from the saved template and motifs. Each strip has its sequence's warp, and its motifs
-  in order, with their repeats, offsets and renamed roles.
-- A reversed section has its blocks in the opposite order and direction. Wherever a section has the
-  same number of rows, mirrored or not, each of its blocks has the same length.
-- Its length is within the template's tolerance. `no_fit` is only given if the best length that the
-  search found is outside it, and the refusal gives that length to within a millimeter.
-- Its width is the nearest whole number of strips, and at least one.
-- No two of its roles look the same, and nor do two of any one motif's, whatever is renamed.
-- With a swap, it has the same size, motifs and rows as without it. Each color that's a key becomes
-  that key's value, and the others stay. So a yarn that has run out is gone from the cloth, unless
-  the swap itself asks for it.
+The search for the blocks' lengths isn't proved. Instead, every cloth is checked for whole motifs
+that fill each section, and those proofs start from that check. A cloth that failed it would be an
+error, and not saved. It's only tested that the search finds the nearest fit, and that a template
+that can be woven is accepted.
 
-**Proved of the steps that choose and swap colors** (src/palette.stet):
-- An order's colors are only refused if they name a role that the template doesn't use, change a
-  fixed color, leave a role with no color, or have two spellings that look the same.
-- A role with no other color takes its default.
-- A swap is only refused if a key is another spelling of one of the cloth's colors, two of the new
-  colors are spellings that look the same, or it would replace a fixed color.
+**These are proved too, as far as each says:**
+- **Cloths.** A new cloth follows its saved template and motifs, with their repeats, offsets and
+  true mirrors. Wherever a section has the same number of rows, its blocks have the same lengths.
+  The length is within the tolerance, `no_fit` means that the search's best wasn't, and the width is
+  the nearest number of strips. It's only tested that orders save that cloth, that quotes show it,
+  and that its size is shown correctly.
+- **Colors.** An ordered color only changes as the swap says, and a swap changes nothing but colors.
+  The steps that choose and swap colors only refuse an unknown role, a missing color, a change to a
+  fixed color or a lookalike. It's only tested that no other step refuses a color, and that the
+  finished cloth keeps its defaults.
+- **Lookalikes.** No two roles look the same in a new cloth, or in any one of its motifs. Which
+  spellings look the same is only tested, and so is refusing such colors, swap keys and design
+  names.
+- **Yarn.** A strip's yarn covers its blocks, warp, waste and allowance, and is rounded up by less
+  than a meter in each color and direction. A worksheet, a quote and an order add up their strips'.
+- **Plans.** A plan has just the weaver's unwoven strips, whole and end to end on warps of their
+  colors. Each warp is just long enough, is within `max_cm` and has enough yarn, and
+  `warp_too_short` means that one strip doesn't fit. It's only tested that her saved strips have no
+  number twice, that strips share a warp when they should, and that their order, joined stripes and
+  `same_as` are right.
+- **Privacy.** A weaver reads only her own strips, worksheets and plans, and her worksheets show
+  just her own marks. None of those reads depends on an order's notes, on an order that she has no
+  strips in, or on the other strips' weavers or marks. This leaves out where a page of `GET /work`
+  ends and how long a reply takes, and an order's id does tell her when it was placed.
+- **The head.** Only the head, who is a designer, can remove a designer or reset her password, and
+  nobody can do either to her. This proof and the one of privacy leave out signing in, finding a
+  member by name and the handlers that pass the caller on. It's only tested that the routes use the
+  head whom `DESIGNER_NAME` named, and that a removal or a reset ends the sessions.
+- **Edits.** The four routes that save or delete a design first check their conditions against it as
+  it is then. It's only tested which headers pass, and that a tag follows the design's content.
+- **Orders.** No route removes an order, or changes one except to cancel it. Nobody gains a strip
+  that doesn't exist, is woven or is in a canceled order, and a weaver only marks or unmarks her
+  own.
 
-It's only tested that the finished cloth keeps those defaults, and that no other step refuses a
-color.
+**These are checked on every change, and not proved.** Only a designer changes a design, a weaver
+can't change an order or which members weave it, a template's motifs exist, and no strip has two
+weavers. A strip needs a weaver to become woven, and then stays with her unless she's removed.
 
-**Proved of a weaver's plan** (src/warps.stet and `warp_plan` in src/work.stet):
-- Each of her unwoven strips is in it, and no other strip is. Each is there just once, provided that
-  her saved strips have no number twice, which is only tested.
-- Each strip is whole, on a warp that has its colors end for end. A warp's strips run from row 1,
-  with no gap or overlap.
-- No warp exceeds `max_cm`. Each is the fewest centimeters that hold its strips, the waste and the
-  allowance.
-- In each color, a warp's yarn is enough for every end to run that length, and for its strips' weft.
-  The plan's yarn is the sum of its warps'.
-- The planner gives `warp_too_short` just when one strip alone doesn't fit, with the length that it
-  needs.
+**The compiler checks** that only src/weaving_routes.stet and src/accounts.stet have routes for
+weavers or strangers, that just one route removes a member and one resets a password, and that only
+a start chooses the head.
 
-**Proved of removing a member or resetting a password** (src/access.stet and src/accounts.stet):
-only the head can do either to a designer, and nobody can do either to the head. Only a designer can
-be chosen as the head. The compiler checks that no other route removes a member or resets a
-password, and that only src/main.stet chooses a head.
-
-**Proved of what a weaver reads** (src/work.stet and src/privacy.stet):
-- They get the strips and worksheets that they've been given, and no others. They get nobody else's
-  plan, and `GET /work` lists none but their own. The `woven` of a worksheet that they read has just
-  its own marked strips.
-- No strip, worksheet, plan, item of that list or refusal of a read depends on an order's notes, on
-  an order that they have no strips in, on who has the other strips, or on those strips' marks.
-
-The proofs about members and weavers leave out signing in, finding a member by name, the handlers
-that pass the caller on, where a page of `GET /work` ends, and how long a reply takes. A weaver can
-also tell from an order's id when it was placed. The compiler checks that only
-src/weaving_routes.stet and src/accounts.stet have routes that are open to weavers or strangers.
-
-**Proved of the four routes that save or delete a design** (src/main.stet): each does so only after
-its check of `If-Match` and `If-None-Match` has passed for that design, as it is at that moment.
-
-**Proved of every route:**
-- An order, with its own copy of its design, can be canceled, but never changed or removed.
-- Nobody gains a strip that the order doesn't have, one that's marked as woven, or one of a canceled
-  order.
-- A weaver can only mark or unmark their own strips.
-
-**Checked on every change:** only a designer changes a design, a weaver can't change an order or
-which members weave it, a template's motifs exist, and no strip has two weavers. A strip needs a
-weaver to become woven, and then stays with her unless she's removed.
-
-The proofs are about calls that finish without a panic. They stop at the values that are written as
-JSON, and rely on Stet's libraries and store.
-
-**Only tested:**
-- That the fit is the nearest there is, against trying every one.
-- That a template that can be woven is accepted. Generated cloths are woven row by row, and compared
-  with a plain reading of their templates.
-- Which spellings look the same, including every letter's capital. The proofs take that as given.
-- That two colors that look the same are always refused, as is a swap's key that looks like one of
-  the cloth's colors, and a new design that's named like a saved one.
-- Which `If-Match` and `If-None-Match` headers pass, against a table of what HTTP says, and that a
-  design's tag follows its content.
-- That the routes use the head whom `DESIGNER_NAME` named, and that a removal or a reset ends the
-  sessions, even in a race.
-- That a removed member's unwoven strips are free, even after a kill, and with 1,500,000 of them.
-- That `POST /orders` saves the cloth that was made, that a quote shows the same one, and the sizes
-  in centimeters that are shown.
-- That strips share a warp whenever the rule says so, the order of warps and strips, that stripes
-  are joined, and `same_as`. Generated plans are compared with slow ones that are made from the
-  strips' instructions.
-- That a plan, a mark or a change of strips isn't refused without cause, that a mark is saved, and
-  an order's `woven`, `finished` and `unassigned`.
-- Which roles may call each route, and that `GET /work` leaves nothing out. Three tests run the
-  whole server twice, and compare all that a weaver can see when the notes, another's strips or
-  their marks differ.
-- Crashes, disk faults and races. test/largest.py runs the largest designs and cloths through the
-  built server.
+**Everything else is only tested.** That includes which roles may call each route, that a sound
+request isn't refused, that marks are saved and counted, that `GET /work` leaves nothing out, and
+that a removed member's unwoven strips are free. The tests in src/scenes/ run the whole server
+through crashes, disk faults and races, and test/largest.py sends it the largest designs and cloths.
