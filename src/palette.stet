@@ -164,6 +164,7 @@ pub fn Palette.choose(self, asked: Colors) -> Colors {
       if _rest.has(other) { colors.get(other) == @fixed.get(other) }
     }
 
+    // Each color so far is the one that the cloth will have.
     invariant every other, given in colors { @color_in_cloth(asked, other) == some(given) }
 
     if colors.get(role) is some(fixed) and fixed != color {
